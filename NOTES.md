@@ -1,0 +1,14 @@
+# Notes
+
+## Open questions about the spec
+- **Does a timetable repeat?** The spec doesn't say which day a train that starts at 00:01 is on. Here a timetable repeats after its last day, which is daily unless it has `day` lines. So that train follows the one that leaves at 23:59, by two minutes. A fixed start to the service day, such as 03:00, would hide the conflicts on either side of it. The price is that a timetable that runs only once needs an empty last day.
+- **Midnight or a mistake?** Both 23:58 to 00:03 and 10:05 to 10:00 go backwards, and the spec carries one and rejects the other. Here a step back of more than 12 hours crosses midnight, and a smaller one doesn't.
+- **Does a rejected train reject the file?** Here it does, since a report without that train could call an unsafe timetable clear.
+
+## Rules that must always hold
+1. Two trains that are closer in a block than its headway are always reported.
+2. Trains that keep the headway are never reported, even if the gap is exactly the headway.
+3. A pair is reported once for each block, with the earlier train first.
+4. The sweep and the pairwise finder list the same pairs in the same order, and no pair or timing is shown unless they do.
+5. Midnight neither hides a conflict nor makes one up.
+6. A train that leaves a block before entering it is rejected, with its line number.
