@@ -60,3 +60,29 @@ pub fn Block.is_conflict(self, leader: u32, follower: u32) -> Bool {
 
   @gap(leader, follower) < @headway and @passages[leader].train != @passages[follower].train
 }
+
+// What a planner needs, whichever train is the earlier: one leaves a full headway before the other
+// enters. The second passage is taken `runs` repeats of the timetable later.
+spec fn keep_headway(block: Block, first: Passage, second: Passage, runs: Int) -> Bool {
+  shift = runs * block.period
+  first.leave + block.headway <= second.enter + shift
+    or second.leave + shift + block.headway <= first.enter
+}
+
+// Trains that the rule passes keep the headway on every day, however often the timetable repeats.
+pub proof fn no_danger_is_missed(block: Block, first: u32, second: u32, runs: Int) {
+  require first < block.passages.size, second < block.passages.size
+  require block.passages[first].train != block.passages[second].train
+  require not block.is_conflict(first, second), not block.is_conflict(second, first)
+
+  claim keep_headway(block, block.passages[first], block.passages[second], runs)
+}
+
+// Trains that the rule objects to really are too close, in this run or going into the next.
+pub proof fn no_alarm_is_false(block: Block, leader: u32, follower: u32) {
+  require leader < block.passages.size, follower < block.passages.size
+  require block.is_conflict(leader, follower)
+
+  claim not keep_headway(block, block.passages[leader], block.passages[follower], 0)
+    or not keep_headway(block, block.passages[leader], block.passages[follower], 1)
+}
