@@ -1,0 +1,41 @@
+// Times as planners write them, and what they mean past midnight.
+import ./timetable { Minutes, Period, minutes_per_day }
+
+const half_a_day = minutes_per_day / 2
+
+// Reads a time such as 6:05 or 23:59. The hours may run on past midnight, as in 24:03.
+pub fn parse(text: Str) -> Minutes? {
+  (hour_digits, some(minute_digits)) = text.cut(':') else return none
+  hours = try Minutes.of(try hour_digits.parse_digits(10))
+  minutes = try minute_digits.parse_digits(10)
+  if minute_digits.size != 2 or minutes >= 60 { return none }
+  Minutes.of(hours * 60 + minutes)
+}
+
+// Places a written time after the train's previous one. Both count from the start of its first day.
+//
+// A time of day that would go back by more than 12 hours has passed midnight. A smaller step back
+// is left as it is, for the caller to judge, and so is a time from 24:00 on, which names its day.
+pub fn carry(written: Minutes, previous: Minutes) -> Int {
+  // The time of day is kept, and a time that doesn't go backwards isn't moved.
+  claim result % minutes_per_day == written % minutes_per_day
+  claim if written >= previous or written >= minutes_per_day { result == written }
+
+  // Midnight never sends a train back a day, and carrying never adds half a day to its journey.
+  claim if written < minutes_per_day { result >= previous - half_a_day }
+  claim result == written or result < previous + half_a_day
+
+  earliest = previous - half_a_day
+  if written >= earliest or written >= minutes_per_day { return written }
+  written + (earliest - written).round_up(minutes_per_day)
+}
+
+// Shows the time of day, after the day's number if the timetable has more than one.
+pub fn text(time: Int, period: Period) -> Text {
+  require time >= 0
+
+  in_period = time % period
+  of_day = in_period % minutes_per_day
+  clock = "{(of_day / 60).zero_pad(2)}:{(of_day % 60).zero_pad(2)}"
+  if period > minutes_per_day { "day {in_period / minutes_per_day + 1} {clock}" } else { clock }
+}
