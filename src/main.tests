@@ -15,7 +15,7 @@ fn summary(found: Str) -> Text {
 test "check lists the example's conflicts" with scenarios {
   stdout = """
     Harbour: 2N14 leaves 23:59, 6F01 enters 00:01, gap 2 min, headway 3 min
-    Junction: 2N10 leaves 23:50, 1N12 enters 23:49, overlap 1 min, headway 2 min
+    Junction: 2N10 leaves 23:50, 1N12 enters 23:49, gap -1 min (overlap), headway 2 min
 
     """
   with_tool(() => {

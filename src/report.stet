@@ -8,8 +8,8 @@ pub fn conflict_line(trains: [Text], block: Block, conflict: Conflict) -> Text {
   leaves = "{trains[leader.train]} leaves {times.text(leader.leave, block.period)}"
   enters = "{trains[follower.train]} enters {times.text(follower.enter, block.period)}"
   gap = block.gap(conflict.leader, conflict.follower)
-  spacing = if gap < 0 { "overlap {-gap} min" } else { "gap {gap} min" }
-  "{block.name}: {leaves}, {enters}, {spacing}, headway {block.headway} min\n"
+  note = if gap < 0 { " (overlap)" } else { "" }
+  "{block.name}: {leaves}, {enters}, gap {gap} min{note}, headway {block.headway} min\n"
 }
 
 pub fn duration(nanoseconds: F64) -> Text {
