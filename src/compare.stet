@@ -1,7 +1,8 @@
-// Runs both finders on a block, and gives out its conflicts only if they agree.
+// Runs and times both finders, and gives out a result only if they agree.
+import extra/timing
 import ./pairwise
 import ./sweep
-import ./timetable { Block, Conflict }
+import ./timetable { Block, Conflict, Timetable }
 
 pub data Agreed { conflicts: List<Conflict>, pairwise_ns: Int, sweep_ns: Int }
 
@@ -21,4 +22,29 @@ pub fn find_twice(block: Block) -> Agreed fails Disagreement {
 
 fn require_same(block: Block, by_pairs: [Conflict], by_sweep: [Conflict]) fails Disagreement {
   if by_pairs != by_sweep { fail Disagreement { block: block.name } }
+}
+
+// The times are each finder's median for the whole timetable.
+pub data Measured { conflict_count: Int, pairwise_ns: F64, sweep_ns: F64 }
+
+// A call that takes longer than this varies little, and more rounds would only add to the wait.
+const slow_call_ns = 100_000_000
+
+pub fn measure(subject: Timetable) -> Measured fails Disagreement {
+  var conflict_count = 0, first_call_ns = 0
+  for block in subject.blocks {
+    agreed = find_twice(block)
+    conflict_count += agreed.conflicts.size
+    first_call_ns += agreed.pairwise_ns
+  }
+
+  rounds = if first_call_ns > slow_call_ns { 3 } else { 25 }
+  inputs = timing.inputs([subject.blocks])
+  results = timing.run(timing.Options { time_per_case: 250ms, rounds }, (edit bench) => {
+    bench.time("pairwise", inputs, blocks => blocks.map(block => pairwise.find(block)))
+    bench.time("sweep", inputs, blocks => blocks.map(block => sweep.find(block)))
+  })
+
+  [by_pairs, by_sweep] = results.cases else panic("two cases were timed")
+  Measured { conflict_count, pairwise_ns: by_pairs.median(), sweep_ns: by_sweep.median() }
 }

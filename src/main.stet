@@ -5,13 +5,23 @@ import system
 import ./compare
 import ./reader
 import ./report
+import ./scale
 import ./timetable { Timetable }
 
 // Finds trains that follow each other through a block by less than its headway.
 type Command =
   | check(file: cli.FileOrDash)  // list a timetable's conflicts, found by both methods
+  | bench(Bench)                 // time both methods on growing timetables
+
+data Bench {
+  trains: List<scale.TrainCount>,  // a size to time, in place of the usual seven
+  seed: u64 = 1,                   // chooses the generated timetables
+}
+
+const default_sizes: List<scale.TrainCount> = [30, 100, 300, 1000, 3000, 10_000, 30_000]
 
 Command is cli.Cli
+Bench is cli.Cli { trains as "-n --trains N", seed as "--seed N" }
 
 const exit_conflicts: u8 = 1
 const exit_bad_input: u8 = 2
@@ -39,6 +49,10 @@ fn complain(exit_code: u8, message: Str) -> u8 {
 fn run(command: Command) -> u8 {
   match command {
     :check(file) => if check(load(file.path())) == 0 { 0 } else { exit_conflicts }
+    :bench(options) => {
+      bench(options)
+      0
+    }
   }
 }
 
@@ -63,3 +77,13 @@ fn check(loaded: Timetable) -> Int {
   io.print_error("{found}. Both methods agree: {took}.")
   count
 }
+
+// Prints each row as soon as it's measured, since the last ones take a while.
+fn bench(options: Bench) {
+  print_now(report.bench_heading())
+  for size in if options.trains.is_empty() { default_sizes } else { options.trains } {
+    print_now(report.bench_row(size, compare.measure(scale.generated(size, options.seed))))
+  }
+}
+
+fn print_now(line: Str) { io.with_stdout(add => add("{line}\n")) }

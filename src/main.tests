@@ -1,5 +1,6 @@
 // These tests run the real main on a simulated machine, where the finders take no time.
 import server/scenarios { CommandResult, run_command }
+import ./samples { expected_conflicts }
 
 const night: [u8] = embed "../examples/night.txt"
 
@@ -70,4 +71,26 @@ test "an empty timetable is clear, and a missing one isn't" with scenarios {
     expect run_command("check x")
       == CommandResult { exit_code: 2, stderr: "headway: \"x\": no such file or folder\n" }
   })
+}
+
+// The first two columns of each row. The others are times.
+fn sizes_and_counts(table_text: Str) -> List<Text> {
+  table_text.lines()[1..].map(line => line.words().list()[..2].join(" "))
+}
+
+test "bench has a row for each size, with the conflicts that the model finds" with scenarios {
+  expected = [36, 12].map(size => {
+    blocks = scale.generated(size, 7).blocks
+    "{size} {blocks.sum(block => expected_conflicts(block).size)}"
+  })
+
+  with_tool(() => {
+    run = run_command("bench -n 36 -n 12 --seed 7")
+    expect run.exit_code == 0 and sizes_and_counts(run.stdout) == expected
+  })
+}
+
+test "bench refuses a size that's out of range" with scenarios {
+  size = each("0", "10000001", "many")
+  with_tool(() => { expect run_command("bench -n {size}").exit_code == 2 })
 }

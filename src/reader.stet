@@ -135,15 +135,9 @@ fn time_after(previous: Minutes, text: Str) -> Minutes fails Problem {
 fn Draft.finish(take self) -> Timetable {
   period = @period
   blocks = @blocks.map((name, block) => {
-    passages = block.passages.map(passage => within_period(passage, period))
+    passages = block.passages.map(passage => passage.within(period))
     Block { name, headway: block.headway, period, passages }
   })
 
   Timetable { trains: @trains, blocks }
-}
-
-// A passage that begins after the last day is among the first day's trains of the next run.
-fn within_period(passage: Passage, period: Period) -> Passage {
-  enter = passage.enter % period
-  Passage { train: passage.train, enter, leave: enter + (passage.leave - passage.enter) }
 }

@@ -1,4 +1,5 @@
 // The wording of what the commands print.
+import ./compare { Measured }
 import ./times
 import ./timetable { Block, Conflict }
 
@@ -11,6 +12,27 @@ pub fn conflict_line(trains: [Text], block: Block, conflict: Conflict) -> Text {
   note = if gap < 0 { " (overlap)" } else { "" }
   "{block.name}: {leaves}, {enters}, gap {gap} min{note}, headway {block.headway} min\n"
 }
+
+pub fn bench_heading() -> Text {
+  columns(["trains", "conflicts", "pairwise", "sweep", "speedup"])
+}
+
+pub fn bench_row(trains: Int, measured: Measured) -> Text {
+  speedup = measured.pairwise_ns / measured.sweep_ns
+  columns([
+    trains.with_commas(),
+    measured.conflict_count.with_commas(),
+    duration(measured.pairwise_ns),
+    duration(measured.sweep_ns),
+    if measured.sweep_ns > 0.0 { "{speedup.to_fixed(1)}x" } else { "-" },
+  ])
+}
+
+expect bench_row(3000, Measured { conflict_count: 1200, pairwise_ns: 5e7, sweep_ns: 2e5 })
+  == "      3,000        1,200     50.00 ms     200.0 us       250.0x"
+
+// The widths are fixed, since a row is printed before the next is known.
+fn columns(cells: [Text]) -> Text { cells.map(cell => cell.pad_start(11)).join("  ") }
 
 pub fn duration(nanoseconds: F64) -> Text {
   if nanoseconds < 1e6 { return "{(nanoseconds / 1e3).to_fixed(1)} us" }

@@ -14,6 +14,12 @@ pub type Period = Int where 1 <= it <= max_minutes
 // One train's run through one block. `train` is a position in the timetable's list of trains.
 pub data Passage { train: u32, enter: Minutes, leave: Minutes } where enter <= leave
 
+// A passage that begins after the last day is among the first day's trains of the next run.
+pub fn Passage.within(self, period: Period) -> Passage {
+  enter = @enter % period
+  Passage { train: @train, enter, leave: enter + (@leave - @enter) }
+}
+
 // A block's passages are in the order of their trains, so those of one train are next to each
 // other. Each begins within the period, and may end after it.
 pub data Block { name: Text, headway: Minutes, period: Period, passages: List<Passage> }
