@@ -11,7 +11,8 @@ import ./timetable { Timetable }
 // Finds trains that follow each other through a block by less than its headway.
 type Command =
   | check(file: cli.FileOrDash)  // list a timetable's conflicts, found by both methods
-  | bench(Bench)                 // time both methods on growing timetables
+  // time both methods as FILE, or a generated timetable, grows
+  | bench(file: cli.FileOrDash?, Bench)
 
 data Bench {
   trains: List<scale.TrainCount>,  // a size to time, in place of the usual seven
@@ -35,6 +36,7 @@ fn main() -> u8 {
       reader.Rejected(rejected) => {
         complain(exit_bad_input, "line {rejected.line_number}: {rejected.problem.message}")
       }
+      scale.CantRepeat(reason) => complain(exit_bad_input, reason.message)
       compare.Disagreement(disagreement) => {
         complain(exit_disagreement, "bug: the two methods disagree in block {disagreement.block}")
       }
@@ -49,8 +51,8 @@ fn complain(exit_code: u8, message: Str) -> u8 {
 fn run(command: Command) -> u8 {
   match command {
     :check(file) => if check(load(file.path())) == 0 { 0 } else { exit_conflicts }
-    :bench(options) => {
-      bench(options)
+    :bench(file, options) => {
+      bench(if file is some(named) { load(named.path()) } else { none }, options)
       0
     }
   }
@@ -79,10 +81,15 @@ fn check(loaded: Timetable) -> Int {
 }
 
 // Prints each row as soon as it's measured, since the last ones take a while.
-fn bench(options: Bench) {
+fn bench(original: Timetable?, options: Bench) {
   print_now(report.bench_heading())
   for size in if options.trains.is_empty() { default_sizes } else { options.trains } {
-    print_now(report.bench_row(size, compare.measure(scale.generated(size, options.seed))))
+    scaled = match original {
+      some(loaded) => scale.repeated(loaded, size)
+      none => scale.generated(size, options.seed)
+    }
+
+    print_now(report.bench_row(size, compare.measure(scaled)))
   }
 }
 

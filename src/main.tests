@@ -94,3 +94,12 @@ test "bench refuses a size that's out of range" with scenarios {
   size = each("0", "10000001", "many")
   with_tool(() => { expect run_command("bench -n {size}").exit_code == 2 })
 }
+
+test "bench scales a planner's timetable" with scenarios {
+  with_tool(() => {
+    expect sizes_and_counts(run_command("bench night.txt -n 2 -n 40").stdout) == ["2 1", "40 20"]
+    empty = run_command("bench -", input: "block A 3")
+    expect empty.exit_code == 2
+      and empty.stderr == "headway: the timetable has no trains to scale\n"
+  })
+}

@@ -1,4 +1,4 @@
-import ./samples { expected_conflicts }
+import ./samples { daily_block, expected_conflicts }
 
 type Few = Int where 1 <= it <= 200
 
@@ -20,4 +20,37 @@ test "a generated timetable has conflicts, exact gaps and trains that run over m
   expect generated(600, 1).blocks.any(each_block => {
     each_block.passages.any(run => run.enter / minutes_per_day < run.leave / minutes_per_day)
   })
+}
+
+fn two_trains_at_midnight() -> Timetable {
+  Timetable { trains: ["early", "late"], blocks: [daily_block(3, [(0, 1, 5), (1, 1430, 1439)])] }
+}
+
+test "a repeated timetable runs on the following days, and stops at the size that was asked for" {
+  made = repeated(two_trains_at_midnight(), 3)
+  expect made.trains == ["early", "late", "early"]
+  expect made.blocks[0] == Block {
+    name: "A",
+    headway: 3,
+    period: 2880,
+    passages: [
+      Passage { train: 0, enter: 1, leave: 5 },
+      Passage { train: 1, enter: 1430, leave: 1439 },
+      Passage { train: 2, enter: 1441, leave: 1445 },
+    ],
+  }
+}
+
+test "each run of a repeated timetable has the original's conflicts" {
+  original = generated(40, 3)
+  runs = each(1, 2, 5)
+  for at, block in repeated(original, 40 * runs).blocks {
+    expect expected_conflicts(block).size == runs * expected_conflicts(original.blocks[at]).size
+  }
+}
+
+test "a timetable that's empty, or would run for too long, can't be repeated" {
+  expect repeated(Timetable { trains: [], blocks: [] }, 10) fails :no_trains
+  long = Block { ..daily_block(3, []), period: 600_000_000 }
+  expect repeated(Timetable { trains: ["only"], blocks: [long] }, 2) fails :too_long
 }
