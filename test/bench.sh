@@ -1,10 +1,10 @@
 #!/bin/sh
-# Runs the built program's benchmark at its usual sizes, with a real clock.
+# Runs the built program's benchmark with a real clock. slow/bench.sh runs it at its usual sizes.
 set -eu
 
-"$PROGRAM" bench > out
+"$PROGRAM" bench -n 30 -n 5000 > out
 cat out
-test "$(awk 'NR > 1 { printf "%s ", $1 }' out)" = '30 100 300 1,000 3,000 10,000 30,000 '
+test "$(awk 'NR > 1 { printf "%s ", $1 }' out)" = '30 5,000 '
 
-# The sweep is hundreds of times as fast at the largest size, so a busy machine won't fail this.
+# The sweep is about 150 times as fast at this size, so a busy machine won't fail this.
 awk 'END { exit !($NF + 0 > 20) }' out
