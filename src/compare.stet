@@ -10,6 +10,9 @@ pub data Agreed { conflicts: List<Conflict>, pairwise_ns: Int, sweep_ns: Int }
 pub data Disagreement { block: Text }
 
 pub fn find_twice(block: Block) -> Agreed fails Disagreement {
+  claim if succeeds { result.conflicts == pairwise.find(block) }
+  claim if succeeds { result.conflicts == sweep.find(block) }
+
   start = FineClock.nanos()
   by_pairs = pairwise.find(block)
   middle = FineClock.nanos()
