@@ -3,7 +3,7 @@
 //
 // It shares no logic with the pairwise finder, so that their agreement means something.
 import ./pairwise
-import ./timetable { Block, Conflict }
+import ./timetable { Block, Conflict, Passage }
 
 // A passage in 12 bytes. The next train may enter at `clear_at`, or later.
 data Entry { enter: u32, clear_at: u32, position: u32 }
@@ -57,21 +57,30 @@ fn sorted_entries(block: Block) -> List<Entry> {
 // A train that passes through a block more than once can meet itself there, or meet another train
 // twice. Few trains do, so only their pairs go through the set.
 fn drop_repeats(block: Block, edit conflicts: List<Conflict>) {
-  var comes_back = List.filled(block.passages.size, false)
-  for at in 1..block.passages.size {
-    if block.passages[at - 1].train == block.passages[at].train {
-      comes_back[at - 1] = true
-      comes_back[at] = true
-    }
-  }
-
-  if not comes_back.has(true) { return }
+  if not has_returning_train(block.passages) { return }
 
   var seen = Set<(u32, u32)>()
   conflicts.retain(conflict => {
-    if not comes_back[conflict.leader] and not comes_back[conflict.follower] { return true }
+    may_repeat =
+      comes_back(block.passages, conflict.leader) or comes_back(block.passages, conflict.follower)
+    if not may_repeat { return true }
+
     a = block.passages[conflict.leader].train
     b = block.passages[conflict.follower].train
     a != b and seen.add((min(a, b), max(a, b)))
   })
+}
+
+fn has_returning_train(passages: [Passage]) -> Bool {
+  for at in 1..passages.size {
+    if passages[at - 1].train == passages[at].train { return true }
+  }
+
+  false
+}
+
+// Whether this passage's train has another in the block, which would be next to it.
+fn comes_back(passages: [Passage], at: Int) -> Bool {
+  train = passages[at].train
+  passages.get(at - 1)?.train == train or passages.get(at + 1)?.train == train
 }

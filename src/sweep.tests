@@ -1,6 +1,6 @@
 import random
 import ./samples { Run, Short, daily_block, expected_conflicts, short_block }
-import ./timetable { Passage, max_minutes }
+import ./timetable { max_minutes }
 
 test "the sweep matches the model" (headway: Short, runs: List<Run>) {
   block = short_block(headway, runs)
