@@ -74,9 +74,7 @@ fn check(loaded: Timetable) -> Int {
     }
   })
 
-  found = "{count.with_noun("conflict", "conflicts")} among {loaded.trains.size.with_noun("train", "trains")}"
-  took = "pairwise {report.duration(F64(pairwise_ns))}, sweep {report.duration(F64(sweep_ns))}"
-  io.print_error("{found}. Both methods agree: {took}.")
+  io.print_error(report.summary(count, loaded.trains.size, pairwise_ns, sweep_ns))
   count
 }
 

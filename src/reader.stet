@@ -136,6 +136,8 @@ fn Draft.finish(take self) -> Timetable {
   period = @period
   blocks = @blocks.map((name, block) => {
     passages = block.passages.map(passage => passage.within(period))
+
+    // allow(slow-guard): it's one pass over the block, before any timing.
     Block { name, headway: block.headway, period, passages }
   })
 

@@ -13,6 +13,16 @@ pub fn conflict_line(trains: [Text], block: Block, conflict: Conflict) -> Text {
   "{block.name}: {leaves}, {enters}, gap {gap} min{note}, headway {block.headway} min\n"
 }
 
+pub fn summary(conflict_count: Int, train_count: Int, pairwise_ns: Int, sweep_ns: Int) -> Text {
+  conflicts = conflict_count.with_noun("conflict", "conflicts")
+  trains = train_count.with_noun("train", "trains")
+  took = "pairwise {duration(F64(pairwise_ns))}, sweep {duration(F64(sweep_ns))}"
+  "{conflicts} among {trains}. Both methods agree: {took}."
+}
+
+expect summary(1, 2, 3000, 4000)
+  == "1 conflict among 2 trains. Both methods agree: pairwise 3.0 us, sweep 4.0 us."
+
 pub fn bench_heading() -> Text {
   columns(["trains", "conflicts", "pairwise", "sweep", "speedup"])
 }
@@ -34,7 +44,7 @@ expect bench_row(3000, Measured { conflict_count: 1200, pairwise_ns: 5e7, sweep_
 // The widths are fixed, since a row is printed before the next is known.
 fn columns(cells: [Text]) -> Text { cells.map(cell => cell.pad_start(11)).join("  ") }
 
-pub fn duration(nanoseconds: F64) -> Text {
+fn duration(nanoseconds: F64) -> Text {
   if nanoseconds < 1e6 { return "{(nanoseconds / 1e3).to_fixed(1)} us" }
   if nanoseconds < 1e9 { return "{(nanoseconds / 1e6).to_fixed(2)} ms" }
   "{(nanoseconds / 1e9).to_fixed(2)} s"

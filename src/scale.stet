@@ -36,6 +36,7 @@ pub fn generated(train_count: TrainCount, seed: u64) -> Timetable {
   Timetable {
     trains: List.filled_by(train_count, train => "T{train + 1}"),
     blocks: List.filled_by(headways.size, at => {
+      // allow(slow-guard): it's one pass over the block, before any timing.
       Block { name: "B{at + 1}", headway: headways[at], period, passages: passages[at] }
     }),
   }
@@ -73,5 +74,6 @@ fn repeated_block(block: Block, run_size: Size, train_count: TrainCount) -> Bloc
     }
   }
 
+  // allow(slow-guard): it's one pass over the block, before any timing.
   Block { name: block.name, headway: block.headway, period, passages }
 }
