@@ -46,6 +46,7 @@ fn all_conflicts(block: Block) -> List<Conflict> {
 
   var conflicts = List<Conflict>()
   for a in 0..u32(block.passages.size) {
+    // Every conflict among the passages before `a` has been found.
     invariant every x: u32, y: u32 {
       if x < a and y < a and is_real(block, x, y) {
         conflicts.has(Conflict { leader: x, follower: y })
@@ -96,7 +97,10 @@ fn first_of_each_pair(block: Block, conflicts: [Conflict]) -> List<Conflict> {
       any first in firsts { pair_of_trains(block, first) == pair }
     }
 
+    // No pair has been lost so far.
     invariant every done in conflicts[..at] { seen.has(pair_of_trains(block, done)) }
+
+    // None has been listed twice.
     invariant has_no_repeats(block, firsts)
 
     if seen.add(pair_of_trains(block, conflict)) { firsts.push(conflict) }
