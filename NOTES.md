@@ -12,3 +12,14 @@
 4. The sweep and the pairwise finder list the same pairs in the same order, and no pair or timing is shown unless they do.
 5. Midnight neither hides a conflict nor makes one up.
 6. A train that leaves a block before entering it is rejected, with its line number.
+
+## Other rules
+- Any two trains in a block can conflict, not only neighbours, and trains that overlap conflict even if the headway is 0.
+- Of two trains that enter a block in the same minute, the earlier is the one that leaves first, and then the one that's first in the file.
+- A train may pass through a block more than once, and never conflicts with itself or its own next run. Two trains that conflict several times in a block are listed at the first of them.
+- A train may enter a block before it has left the previous one, but not before it entered that one.
+- A time from 24:00 on is never carried. It's the way to write a stay or a wait of 12 hours or more that crosses midnight.
+- A train's first time is on its own day, so one that starts after that day's midnight is written as `24:10`, or under the next `day`.
+- Names are single words, and case matters. A block is declared once, above its first use, and can't be named `block`, `day` or `train`. A train's name is used once on each day.
+- Only a file's first mistake is reported.
+- Times and headways go up to 1,000,000,000 minutes, and `bench` up to 10,000,000 trains, so that the sweep's times fit in 32 bits.
