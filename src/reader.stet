@@ -123,7 +123,7 @@ fn Draft.add_passage(edit self, block_name: Str, enter_text: Str, leave_text: St
   if enter < previous.enter { fail :out_of_sequence }
 
   end = Minutes.of(@day_start + leave) else fail :too_late
-  block.passages.push(Passage { train: previous.train, enter: @day_start + enter, leave: end })
+  block.passages.push(Passage(previous.train, @day_start + enter, end))
   @journey = Journey { train: previous.train, enter, leave }
 }
 

@@ -3,7 +3,7 @@ import ./timetable { Block, Conflict, Minutes, Passage, minutes_per_day }
 
 // A block of a daily timetable, from each passage's train, entry time and leaving time.
 pub fn daily_block(headway: Minutes, runs: [(u32, Minutes, Minutes)]) -> Block {
-  passages = runs.map(((train, enter, leave)) => Passage { train, enter, leave })
+  passages = runs.map(((train, enter, leave)) => Passage(train, enter, leave))
   Block { name: "A", headway, period: minutes_per_day, passages }
 }
 
@@ -19,7 +19,7 @@ pub fn short_block(headway: Short, runs: [Run]) -> Block {
   var passages = List<Passage>(), train = u32(0)
   for run in runs {
     if run.is_new_train { train += 1 }
-    passages.push(Passage { train, enter: run.enter, leave: run.enter + run.stay })
+    passages.push(Passage(train, run.enter, run.enter + run.stay))
   }
 
   Block { name: "A", headway, period: short_period, passages }

@@ -28,7 +28,7 @@ pub fn generated(train_count: TrainCount, seed: u64) -> Timetable {
     var enter = start
     for block in rng.below(2)..headways.size - rng.below(2) {
       leave = enter + rng.between(1, longest_stay)
-      passages[block].push(Passage { train: u32(train), enter, leave }.within(period))
+      passages[block].push(Passage(u32(train), enter, leave).within(period))
       enter = leave
     }
   }
@@ -70,7 +70,7 @@ fn repeated_block(block: Block, run_size: Size, train_count: TrainCount) -> Bloc
       train = run * run_size + passage.train
       if train >= train_count { break }
       leave = Minutes.of(passage.leave + shift) else fail :too_long
-      passages.push(Passage { train: u32(train), enter: passage.enter + shift, leave })
+      passages.push(Passage(u32(train), passage.enter + shift, leave))
     }
   }
 

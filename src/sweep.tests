@@ -10,7 +10,7 @@ test "the sweep matches the model" (headway: Short, runs: List<Run>) {
 test "the sweep matches the model on every block of three passages, in a period of three minutes" {
   var times = List<Passage>()
   for enter in 0..3 {
-    for stay in 0..=4 { times.push(Passage { train: 0, enter, leave: enter + stay }) }
+    for stay in 0..=4 { times.push(Passage(0, enter, enter + stay)) }
   }
 
   headway = each(0, 1, 2)

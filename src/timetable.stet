@@ -8,15 +8,26 @@ pub const max_minutes = 1_000_000_000
 
 pub type Minutes = Int where 0 <= it <= max_minutes
 
+// `Minutes` in four bytes, since a network has millions of passages.
+pub type Time = u32 where it <= max_minutes
+
 // How long a timetable runs before it repeats.
 pub type Period = Int where 1 <= it <= max_minutes
 
 // One train's run through one block. `train` is a position in the timetable's list of trains.
-pub data Passage { train: u32, enter: Minutes, leave: Minutes } where enter <= leave
+pub data Passage { train: u32, enter: Time, leave: Time } where enter <= leave
+
+pub fn Passage.new(train: u32, enter: Minutes, leave: Minutes) -> Passage {
+  require enter <= leave
+
+  Passage { train, enter: u32(enter), leave: u32(leave) }
+}
 
 // A passage that begins after the last day is among the first day's trains of the next run.
 pub fn Passage.within(self, period: Period) -> Passage {
-  enter = @enter % period
+  if @enter < period { return self }
+
+  enter = @enter % u32(period)
   Passage { train: @train, enter, leave: enter + (@leave - @enter) }
 }
 
@@ -49,7 +60,7 @@ pub fn Block.is_earlier(self, first: u32, second: u32) -> Bool {
 pub fn Block.next_entry(self, leader: u32, follower: u32) -> Int {
   require leader < @passages.size, follower < @passages.size
 
-  @passages[follower].enter + if @is_earlier(leader, follower) { 0 } else { @period }
+  Int(@passages[follower].enter) + if @is_earlier(leader, follower) { 0 } else { @period }
 }
 
 // The minutes from the leader leaving to the follower entering. It's negative only if both are in
