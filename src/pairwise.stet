@@ -1,71 +1,186 @@
-// The original finder, which compares every pair of passages through a block.
+// The original finder, which compares every pair of passages through a block. It compares hundreds
+// of pairs at a step, by times that are rounded outwards to 16 bits, and then puts the few pairs
+// that may be too close to the exact rule. It doesn't sort the passages, and skips no pair.
+import masks
+import sorted/numbers
+import ./plain_pairwise
 import ./timetable { Block, Conflict }
 
 // Lists each conflicting pair of trains once, in the order of their leaders and then of their
 // followers. A pair that conflicts several times is listed where it does so first.
 pub fn find(block: Block) -> List<Conflict> {
-  // Every pair that's listed breaks the headway.
-  claim every listed in result { is_real(block, listed.leader, listed.follower) }
-
-  // Every pair of trains that breaks the headway is listed.
-  claim every a: u32, b: u32 {
-    if is_real(block, a, b) {
-      any listed in result {
-        pair_of_trains(block, listed) == pair_of_trains(block, Conflict { leader: a, follower: b })
-      }
-    }
-  }
-
-  // No pair of trains is listed twice.
-  claim has_no_repeats(block, result)
+  tested claim same as plain_pairwise.find
 
   var conflicts = all_conflicts(block)
-  conflicts.sort_with((a, b) => is_listed_before(block, a, b))
-  first_of_each_pair(block, conflicts)
+  if conflicts.size < 2 { return conflicts }
+
+  conflicts = in_order(block, conflicts)
+  if can_repeat(block) { keep_first_of_each_pair(block, edit conflicts) }
+  conflicts
 }
 
-spec fn is_real(block: Block, leader: u32, follower: u32) -> Bool {
-  leader < block.passages.size
-    and follower < block.passages.size
-    and block.is_conflict(leader, follower)
-}
+// A step compares each passage of a group with each of a row.
+const group_size = 16
+const row_size = 32
 
-spec fn has_no_repeats(block: Block, conflicts: [Conflict]) -> Bool {
-  every i in 0..conflicts.size {
-    every j in 0..i {
-      pair_of_trains(block, conflicts[i]) != pair_of_trains(block, conflicts[j])
-    }
+// The period is drawn as a dial of 65,536 ticks, so that 16-bit arithmetic wraps where it does. A
+// passage is an arc, which covers its entry and every minute in which another would conflict with
+// it. So two passages can only conflict if their arcs touch.
+type Dial { starts: [u16], ends: [u16], lengths: [u16] }
+
+inline fn draw_arcs(block: Block, edit starts: [u16], edit ends: [u16], edit lengths: [u16]) {
+  require starts.size >= block.passages.size
+  require ends.size == starts.size, lengths.size == starts.size
+
+  // Angles are in 32 bits. A minute's is rounded down, so a period's falls short of a full turn.
+  period = u32(block.period)
+  headway = u32(block.headway)
+  minute = u32.max_value() / period
+  shortfall = 0 -% minute * period
+  for at, passage in block.passages {
+    last = max(passage.leave + headway, passage.enter + 1) - 1
+    start = u16((passage.enter *% minute) >> 16)
+    end = u16((last *% minute +% if last >= period { shortfall } else { 0 }) >> 16)
+
+    // A long arc could come round to its own start, so it's drawn as the whole dial.
+    length = if last - passage.enter > period / 2 { u16.max_value() } else { end -% start }
+    starts[at] = start
+    ends[at] = start +% length
+    lengths[at] = length
   }
 }
 
-fn all_conflicts(block: Block) -> List<Conflict> {
-  claim every listed in result { is_real(block, listed.leader, listed.follower) }
-  claim every a: u32, b: u32 {
-    if is_real(block, a, b) { result.has(Conflict { leader: a, follower: b }) }
+// A bit for each passage of the row whose arc may touch one of the group's. An arc touches another
+// if that one ends no further past its start than their two lengths.
+inline fn Dial.suspects(
+  self,
+  row: Size,
+  group_ends: [[u16; row_size]; group_size],
+  longest_in_group: u16,
+  starts_with_group: Bool,
+) -> u32 {
+  require row + row_size <= @starts.size, @lengths.size == @starts.size
+
+  var starts = [u16(0); row_size], nearest = [u16.max_value(); row_size]
+  for lane in 0..row_size { starts[lane] = @starts[row + lane] }
+  for member in 0..group_size {
+    for lane in 0..row_size {
+      ignored = if starts_with_group { up_to_member[member][lane] } else { 0 }
+      nearest[lane] = min(nearest[lane], (group_ends[member][lane] -% starts[lane]) | ignored)
+    }
+  }
+
+  masks.bitmask_x32(lane => nearest[lane] <= @lengths[row + lane].saturating_add(longest_in_group))
+}
+
+// Within a group, a passage is only compared with those after it.
+const up_to_member: [[u16; row_size]; group_size] = lanes_up_to_each_member()
+
+fn lanes_up_to_each_member() -> [[u16; row_size]; group_size] {
+  var rows = [[u16(0); row_size]; group_size]
+  for member in 0..group_size { rows[member][..member + 1].fill(u16.max_value()) }
+  rows
+}
+
+// A bit for each passage of the group that's before `other`, and whose arc touches its arc.
+inline fn Dial.touching(self, group: Size, other: Size) -> u64 {
+  require group + group_size <= @ends.size, group <= other < @starts.size
+  require @ends.size == @starts.size, @lengths.size == @starts.size
+
+  start = @starts[other]
+  length = @lengths[other]
+  members = masks.bitmask_x16(member => {
+    @ends[group + member] -% start <= @lengths[group + member].saturating_add(length)
+  })
+
+  u64(members) & ((u64(1) << min(other - group, group_size)) - 1)
+}
+
+data RowSuspects { row: u32, lanes: u32 }
+
+simd fn all_conflicts(block: Block) -> List<Conflict> {
+  // The last row may run past the passages.
+  size = block.passages.size
+  padded = size + row_size
+  var ticks = List.filled(3 * padded, u16(0))
+  draw_arcs(block, edit ticks[..padded], edit ticks[padded..2 * padded], edit ticks[2 * padded..])
+  dial = Dial {
+    starts: ticks[..padded],
+    ends: ticks[padded..2 * padded],
+    lengths: ticks[2 * padded..],
   }
 
   var conflicts = List<Conflict>()
-  for a in 0..u32(block.passages.size) {
-    // Every conflict among the passages before `a` has been found.
-    invariant every x: u32, y: u32 {
-      if x < a and y < a and is_real(block, x, y) {
-        conflicts.has(Conflict { leader: x, follower: y })
-      }
+  var found = List.filled(padded / row_size, RowSuspects { row: 0, lanes: 0 })
+  for group in 0..size by group_size {
+    var ends = [[u16(0); row_size]; group_size], longest = u16(0)
+    for member in 0..group_size {
+      for lane in 0..row_size { ends[member][lane] = dial.ends[group + member] }
     }
 
-    for b in 0..a {
-      invariant every x: u32, y: u32 {
-        if (x < a and y < a or x == a and y < b or y == a and x < b) and is_real(block, x, y) {
-          conflicts.has(Conflict { leader: x, follower: y })
-        }
-      }
+    for member in 0..group_size { longest = max(longest, dial.lengths[group + member]) }
 
-      if block.is_conflict(a, b) { conflicts.push(Conflict { leader: a, follower: b }) }
-      if block.is_conflict(b, a) { conflicts.push(Conflict { leader: b, follower: a }) }
+    // Every row is stored, and only those with suspects are kept, so that this has no branch.
+    found[0] = RowSuspects { row: u32(group), lanes: dial.suspects(group, ends, longest, true) }
+    var count = Int(found[0].lanes != 0), row = group + row_size
+    while row < size {
+      lanes = dial.suspects(row, ends, longest, false)
+      found[count] = RowSuspects { row: u32(row), lanes }
+      count += Int(lanes != 0)
+      row += row_size
+    }
+
+    for suspects in found[..count] {
+      var lanes = u64(suspects.lanes)
+      while lanes != 0 {
+        other = suspects.row + masks.first_set_bit(lanes)
+        if other >= size { break }
+
+        var members = dial.touching(group, other)
+        while members != 0 {
+          judge(block, u32(group + masks.first_set_bit(members)), u32(other), edit conflicts)
+          members = masks.clear_first_set_bit(members)
+        }
+
+        lanes = masks.clear_first_set_bit(lanes)
+      }
     }
   }
 
   conflicts
+}
+
+inline fn judge(block: Block, a: u32, b: u32, edit conflicts: List<Conflict>) {
+  if block.is_conflict(a, b) { conflicts.push(Conflict { leader: a, follower: b }) }
+  if block.is_conflict(b, a) { conflicts.push(Conflict { leader: b, follower: a }) }
+}
+
+// An entry time takes 30 bits of a sort key, and a conflict's index takes the rest.
+const index_bits = 34
+
+// The leaders' entry times decide nearly all of the order, and sort quickly as plain numbers.
+fn in_order(block: Block, conflicts: [Conflict]) -> List<Conflict> {
+  // That many would fill 128 GB.
+  require conflicts.size < 1 << index_bits
+
+  var keys = List.filled_by(conflicts.size, at => {
+    (u64(block.passages[conflicts[at].leader].enter) << index_bits) | u64(at)
+  })
+
+  numbers.sort_u64s(edit keys)
+  var ordered = keys.map(key => conflicts[Int(key % (1 << index_bits))])
+  var first = 0
+  while first < keys.size {
+    var end = first + 1
+    while end < keys.size and keys[end] >> index_bits == keys[first] >> index_bits { end += 1 }
+    if end - first > 1 {
+      ordered[first..end].sort_with((a, b) => is_listed_before(block, a, b))
+    }
+
+    first = end
+  }
+
+  ordered
 }
 
 fn is_listed_before(block: Block, a: Conflict, b: Conflict) -> Bool {
@@ -77,45 +192,26 @@ fn is_listed_before(block: Block, a: Conflict, b: Conflict) -> Bool {
   block.is_earlier(a.follower, b.follower)
 }
 
-fn first_of_each_pair(block: Block, conflicts: [Conflict]) -> List<Conflict> {
-  claim every first in result { conflicts.has(first) }
-  claim every conflict in conflicts {
-    any first in result {
-      pair_of_trains(block, first) == pair_of_trains(block, conflict)
-    }
+// Two trains conflict more than once only if one of them is in the block twice, or if each leads
+// the other, which takes the two of them more than a period.
+simd fn can_repeat(block: Block) -> Bool {
+  var returns = u32(0), longest_stay = u32(0)
+  for at in 1..block.passages.size {
+    returns |= u32(block.passages[at].train == block.passages[at - 1].train)
   }
 
-  claim has_no_repeats(block, result)
-
-  var firsts = List<Conflict>(), seen = Set<(u32, u32)>()
-  for at, conflict in conflicts {
-    invariant every first in firsts {
-      conflicts.has(first) and seen.has(pair_of_trains(block, first))
-    }
-
-    invariant every pair in seen {
-      any first in firsts { pair_of_trains(block, first) == pair }
-    }
-
-    // No pair has been lost so far.
-    invariant every done in conflicts[..at] { seen.has(pair_of_trains(block, done)) }
-
-    // None has been listed twice.
-    invariant has_no_repeats(block, firsts)
-
-    if seen.add(pair_of_trains(block, conflict)) { firsts.push(conflict) }
+  for passage in block.passages {
+    longest_stay = max(longest_stay, passage.leave - passage.enter)
   }
 
-  firsts
+  returns != 0 or 2 * (longest_stay + block.headway) > block.period
 }
 
-// The same pair, whichever of the trains leads.
-fn pair_of_trains(block: Block, conflict: Conflict) -> (u32, u32) {
-  spec leading = block.passages[conflict.leader].train
-  spec following = block.passages[conflict.follower].train
-  claim result == if leading <= following { (leading, following) } else { (following, leading) }
-
-  a = block.passages[conflict.leader].train
-  b = block.passages[conflict.follower].train
-  (min(a, b), max(a, b))
+fn keep_first_of_each_pair(block: Block, edit conflicts: List<Conflict>) {
+  var seen = Set<(u32, u32)>()
+  conflicts.retain(conflict => {
+    a = block.passages[conflict.leader].train
+    b = block.passages[conflict.follower].train
+    seen.add((min(a, b), max(a, b)))
+  })
 }

@@ -1,4 +1,5 @@
-import ./samples { Run, Short, daily_block, expected_conflicts, short_block }
+import ./samples { Run, Short, any_block, daily_block, expected_conflicts, short_block }
+import ./timetable { Minutes }
 
 fn pairs(block: Block) -> List<(u32, u32)> {
   find(block).map(conflict => (conflict.leader, conflict.follower))
@@ -26,4 +27,29 @@ test "trains that meet twice in a block are listed once" {
 test "the pairwise finder matches the model" (headway: Short, runs: List<Run>) {
   block = short_block(headway, runs)
   expect find(block) == expected_conflicts(block)
+}
+
+type Several = Int where 0 <= it <= 100
+
+test "the plain finder matches the model" (headway: Short, runs: List<Run>) {
+  block = short_block(headway, runs)
+  expect plain_pairwise.find(block) == expected_conflicts(block)
+}
+
+test "rounding the times loses no pair, on any scale" (size: Several) {
+  block = any_block(size)
+  expect find(block) == plain_pairwise.find(block)
+}
+
+test "a lone conflict is found wherever its passages are among the groups and rows" {
+  size = 2 * row_size + 3
+  quiet: List<(u32, Minutes, Minutes)> = List.filled_by(size, at => (u32(at), 20 * at, 20 * at + 2))
+  follower = each(0, 1, 15, 16, 17, 31, 32, 47, 48, 63, 64, 66)
+  for leader in 0..size {
+    if leader == follower { continue }
+
+    var runs = copy quiet
+    runs[follower] = (u32(follower), 20 * leader + 4, 20 * leader + 6)
+    expect pairs(daily_block(3, runs)) == [(u32(leader), u32(follower))]
+  }
 }

@@ -1,0 +1,122 @@
+// The pairwise finder at its plainest, and proved. The program doesn't run it. It says what
+// src/pairwise.stet has to return, and the tests compare the two.
+import ./timetable { Block, Conflict }
+
+// Lists each conflicting pair of trains once, in the order of their leaders and then of their
+// followers. A pair that conflicts several times is listed where it does so first.
+pub fn find(block: Block) -> List<Conflict> {
+  // Every pair that's listed breaks the headway.
+  claim every listed in result { is_real(block, listed.leader, listed.follower) }
+
+  // Every pair of trains that breaks the headway is listed.
+  claim every a: u32, b: u32 {
+    if is_real(block, a, b) {
+      any listed in result {
+        pair_of_trains(block, listed) == pair_of_trains(block, Conflict { leader: a, follower: b })
+      }
+    }
+  }
+
+  // No pair of trains is listed twice.
+  claim has_no_repeats(block, result)
+
+  var conflicts = all_conflicts(block)
+  conflicts.sort_with((a, b) => is_listed_before(block, a, b))
+  first_of_each_pair(block, conflicts)
+}
+
+spec fn is_real(block: Block, leader: u32, follower: u32) -> Bool {
+  leader < block.passages.size
+    and follower < block.passages.size
+    and block.is_conflict(leader, follower)
+}
+
+spec fn has_no_repeats(block: Block, conflicts: [Conflict]) -> Bool {
+  every i in 0..conflicts.size {
+    every j in 0..i {
+      pair_of_trains(block, conflicts[i]) != pair_of_trains(block, conflicts[j])
+    }
+  }
+}
+
+fn all_conflicts(block: Block) -> List<Conflict> {
+  claim every listed in result { is_real(block, listed.leader, listed.follower) }
+  claim every a: u32, b: u32 {
+    if is_real(block, a, b) { result.has(Conflict { leader: a, follower: b }) }
+  }
+
+  var conflicts = List<Conflict>()
+  for a in 0..u32(block.passages.size) {
+    // Every conflict among the passages before `a` has been found.
+    invariant every x: u32, y: u32 {
+      if x < a and y < a and is_real(block, x, y) {
+        conflicts.has(Conflict { leader: x, follower: y })
+      }
+    }
+
+    for b in 0..a {
+      invariant every x: u32, y: u32 {
+        if (x < a and y < a or x == a and y < b or y == a and x < b) and is_real(block, x, y) {
+          conflicts.has(Conflict { leader: x, follower: y })
+        }
+      }
+
+      if block.is_conflict(a, b) { conflicts.push(Conflict { leader: a, follower: b }) }
+      if block.is_conflict(b, a) { conflicts.push(Conflict { leader: b, follower: a }) }
+    }
+  }
+
+  conflicts
+}
+
+fn is_listed_before(block: Block, a: Conflict, b: Conflict) -> Bool {
+  if a.leader != b.leader { return block.is_earlier(a.leader, b.leader) }
+
+  a_enters = block.next_entry(a.leader, a.follower)
+  b_enters = block.next_entry(b.leader, b.follower)
+  if a_enters != b_enters { return a_enters < b_enters }
+  block.is_earlier(a.follower, b.follower)
+}
+
+fn first_of_each_pair(block: Block, conflicts: [Conflict]) -> List<Conflict> {
+  claim every first in result { conflicts.has(first) }
+  claim every conflict in conflicts {
+    any first in result {
+      pair_of_trains(block, first) == pair_of_trains(block, conflict)
+    }
+  }
+
+  claim has_no_repeats(block, result)
+
+  var firsts = List<Conflict>(), seen = Set<(u32, u32)>()
+  for at, conflict in conflicts {
+    invariant every first in firsts {
+      conflicts.has(first) and seen.has(pair_of_trains(block, first))
+    }
+
+    invariant every pair in seen {
+      any first in firsts { pair_of_trains(block, first) == pair }
+    }
+
+    // No pair has been lost so far.
+    invariant every done in conflicts[..at] { seen.has(pair_of_trains(block, done)) }
+
+    // None has been listed twice.
+    invariant has_no_repeats(block, firsts)
+
+    if seen.add(pair_of_trains(block, conflict)) { firsts.push(conflict) }
+  }
+
+  firsts
+}
+
+// The same pair, whichever of the trains leads.
+fn pair_of_trains(block: Block, conflict: Conflict) -> (u32, u32) {
+  spec leading = block.passages[conflict.leader].train
+  spec following = block.passages[conflict.follower].train
+  claim result == if leading <= following { (leading, following) } else { (following, leading) }
+
+  a = block.passages[conflict.leader].train
+  b = block.passages[conflict.follower].train
+  (min(a, b), max(a, b))
+}
