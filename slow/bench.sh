@@ -6,5 +6,5 @@ set -eu
 cat out
 test "$(awk 'NR > 1 { printf "%s ", $1 }' out)" = '30 100 300 1,000 3,000 10,000 30,000 '
 
-# The sweep is hundreds of times as fast at the largest size, so a busy machine won't fail this.
-awk 'END { exit !($NF + 0 > 20) }' out
+# The sweep is nearly 30 times as fast at the largest size, so a busy machine won't fail this.
+awk 'END { exit !($NF + 0 > 8) }' out

@@ -2,63 +2,84 @@
 // are then the ones right behind it, so the work is one sort and one step for each conflict.
 //
 // It shares no logic with the pairwise finder, so that their agreement means something.
-import ./pairwise
+import masks
+import ./entry_order { Entries, enter_of, stride }
+import ./plain_pairwise
 import ./timetable { Block, Conflict, Passage }
 
-// A passage in 12 bytes. The next train may enter at `clear_at`, or later.
-data Entry { enter: u32, clear_at: u32, position: u32 }
-
 pub fn find(block: Block) -> List<Conflict> {
-  tested claim result == pairwise.find(block)
+  tested claim same as plain_pairwise.find
 
-  entries = sorted_entries(block)
-  var conflicts = List<Conflict>()
-  for rank, leader in entries {
-    for follower in entries[rank + 1..] {
-      if follower.enter >= leader.clear_at { break }
-      conflicts.push(Conflict { leader: leader.position, follower: follower.position })
-    }
+  if block.passages.size < 2 { return [] }
 
-    // Past the end of the period, the earlier passages come round again.
-    for follower in entries[..rank] {
-      if follower.enter + block.period >= leader.clear_at { break }
-      is_listed = leader.enter < follower.clear_at
-      if not is_listed {
-        conflicts.push(Conflict { leader: leader.position, follower: follower.position })
-      }
-    }
-  }
-
-  drop_repeats(block, edit conflicts)
+  entries = entry_order.sort(block.passages)
+  var conflicts = sweep(block, entries)
+  if entries.has_returning_train { drop_repeats(block, edit conflicts) }
   conflicts
 }
 
-// Sorts by entry time and then by leaving time. The sort is stable, so positions break ties.
-fn sorted_entries(block: Block) -> List<Entry> {
-  var entries = List<Entry>(), longest_hold = u32(0)
-  entries.reserve(block.passages.size)
-  for position, passage in block.passages {
-    entry = Entry {
-      enter: u32(passage.enter),
-      clear_at: u32(passage.leave + block.headway),
-      position: u32(position),
+simd fn sweep(block: Block, entries: Entries) -> List<Conflict> {
+  require entries.keys.size == block.passages.size + stride
+
+  keys = entries.keys[..]
+  layout = entries.layout
+  size = block.passages.size
+
+  // Without their stays, any of the passages may be a leader.
+  margin = u64(block.headway) + if layout.has_stays { 0 } else { u64(block.period) + 1 }
+  var conflicts = List<Conflict>(), first: Size = 0
+  conflicts.reserve(size / 4)
+  while first < size {
+    // Most passages are clear before the next one enters, and before the period ends.
+    var leaders = u64(masks.bitmask_x32(lane => {
+      clear_at = layout.leave_of(keys[first + lane]) + margin
+      clear_at > min(enter_of(keys[first + lane + 1]), u64(block.period))
+    }))
+
+    while leaders != 0 {
+      rank = first + masks.first_set_bit(leaders)
+      if rank >= size { break }
+
+      leader = layout.position_of(keys[rank])
+      leave = if layout.has_stays {
+        layout.leave_of(keys[rank])
+      } else {
+        block.passages[leader].leave
+      }
+
+      clear_at = leave + u64(block.headway)
+      for key in keys[rank + 1..size] {
+        if enter_of(key) >= clear_at { break }
+        conflicts.push(Conflict { leader, follower: layout.position_of(key) })
+      }
+
+      if clear_at > u64(block.period) { come_round(block, entries, rank, edit conflicts) }
+      leaders = masks.clear_first_set_bit(leaders)
     }
 
-    longest_hold = max(longest_hold, entry.clear_at - entry.enter)
-    entries.push(entry)
+    first += stride
   }
 
-  // The narrower the key, the fewer passes the radix sort makes.
-  scale = Int(longest_hold) + 1
-  entries.sort_by_int(entry => entry.enter * scale + (entry.clear_at - entry.enter))
-  entries
+  conflicts
+}
+
+// Past the end of the period, the earlier passages come round again.
+fn come_round(block: Block, entries: Entries, rank: Size, edit conflicts: List<Conflict>) {
+  leader = entries.layout.position_of(entries.keys[rank])
+  leading = block.passages[leader]
+  for key in entries.keys[..rank] {
+    follower = entries.layout.position_of(key)
+    following = block.passages[follower]
+    if following.enter + block.period >= leading.leave + block.headway { break }
+
+    is_listed = leading.enter < following.leave + block.headway
+    if not is_listed { conflicts.push(Conflict { leader, follower }) }
+  }
 }
 
 // A train that passes through a block more than once can meet itself there, or meet another train
 // twice. Few trains do, so only their pairs go through the set.
 fn drop_repeats(block: Block, edit conflicts: List<Conflict>) {
-  if not has_returning_train(block.passages) { return }
-
   var seen = Set<(u32, u32)>()
   conflicts.retain(conflict => {
     may_repeat =
@@ -69,14 +90,6 @@ fn drop_repeats(block: Block, edit conflicts: List<Conflict>) {
     b = block.passages[conflict.follower].train
     a != b and seen.add((min(a, b), max(a, b)))
   })
-}
-
-fn has_returning_train(passages: [Passage]) -> Bool {
-  for at in 1..passages.size {
-    if passages[at - 1].train == passages[at].train { return true }
-  }
-
-  false
 }
 
 // Whether this passage's train has another in the block, which would be next to it.

@@ -1,5 +1,6 @@
 import random
-import ./samples { Run, Short, daily_block, expected_conflicts, short_block }
+import ./pairwise
+import ./samples { Run, Short, any_block, daily_block, expected_conflicts, short_block }
 import ./timetable { max_minutes }
 
 test "the sweep matches the model" (headway: Short, runs: List<Run>) {
@@ -26,7 +27,13 @@ test "the sweep matches the model on every block of three passages, in a period 
   }
 }
 
-// Generated lists are too short to reach the radix sort.
+type Many = Int where 0 <= it <= 160
+
+test "the sweep matches the plain finder, on any scale" (size: Many) {
+  block = any_block(size)
+  expect find(block) == plain_pairwise.find(block)
+}
+
 test "the sweep matches the pairwise finder on a busy day in no order" {
   var rng = random.new(1)
   block = daily_block(2, List.filled_by(3000, at => {
