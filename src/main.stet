@@ -3,6 +3,7 @@ import cli
 import io
 import system
 import ./compare
+import ./network { Network }
 import ./reader
 import ./report
 import ./scale
@@ -52,29 +53,30 @@ fn run(command: Command) -> u8 {
   match command {
     :check(file) => if check(load(file.path())) == 0 { 0 } else { exit_conflicts }
     :bench(file, options) => {
-      bench(if file is some(named) { load(named.path()) } else { none }, options)
+      bench(if file is some(named) { load(named.path()).unpack_all() } else { none }, options)
       0
     }
   }
 }
 
-fn load(path: Path?) -> Timetable { reader.parse(io.reader_or_stdin(path).read_all()) }
+fn load(path: Path?) -> Network { reader.parse(io.reader_or_stdin(path).read_all()) }
 
 // Prints the conflicts and returns their number. It goes a block at a time, since a crowded
 // timetable has far more conflicts than trains.
-fn check(loaded: Timetable) -> Int {
+fn check(loaded: Network) -> Int {
   var count = 0, pairwise_ns = 0, sweep_ns = 0
   io.with_stdout(add => {
-    for block in loaded.blocks {
+    for packed in loaded.blocks {
+      block = loaded.unpack(packed)
       agreed = compare.find_twice(block)
-      for conflict in agreed.conflicts { add(report.conflict_line(loaded.trains, block, conflict)) }
+      for conflict in agreed.conflicts { add(report.conflict_line(loaded, block, conflict)) }
       count += agreed.conflicts.size
       pairwise_ns += agreed.pairwise_ns
       sweep_ns += agreed.sweep_ns
     }
   })
 
-  io.print_error(report.summary(count, loaded.trains.size, pairwise_ns, sweep_ns))
+  io.print_error(report.summary(count, loaded.train_count(), pairwise_ns, sweep_ns))
   count
 }
 

@@ -6,8 +6,10 @@
 //   Junction 23:58 00:03    a passage: the block, and when the train enters and leaves it
 //
 // A word that begins with # starts a comment.
+import ./network { Lane, Names, Network, PackedBlock, Part, Section }
+import ./passage_store { PassageStore }
 import ./times
-import ./timetable { Block, Minutes, Passage, Period, Timetable, minutes_per_day }
+import ./timetable { Minutes, Period, minutes_per_day }
 
 pub table Problem     | message: Str {
   not_text            | "the line isn't printable UTF-8 text"
@@ -29,7 +31,7 @@ pub table Problem     | message: Str {
 
 pub data Rejected { line_number: Int, problem: Problem }
 
-pub fn parse(input: [u8]) -> Timetable fails Rejected {
+pub fn parse(input: [u8]) -> Network fails Rejected {
   var draft = Draft {}, line_number = 0
   for line in (input.strip_prefix("\u{feff}") else input).split('\n') {
     line_number += 1
@@ -41,15 +43,15 @@ pub fn parse(input: [u8]) -> Timetable fails Rejected {
 
 // A timetable that's being read. Its period isn't known until the last `day` line.
 type Draft {
-  trains: List<Text> = [],
+  trains: Names = Names(),
+  passages: PassageStore = PassageStore(0),
+  sections: List<Section> = [Section { first_train: 0, day_start: 0 }],
   names_by_day: Set<(Int, Text)> = Set(),
-  blocks: Map<Text, DraftBlock> = Map(),
+  blocks: Map<Text, PackedBlock> = Map(),
   day_start: Minutes = 0,
   period: Period = minutes_per_day,
   journey: Journey? = none,
 }
-
-type DraftBlock { headway: Minutes, passages: List<Passage> = [] }
 
 // The train that's being read, and its latest passage, in minutes from the start of its day.
 type Journey { train: u32, enter: Minutes = 0, leave: Minutes = 0 }
@@ -92,7 +94,11 @@ fn Draft.add_block(edit self, name: Str, headway_digits: Str) fails Problem {
 
   number = headway_digits.parse_digits(10) else fail :bad_headway
   headway = Minutes.of(number) else fail :bad_headway
-  @blocks[name] = DraftBlock { headway }
+  @blocks[name] = PackedBlock {
+    name,
+    headway,
+    lanes: [Lane { part: 0, number: @passages.add_lane() }],
+  }
 }
 
 fn Draft.start_day(edit self, digits: Str) fails Problem {
@@ -100,6 +106,7 @@ fn Draft.start_day(edit self, digits: Str) fails Problem {
   if not (1 <= day <= timetable.max_minutes / minutes_per_day) { fail :bad_day }
 
   @day_start = (day - 1) * minutes_per_day
+  @sections.push(Section { first_train: u32(@trains.count()), day_start: @day_start })
   @period = max(@period, day * minutes_per_day)
   @journey = none
 }
@@ -108,13 +115,13 @@ fn Draft.start_train(edit self, name: Str) fails Problem {
   check_printable(name)
   if not @names_by_day.add((@day_start, name)) { fail :repeated_train }
 
-  @journey = Journey { train: u32(@trains.size) }
-  @trains.push(name)
+  @journey = Journey { train: u32(@trains.count()) }
+  @trains.add(name)
 }
 
 fn Draft.add_passage(edit self, block_name: Str, enter_text: Str, leave_text: Str) fails Problem {
   previous = @journey else fail :no_train
-  edit block = @blocks.get(block_name) else fail :unknown_block
+  block = @blocks.get(block_name) else fail :unknown_block
   enter = time_after(previous.leave, enter_text)
   leave = time_after(enter, leave_text)
   if leave < enter { fail :leaves_before_entry }
@@ -122,8 +129,9 @@ fn Draft.add_passage(edit self, block_name: Str, enter_text: Str, leave_text: St
   // A train may enter before it has left the previous block, since its tail is still there.
   if enter < previous.enter { fail :out_of_sequence }
 
-  end = Minutes.of(@day_start + leave) else fail :too_late
-  block.passages.push(Passage(previous.train, @day_start + enter, end))
+  if @day_start + leave > timetable.max_minutes { fail :too_late }
+
+  @passages.add(block.lanes[0].number, previous.train, enter, leave)
   @journey = Journey { train: previous.train, enter, leave }
 }
 
@@ -132,14 +140,11 @@ fn time_after(previous: Minutes, text: Str) -> Minutes fails Problem {
   Minutes.of(times.carry(written, previous)) else fail :too_late
 }
 
-fn Draft.finish(take self) -> Timetable {
-  period = @period
-  blocks = @blocks.map((name, block) => {
-    passages = block.passages.map(passage => passage.within(period))
-
-    // allow(slow-guard): it's one pass over the block, before any timing.
-    Block { name, headway: block.headway, period, passages }
-  })
-
-  Timetable { trains: @trains, blocks }
+fn Draft.finish(take self) -> Network {
+  Network {
+    parts: [Part { first_train: 0, names: @trains, passages: @passages }],
+    sections: @sections,
+    blocks: @blocks.values(),
+    period: @period,
+  }
 }

@@ -1,13 +1,16 @@
+import ./plain_reader
+import ./texts { any_timetable }
+
 // Each block's passages, as the train and its times.
 fn passages_of(text: Str) -> List<List<(u32, Int, Int)>> {
-  parse(text).blocks.map(block => {
+  parse(text).unpack_all().blocks.map(block => {
     block.passages.map(passage => (passage.train, Int(passage.enter), Int(passage.leave)))
   })
 }
 
 test "blocks, trains and passages are read in order" {
   text = "block A 3\nblock B 0\ntrain up\n  B 6:00 6:02\n  A 6:02 6:02\ntrain down\n  A 7:00 7:05\n"
-  expect parse(text).trains == ["up", "down"]
+  expect parse(text).unpack_all().trains == ["up", "down"]
   expect parse(text).blocks.map(block => "{block.name} {block.headway}") == ["A 3", "B 0"]
   expect passages_of(text) == [[(0, 362, 362), (1, 420, 425)], [(0, 360, 362)]]
 }
@@ -37,7 +40,7 @@ test "a train may be in two blocks at once, even at midnight" {
 test "days come in any order, may reuse a train's name, and set the period" {
   text = "block A 3\nday 3\ntrain up\nA 0:01 0:02\nday 1\ntrain up\nA 0:01 0:02"
   expect passages_of(text) == [[(0, 2881, 2882), (1, 1, 2)]]
-  expect parse(text).blocks[0].period == 3 * 1440
+  expect parse(text).unpack_all().blocks[0].period == 3 * 1440
 }
 
 test "a train that leaves before entering is rejected, with its line number" {
@@ -85,4 +88,18 @@ test "damaged input is read or rejected, and never panics" (position: u16, new_b
   index = Int(position) % input.size
   if new_byte is some(byte) { input[index] = byte } else { input.truncate(index) }
   _ = parse(input) catch rejected { expect 1 <= rejected.line_number <= 6 }
+}
+
+fn expect_same_as_plain(input: [u8]) {
+  expected = plain_reader.parse(input) catch rejected {
+    expect parse(input) fails Rejected { .. }
+    _ = parse(input) catch found { expect found == rejected }
+    return
+  }
+
+  expect parse(input).unpack_all() == expected
+}
+
+test "generated timetables are read, or rejected, as the plain reader does it" (lines: u8) {
+  expect_same_as_plain(any_timetable(lines))
 }

@@ -1,13 +1,14 @@
 // The wording of what the commands print.
 import ./compare { Measured }
+import ./network { Network }
 import ./times
 import ./timetable { Block, Conflict }
 
-pub fn conflict_line(trains: [Text], block: Block, conflict: Conflict) -> Text {
+pub fn conflict_line(network: Network, block: Block, conflict: Conflict) -> Text {
   leader = block.passages[conflict.leader]
   follower = block.passages[conflict.follower]
-  leaves = "{trains[leader.train]} leaves {times.text(leader.leave, block.period)}"
-  enters = "{trains[follower.train]} enters {times.text(follower.enter, block.period)}"
+  leaves = "{network.train_name(leader.train).utf8_lossy()} leaves {times.text(leader.leave, block.period)}"
+  enters = "{network.train_name(follower.train).utf8_lossy()} enters {times.text(follower.enter, block.period)}"
   gap = block.gap(conflict.leader, conflict.follower)
   note = if gap < 0 { " (overlap)" } else { "" }
   "{block.name}: {leaves}, {enters}, gap {gap} min{note}, headway {block.headway} min\n"
