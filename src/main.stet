@@ -3,8 +3,9 @@ import cli
 import io
 import system
 import ./compare
+import ./loader { load }
 import ./network { Network }
-import ./reader
+import ./rejection
 import ./report
 import ./scale
 import ./timetable { Timetable }
@@ -34,7 +35,7 @@ fn main() -> u8 {
   run(command) catch e {
     match e {
       io.Error(error) => complain(exit_bad_input, "{error}")
-      reader.Rejected(rejected) => {
+      rejection.Rejected(rejected) => {
         complain(exit_bad_input, "line {rejected.line_number}: {rejected.problem.message}")
       }
       scale.CantRepeat(reason) => complain(exit_bad_input, reason.message)
@@ -58,8 +59,6 @@ fn run(command: Command) -> u8 {
     }
   }
 }
-
-fn load(path: Path?) -> Network { reader.parse(io.reader_or_stdin(path).read_all()) }
 
 // Prints the conflicts and returns their number. It goes a block at a time, since a crowded
 // timetable has far more conflicts than trains.

@@ -1,5 +1,5 @@
 // The reader at its plainest, which the tests compare the real one with.
-import ./reader { Problem, Rejected }
+import ./rejection { Problem, Rejected }
 import ./times
 import ./timetable { Block, Minutes, Passage, Period, Timetable, minutes_per_day }
 

@@ -1,150 +1,137 @@
-// Reads a timetable from text, which has four kinds of line:
-//
-//   block Junction 3        a block and its headway in minutes, before any train uses it
-//   day 2                   the trains below start on this day. At first it's day 1
-//   train 1A01              a train, whose passages follow in order
-//   Junction 23:58 00:03    a passage: the block, and when the train enters and leaves it
-//
-// A word that begins with # starts a comment.
-import ./network { Lane, Names, Network, PackedBlock, Part, Section }
-import ./passage_store { PassageStore }
-import ./times
-import ./timetable { Minutes, Period, minutes_per_day }
+// Joins the pieces of a timetable, and makes the checks that a piece can't make alone. The result,
+// or the mistake that's reported, is the same wherever the text was cut.
+import sorted/numbers
+import ./network { Lane, Network, PackedBlock, Part, Section }
+import ./piece { Piece, Subject }
+import ./rejection { Problem, Rejected }
+import ./timetable { max_minutes, minutes_per_day }
 
-pub table Problem     | message: Str {
-  not_text            | "the line isn't printable UTF-8 text"
-  bad_block           | "expected `block NAME HEADWAY`"
-  bad_headway         | "a headway is a whole number of minutes, from 0 to 1,000,000,000"
-  reserved_name       | "a block can't be named `block`, `day` or `train`"
-  repeated_block      | "this block already has a headway"
-  bad_day             | "expected `day NUMBER`, from 1 to 694,444"
-  bad_train           | "expected `train NAME`"
-  repeated_train      | "a train with this name already starts on this day"
-  bad_passage         | "expected `BLOCK ENTER LEAVE`, or a `block`, `day` or `train` line"
-  no_train            | "expected a `train` line above this one"
-  unknown_block       | "no `block` line above gives this block a headway"
-  bad_time            | "expected times such as 06:05 or 24:03"
-  too_late            | "the time is more than 1,000,000,000 minutes into the timetable"
-  leaves_before_entry | "the train leaves this block before entering it"
-  out_of_sequence     | "the train enters this block before the one on its previous line"
-}
+// What the search for a repeated train needs of each part.
+type TrainIndex { name_hashes: List<u32>, train_lines: List<u8>, lines_before: Int }
 
-pub data Rejected { line_number: Int, problem: Problem }
-
-pub fn parse(input: [u8]) -> Network fails Rejected {
-  var draft = Draft {}, line_number = 0
-  for line in (input.strip_prefix("\u{feff}") else input).split('\n') {
-    line_number += 1
-    draft.add_line(line) catch problem { fail Rejected { line_number, problem } }
-  }
-
-  draft.finish()
-}
-
-// A timetable that's being read. Its period isn't known until the last `day` line.
 type Draft {
-  trains: Names = Names(),
-  passages: PassageStore = PassageStore(0),
-  sections: List<Section> = [Section { first_train: 0, day_start: 0 }],
-  names_by_day: Set<(Int, Text)> = Set(),
-  blocks: Map<Text, PackedBlock> = Map(),
-  day_start: Minutes = 0,
-  period: Period = minutes_per_day,
-  journey: Journey? = none,
+  network: Network,
+  block_positions: Map<List<u8>, Size> = Map(),
+  indexes: List<TrainIndex> = [],
+  line_count: Int = 0,
 }
 
-// The train that's being read, and its latest passage, in minutes from the start of its day.
-type Journey { train: u32, enter: Minutes = 0, leave: Minutes = 0 }
+pub fn join(take pieces: List<Piece>) -> Network fails Rejected {
+  require not pieces.is_empty()
 
-fn Draft.add_line(edit self, line: [u8]) fails Problem {
-  text = line.utf8() else fail :not_text
-  words = words_before_comment(text)
-  match words {
-    [] => {}
-    ["block", name, headway] => @add_block(name, headway)
-    ["block", ..] => fail :bad_block
-    ["day", number] => @start_day(number)
-    ["day", ..] => fail :bad_day
-    ["train", name] => @start_train(name)
-    ["train", ..] => fail :bad_train
-    [block, enter, leave] => @add_passage(block, enter, leave)
-    else => fail :bad_passage
+  sections: List<Section> = [Section { first_train: 0, day_start: 0 }]
+  var draft = Draft {
+    network: Network { parts: [], sections, blocks: [], period: minutes_per_day },
+  }
+
+  for next in take pieces {
+    draft.add(next) catch rejected {
+      draft.check_names_above(rejected.line_number)
+      fail rejected
+    }
+  }
+
+  draft.check_names_above(draft.line_count + 1)
+  take draft.network
+}
+
+fn Draft.add(edit self, take next: Piece) fails Rejected {
+  first_train = u32(@network.train_count())
+  lines_before = @line_count
+  @line_count += next.line_count
+  @network.parts.push(Part { first_train, names: take next.names, passages: take next.passages })
+  @indexes.push(TrainIndex {
+    name_hashes: take next.name_hashes,
+    train_lines: take next.train_lines,
+    lines_before,
+  })
+
+  for note in next.notes {
+    @settle(note.about, first_train) catch problem {
+      fail Rejected { line_number: lines_before + note.line_number, problem }
+    }
   }
 }
 
-fn words_before_comment(line: Str) -> List<Str> {
-  var words = List<Str>()
-  for word in line.words() {
-    if word.starts_with("#") { break }
-    words.push(word)
-  }
+fn Draft.settle(edit self, subject: Subject, first_train: u32) fails Problem {
+  match subject {
+    :declares(name, valid_headway) => {
+      if @block_positions.has(name.bytes) { fail :repeated_block }
 
-  words
-}
-
-// Names end up in the report, where a control character could hide a line.
-fn check_printable(name: Str) fails Problem {
-  if name.chars.any(char => char.is_unsafe_to_print()) { fail :not_text }
-}
-
-fn Draft.add_block(edit self, name: Str, headway_digits: Str) fails Problem {
-  check_printable(name)
-  if name is "block" | "day" | "train" { fail :reserved_name }
-  if @blocks.has(name) { fail :repeated_block }
-
-  number = headway_digits.parse_digits(10) else fail :bad_headway
-  headway = Minutes.of(number) else fail :bad_headway
-  @blocks[name] = PackedBlock {
-    name,
-    headway,
-    lanes: [Lane { part: 0, number: @passages.add_lane() }],
+      headway = valid_headway else fail :bad_headway
+      @block_positions[name.bytes] = @network.blocks.size
+      @network.blocks.push(PackedBlock { name, headway, lanes: [] })
+    }
+    :first_uses(name, number) => {
+      position = @block_positions.get(name) else fail :unknown_block
+      @network.blocks[position].lanes.push(Lane { part: @network.parts.size - 1, number })
+    }
+    :starts_day(day_start, trains_before) => {
+      @network.sections.push(Section { first_train: u32(first_train + trains_before), day_start })
+      @network.period = max(@network.period, day_start + minutes_per_day)
+    }
+    :reaches(time) => {
+      section = @network.sections.last() else panic("there's always a section")
+      if section.day_start + time > max_minutes { fail :too_late }
+    }
+    :mistake(problem) => fail problem
   }
 }
 
-fn Draft.start_day(edit self, digits: Str) fails Problem {
-  day = digits.parse_digits(10) else fail :bad_day
-  if not (1 <= day <= timetable.max_minutes / minutes_per_day) { fail :bad_day }
+// Fails at the first train whose name has already been used on its day, if it's above this line.
+fn Draft.check_names_above(self, end_line: Int) fails Rejected {
+  firsts = @runs_by_day().filter_map((_, runs) => @first_repeated(runs))
+  (part, train) = firsts.min() else return
 
-  @day_start = (day - 1) * minutes_per_day
-  @sections.push(Section { first_train: u32(@trains.count()), day_start: @day_start })
-  @period = max(@period, day * minutes_per_day)
-  @journey = none
+  index = @indexes[part]
+  line_number = index.lines_before + piece.line_of_train(index.train_lines, train)
+  if line_number < end_line { fail Rejected { line_number, problem: :repeated_train } }
 }
 
-fn Draft.start_train(edit self, name: Str) fails Problem {
-  check_printable(name)
-  if not @names_by_day.add((@day_start, name)) { fail :repeated_train }
+// Consecutive trains of one part that start on the same day.
+type Run { part: Size, first: Size, end: Size }
 
-  @journey = Journey { train: u32(@trains.count()) }
-  @trains.add(name)
-}
+fn Draft.runs_by_day(self) -> Map<Int, List<Run>> {
+  sections = @network.sections
+  var by_day = Map<Int, List<Run>>(), section = 0
+  for at, part in @network.parts {
+    var first: Size = 0
+    while first < part.names.count() {
+      end_of_section = if sections.get(section + 1) is some(next) {
+        next.first_train - part.first_train
+      } else {
+        part.names.count()
+      }
 
-fn Draft.add_passage(edit self, block_name: Str, enter_text: Str, leave_text: Str) fails Problem {
-  previous = @journey else fail :no_train
-  block = @blocks.get(block_name) else fail :unknown_block
-  enter = time_after(previous.leave, enter_text)
-  leave = time_after(enter, leave_text)
-  if leave < enter { fail :leaves_before_entry }
-
-  // A train may enter before it has left the previous block, since its tail is still there.
-  if enter < previous.enter { fail :out_of_sequence }
-
-  if @day_start + leave > timetable.max_minutes { fail :too_late }
-
-  @passages.add(block.lanes[0].number, previous.train, enter, leave)
-  @journey = Journey { train: previous.train, enter, leave }
-}
-
-fn time_after(previous: Minutes, text: Str) -> Minutes fails Problem {
-  written = times.parse(text) else fail :bad_time
-  Minutes.of(times.carry(written, previous)) else fail :too_late
-}
-
-fn Draft.finish(take self) -> Network {
-  Network {
-    parts: [Part { first_train: 0, names: @trains, passages: @passages }],
-    sections: @sections,
-    blocks: @blocks.values(),
-    period: @period,
+      end = min(end_of_section, part.names.count())
+      by_day.get_or_insert(sections[section].day_start, []).push(Run { part: at, first, end })
+      if end < part.names.count() { section += 1 }
+      first = end
+    }
   }
+
+  by_day
+}
+
+// The part and number of the first of a day's trains that has an earlier one's name.
+fn Draft.first_repeated(self, runs: [Run]) -> (Size, Size)? {
+  // Names whose hashes all differ needn't be looked at.
+  var hashes = List<u32>()
+  for run in runs {
+    hashes.extend(@indexes[run.part].name_hashes[run.first..run.end])
+  }
+
+  numbers.sort_u32s(edit hashes)
+  count = hashes.size
+  hashes.dedup()
+  if hashes.size == count { return none }
+
+  var seen = Set<List<u8>>()
+  for run in runs {
+    for train in run.first..run.end {
+      if not seen.add(@network.parts[run.part].names.get(train)) { return (run.part, train) }
+    }
+  }
+
+  none
 }

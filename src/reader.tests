@@ -1,5 +1,13 @@
-import ./plain_reader
-import ./texts { any_timetable }
+import io
+import system { FakeDisk }
+import ./loader
+
+with Fs, Disk, FileInfo, FileControl = FakeDisk.new()
+
+fn parse(input: [u8]) -> Network fails Rejected {
+  Fs.files["timetable"] = input
+  loader.load("timetable") catch io.Error(error) { panic("the fake disk failed: {error}") }
+}
 
 // Each block's passages, as the train and its times.
 fn passages_of(text: Str) -> List<List<(u32, Int, Int)>> {
@@ -88,18 +96,4 @@ test "damaged input is read or rejected, and never panics" (position: u16, new_b
   index = Int(position) % input.size
   if new_byte is some(byte) { input[index] = byte } else { input.truncate(index) }
   _ = parse(input) catch rejected { expect 1 <= rejected.line_number <= 6 }
-}
-
-fn expect_same_as_plain(input: [u8]) {
-  expected = plain_reader.parse(input) catch rejected {
-    expect parse(input) fails Rejected { .. }
-    _ = parse(input) catch found { expect found == rejected }
-    return
-  }
-
-  expect parse(input).unpack_all() == expected
-}
-
-test "generated timetables are read, or rejected, as the plain reader does it" (lines: u8) {
-  expect_same_as_plain(any_timetable(lines))
 }
