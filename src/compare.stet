@@ -13,14 +13,24 @@ pub fn find_twice(block: Block) -> Agreed fails Disagreement {
   claim if succeeds { result.conflicts == pairwise.find(block) }
   claim if succeeds { result.conflicts == sweep.find(block) }
 
+  find_twice_if_few(block, Int.max_value()) else panic("no list is that long")
+}
+
+// It's none if there are more conflicts than that. The sweep goes first, so it's quick to say so.
+pub fn find_twice_if_few(block: Block, most_conflicts: Int) -> Agreed? fails Disagreement {
+  claim if succeeds and result is some(agreed) { agreed.conflicts == pairwise.find(block) }
+  claim if succeeds and result is some(agreed) { agreed.conflicts == sweep.find(block) }
+
   start = FineClock.nanos()
-  by_pairs = pairwise.find(block)
-  middle = FineClock.nanos()
   by_sweep = sweep.find(block)
+  middle = FineClock.nanos()
+  if by_sweep.size > most_conflicts { return none }
+
+  by_pairs = pairwise.find(block)
   end = FineClock.nanos()
 
   require_same(block, by_pairs, by_sweep)
-  Agreed { conflicts: by_pairs, pairwise_ns: middle - start, sweep_ns: end - middle }
+  Agreed { conflicts: by_pairs, pairwise_ns: end - middle, sweep_ns: middle - start }
 }
 
 fn require_same(block: Block, by_pairs: [Conflict], by_sweep: [Conflict]) fails Disagreement {

@@ -2,6 +2,7 @@
 import cli
 import io
 import system
+import ./checker
 import ./compare
 import ./loader { load }
 import ./network { Network }
@@ -60,23 +61,13 @@ fn run(command: Command) -> u8 {
   }
 }
 
-// Prints the conflicts and returns their number. It goes a block at a time, since a crowded
-// timetable has far more conflicts than trains.
+// Prints the conflicts and returns their number.
 fn check(loaded: Network) -> Int {
-  var count = 0, pairwise_ns = 0, sweep_ns = 0
-  io.with_stdout(add => {
-    for packed in loaded.blocks {
-      block = loaded.unpack(packed)
-      agreed = compare.find_twice(block)
-      for conflict in agreed.conflicts { add(report.conflict_line(loaded, block, conflict)) }
-      count += agreed.conflicts.size
-      pairwise_ns += agreed.pairwise_ns
-      sweep_ns += agreed.sweep_ns
-    }
-  })
-
-  io.print_error(report.summary(count, loaded.train_count(), pairwise_ns, sweep_ns))
-  count
+  totals = checker.check(loaded)
+  io.print_error(
+    report.summary(totals.conflicts, loaded.train_count(), totals.pairwise_ns, totals.sweep_ns)
+  )
+  totals.conflicts
 }
 
 // Prints each row as soon as it's measured, since the last ones take a while.

@@ -4,14 +4,31 @@ import ./network { Network }
 import ./times
 import ./timetable { Block, Conflict }
 
-pub fn conflict_line(network: Network, block: Block, conflict: Conflict) -> Text {
-  leader = block.passages[conflict.leader]
-  follower = block.passages[conflict.follower]
-  leaves = "{network.train_name(leader.train).utf8_lossy()} leaves {times.text(leader.leave, block.period)}"
-  enters = "{network.train_name(follower.train).utf8_lossy()} enters {times.text(follower.enter, block.period)}"
-  gap = block.gap(conflict.leader, conflict.follower)
-  note = if gap < 0 { " (overlap)" } else { "" }
-  "{block.name}: {leaves}, {enters}, gap {gap} min{note}, headway {block.headway} min\n"
+// Adds a line for each conflict, such as
+// `Harbour: 2N14 leaves 23:59, 6F01 enters 00:01, gap 2 min, headway 3 min`.
+pub fn add_conflicts(edit out: List<u8>, network: Network, block: Block, conflicts: [Conflict]) {
+  if conflicts.is_empty() { return }
+
+  opening = "{block.name}: "
+  ending = ", headway {block.headway} min\n"
+  for conflict in conflicts {
+    leader = block.passages[conflict.leader]
+    follower = block.passages[conflict.follower]
+    gap = block.gap(conflict.leader, conflict.follower)
+
+    out.extend(opening)
+    out.extend(network.train_name(leader.train))
+    out.extend(" leaves ")
+    times.add_text(edit out, leader.leave, block.period)
+    out.extend(", ")
+    out.extend(network.train_name(follower.train))
+    out.extend(" enters ")
+    times.add_text(edit out, follower.enter, block.period)
+    out.extend(", gap ")
+    out.extend_number(gap, 10)
+    out.extend(if gap < 0 { " min (overlap)" } else { " min" })
+    out.extend(ending)
+  }
 }
 
 pub fn summary(conflict_count: Int, train_count: Int, pairwise_ns: Int, sweep_ns: Int) -> Text {

@@ -30,12 +30,16 @@ pub fn carry(written: Minutes, previous: Minutes) -> Int {
   written + (earliest - written).round_up(minutes_per_day)
 }
 
-// Shows the time of day, after the day's number if the timetable has more than one.
-pub fn text(time: Int, period: Period) -> Text {
-  require time >= 0
+// Adds the time of day, after the day's number if the timetable has more than one.
+pub inline fn add_text(edit out: List<u8>, time: u32, period: Period) {
+  in_period = if time < period { time } else { time % u32(period) }
+  if period > minutes_per_day {
+    out.extend("day ")
+    out.extend_number(in_period / minutes_per_day + 1, 10)
+    out.push(' ')
+  }
 
-  in_period = time % period
-  of_day = in_period % minutes_per_day
-  clock = "{(of_day / 60).zero_pad(2)}:{(of_day % 60).zero_pad(2)}"
-  if period > minutes_per_day { "day {in_period / minutes_per_day + 1} {clock}" } else { clock }
+  hours = u8(in_period % minutes_per_day / 60)
+  minutes = u8(in_period % 60)
+  out.extend(['0' + hours / 10, '0' + hours % 10, ':', '0' + minutes / 10, '0' + minutes % 10])
 }

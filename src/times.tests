@@ -29,6 +29,12 @@ test "a time from 24:00 on is never carried" {
   expect carry(at("25:00"), at("47:00")) == at("25:00")
 }
 
+fn text(time: Minutes, period: Period) -> Text {
+  var out = List<u8>()
+  add_text(edit out, u32(time), period)
+  out.utf8_lossy()
+}
+
 test "the day is shown only if there are several" {
   expect text(at("24:03"), minutes_per_day) == "00:03"
   expect text(at("24:03"), 2 * minutes_per_day) == "day 2 00:03"

@@ -1,0 +1,53 @@
+import server/scenarios { run_command }
+import ./loader
+import ./plain_reader
+import ./samples { expected_conflicts }
+import ./texts { any_timetable }
+import ./timetable { Block, Timetable }
+
+// The report, worded apart from the program's code, with the conflicts that the model finds.
+fn expected_report(timetable: Timetable) -> Text {
+  var text = ""
+  for block in timetable.blocks {
+    for conflict in expected_conflicts(block) {
+      leader = block.passages[conflict.leader]
+      follower = block.passages[conflict.follower]
+      gap = block.gap(conflict.leader, conflict.follower)
+      text.add(
+        "{block.name}: {timetable.trains[leader.train]} leaves {when(leader.leave, block)}, "
+      )
+      text.add("{timetable.trains[follower.train]} enters {when(follower.enter, block)}, ")
+      text.add("gap {gap} min{if gap < 0 { " (overlap)" } else { "" }}, ")
+      text.add("headway {block.headway} min\n")
+    }
+  }
+
+  text
+}
+
+fn when(time: Int, block: Block) -> Text {
+  clock = "{(time / 60 % 24).zero_pad(2)}:{(time % 60).zero_pad(2)}"
+  if block.period == 1440 { clock } else { "day {time % block.period / 1440 + 1} {clock}" }
+}
+
+// With these limits, a small timetable has several batches, and some of them stop early.
+fn check_in_small_batches() -> u8 {
+  {
+    loaded = loader.load("timetable")
+    totals = check_batches(loaded, batches_of(loaded, 20), 3)
+    Console.print("{totals.conflicts}")
+  } catch _ {
+    return 2
+  }
+
+  0
+}
+
+test "batches print each conflict once and in order, even if they stop early" (lines: u8)
+    with scenarios {
+  input = any_timetable(lines)
+  expected = expected_report(plain_reader.parse(input) catch _ { return })
+  scenarios.run(check_in_small_batches, autostart: false, files: [("timetable", input)], () => {
+    expect run_command("").stdout == "{expected}{expected.count("\n")}\n"
+  })
+}
