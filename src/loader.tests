@@ -28,8 +28,8 @@ fn plain_outcome_of(input: [u8]) -> Outcome {
   Outcome.accepted(plain_reader.parse(input) catch rejected { return :rejected(rejected) })
 }
 
-test "a timetable is read, or rejected, as by the plain reader, however it's cut" (lines: u8) {
-  input = any_timetable(lines)
+test "a timetable is read, or rejected, as by the plain reader, however it's cut" (size: u8) {
+  input = any_timetable(3 * Int(size))
   trace(input.utf8_lossy())
   piece_count = sim.one_of([1, 2, 4, 40])
   buffer_bytes = sim.one_of([1, 100, usual_buffer_bytes])
@@ -63,4 +63,39 @@ test "two names with the same hash are still two trains" {
   input = "train T35542102\ntrain T61615607\n"
   expect xxh.xxh32("T35542102") == xxh.xxh32("T61615607")
   expect outcome_of(input, 1, 64) is :accepted(_)
+}
+
+// Enough usual lines that the one between them is decoded in a batch, with its label remembered.
+fn among_usual_lines(line: [u8], ending: Str) -> List<u8> {
+  above = "block A 3\nday 1\ntrain a\n" + "  A 09:50 09:50\n".repeat(220)
+  concat([above.replace("\n", ending), line, ending, "train z\n", "#".repeat(99)])
+}
+
+test "a byte that's just out of range spoils a usual line, wherever it is" {
+  line = each("  A 19:59 20:09", "train b1")
+  ending = each("\n", "\r\n")
+  for at in 0..line.size {
+    for byte in [u8(0), 0x1f, ' ', '!', '#', '/', '6', '9', ':', ';', 0x7f, 0xb0] {
+      var damaged = copy line.bytes
+      damaged[at] = byte
+      input = among_usual_lines(damaged, ending)
+      expect outcome_of(input, 1, usual_buffer_bytes) == plain_outcome_of(input)
+    }
+  }
+}
+
+test "a usual line is carried past midnight, or rejected, like any other" {
+  lines = each(
+    "  A 23:58 00:03\n  A 00:03 00:04\n  A 00:04 00:05",
+    "  A 23:58 24:03\n  A 00:03 00:04\n  A 13:00 13:05",
+    "  A 09:50 09:55\n  A 09:51 09:56\n  A 09:50 09:57",
+    "  A 09:55 09:54",
+    "  A 10:00 14:15\n  A 14:15 18:31\n  A 68:15 68:16\n  A 68:16 99:59",
+    "day 2\n  A 10:00 10:01",
+    "day 694444\ntrain a\n  A 34:39 34:40\n  A 34:40 34:41",
+    "train 10:00 10:01",
+    " 10:00 10:01",
+  )
+  input = among_usual_lines(lines, "\n")
+  expect outcome_of(input, 1, usual_buffer_bytes) == plain_outcome_of(input)
 }

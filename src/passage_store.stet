@@ -1,6 +1,7 @@
 // Holds passages in four bytes each, in a lane for each block. A lane is a chain of chunks from one
 // pool, so nothing is copied as it grows, and little room is spare.
-import ./timetable { Minutes, Passage }
+import hint
+import ./timetable { Passage }
 
 // A passage's word has how many trains it is after the lane's last, its entry time and its stay.
 // One that doesn't fit is kept whole, and its word only marks its turn.
@@ -37,25 +38,52 @@ pub fn PassageStore.add_lane(edit self) -> u32 {
   u32(@ends.size - 1)
 }
 
-// A lane's passages have to be added in the order of their trains.
-pub inline fn PassageStore.add(edit self, lane: u32, train: u32, enter: Minutes, leave: Minutes) {
-  require enter <= leave
+pub inline fn times_fit(enter: u32, leave: u32) -> Bool {
+  (enter < 1 << enter_bits) & (enter <= leave) & (max(leave, enter) - enter < 1 << stay_bits)
+}
 
-  at = @ends[lane].next_word
-  trains_between = train - @ends[lane].last_train
-  stay = leave - enter
-  @ends[lane] = LaneEnd { next_word: at + 1, last_train: train }
-  if trains_between <= most_trains_between and enter < 1 << enter_bits and stay < 1 << stay_bits {
-    @pool[at] = (trains_between << train_shift) | u32(enter << stay_bits) | u32(stay)
-  } else {
-    @pool[at] = kept_whole
-    @starts[lane].whole.push(Passage(train, enter, leave))
+// The low bits of a passage's word. They mean nothing unless the times fit.
+pub inline fn pack_times(enter: u32, leave: u32) -> u32 {
+  if times_fit(enter, leave) { (enter << stay_bits) | (leave - enter) } else { 0 }
+}
+
+// A lane's passages have to be added in the order of their trains.
+pub fn PassageStore.add(edit self, lane: u32, passage: Passage) {
+  fits = times_fit(passage.enter, passage.leave)
+  if fits and @add_packed(passage.train, [lane], [pack_times(passage.enter, passage.leave)]) == 1 {
+    return
   }
 
+  @starts[lane].whole.push(passage)
+  @add_word(lane, passage.train, kept_whole)
+}
+
+// Adds one train's passages, and returns how many. It stops at a number that isn't a lane's, or at
+// a passage that has to be kept whole.
+pub inline fn PassageStore.add_packed(edit self, train: u32, lanes: [u32], times: [u32]) -> Size {
+  require times.size == lanes.size
+  claim result <= lanes.size
+
+  for at, lane in lanes {
+    if lane >= @ends.size { return at }
+
+    trains_between = train - @ends[lane].last_train
+    if trains_between > most_trains_between { return at }
+    @add_word(lane, train, (trains_between << train_shift) | times[at])
+  }
+
+  lanes.size
+}
+
+inline fn PassageStore.add_word(edit self, lane: u32, train: u32, word: u32) {
+  at = @ends[lane].next_word
+  @pool[at] = word
+  @ends[lane] = LaneEnd { next_word: at + 1, last_train: train }
   if (at + 1) % chunk_size == per_chunk { @add_chunk(lane) }
 }
 
 fn PassageStore.add_chunk(edit self, lane: u32) {
+  hint.no_inline()
   @pool[@ends[lane].next_word] = u32(@pool.size / chunk_size)
   @ends[lane].next_word = @pool.size
   @starts[lane].full_chunks += 1

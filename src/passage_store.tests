@@ -12,7 +12,7 @@ test "each lane gives back what was added, at and beyond the limits of a word" (
     train += sim.one_of([0, 1, 1, most_trains_between, most_trains_between + 1])
     enter = sim.one_of([0, 1439, 4095, 4096, 999_000_000])
     leave = enter + sim.one_of([0, 3, 255, 256, 1_000_000])
-    store.add(u32(lane), train, enter, leave)
+    store.add(u32(lane), Passage(train, enter, leave))
     added[lane].push(Passage(train, enter, leave))
   }
 

@@ -9,13 +9,16 @@
 //
 // A piece begins at the top of the file or at a `train` line, and is read without the pieces before
 // it. Whatever depends on those is written in a note, for src/reader.stet to settle.
+import hint
 import leb128
 import xxh
+import ./lane_cache { LaneCache }
+import ./line_batch { LineBatch }
 import ./network { Names }
 import ./passage_store { PassageStore }
 import ./rejection { Problem }
 import ./times
-import ./timetable { Minutes, max_minutes, minutes_per_day }
+import ./timetable { Minutes, Passage, max_minutes, minutes_per_day }
 
 pub data Note { line_number: Int, about: Subject }
 
@@ -35,6 +38,7 @@ pub type Piece {
   pub train_lines: List<u8> = [],  // the lines from each `train` line to the next, in LEB128
   pub passages: PassageStore,
   lanes: Map<List<u8>, u32> = Map(),
+  cache: LaneCache = LaneCache(),
   last_train_line: Int = 0,
   journey: Journey? = none,
   knows_day: Bool = false,
@@ -59,8 +63,10 @@ pub fn is_train_line(line: [u8]) -> Bool { line.words().first() == "train".bytes
 pub fn Piece.add_whole_lines(edit self, text: [u8]) -> Size {
   claim result <= text.size
 
-  var at: Size = 0
+  var batch = LineBatch(), at: Size = 0
   while not @has_mistake {
+    if at >= line_batch.end_bytes { at = @add_batches(text, at, edit batch) }
+
     size = text[at..].find('\n') else return at
     @add_line(text[at..at + size])
     at += size + 1
@@ -69,14 +75,100 @@ pub fn Piece.add_whole_lines(edit self, text: [u8]) -> Size {
   text.size
 }
 
+// Returns where the lines start that no batch could take.
+simd fn Piece.add_batches(edit self, text: [u8], from: Size, edit batch: LineBatch) -> Size {
+  var at = from
+  while not @has_mistake {
+    latest = min(@safe_until, line_batch.latest_time)
+    batch.decode(text, at, @cache, latest)
+    if batch.count == 0 { break }
+
+    // A `day` line may make the batch's times too late.
+    var line: Size = 0
+    while line < batch.count and not @has_mistake and @safe_until >= latest {
+      line += @add_ready_passages(batch, line)
+      if line == batch.count { break }
+
+      @add_from_batch(text[at..], batch, line)
+      line += 1
+    }
+
+    at += batch.starts[line]
+  }
+
+  at
+}
+
+// Returns how many lines, from this one on, could be stored just as they're written.
+inline fn Piece.add_ready_passages(edit self, batch: LineBatch, first: Size) -> Size {
+  require first < batch.count
+
+  journey = @journey else return 0
+  if batch.enters[first] < journey.leave { return 0 }
+
+  lanes = batch.lanes[first..batch.count]
+  count = @passages.add_packed(journey.train, lanes, batch.packed_times[first..batch.count])
+  if count > 0 {
+    last = first + count - 1
+    @journey = Journey { ..journey, enter: batch.enters[last], leave: batch.leaves[last] }
+    @line_count += count
+  }
+
+  count
+}
+
+// Does what `add_line` would, but more quickly for a train or a passage in the usual form.
+fn Piece.add_from_batch(edit self, text: [u8], batch: LineBatch, number: Size) {
+  hint.no_inline()
+  onwards = text[batch.starts[number]..]
+  line = onwards[..batch.sizes[number]]
+  if batch.enters[number] == line_batch.no_time {
+    if line.strip_prefix("train ") is some(name) and is_plain_name(name) {
+      @line_count += 1
+      return @start_train(name)
+    }
+  } else if @journey is some(previous)
+      and @lane_of(onwards, line.size - line_batch.times_size) is some(lane) {
+    @line_count += 1
+    {
+      enter = carried(batch.enters[number], previous.leave)
+      @add_passage(previous, lane, enter, carried(batch.leaves[number], enter))
+    } catch problem {
+      @note_mistake(problem)
+    }
+
+    return
+  }
+
+  @add_line(line)
+}
+
+fn is_plain_name(name: [u8]) -> Bool {
+  name.size > 0 and name[0] != '#' and name.all(byte => byte is '!'..='~')
+}
+
+// The lane of the block that's named in the first `size` bytes, if the piece has used it before.
+fn Piece.lane_of(edit self, text: [u8], size: Size) -> u32? {
+  if size > lane_cache.longest_label { return try @lanes.get(text[..size].trim()) }
+
+  key = lane_cache.key_of(text.load_le64(0), text.load_le64(8), u64(size))
+  if @cache.get(key) is some(lane) { return lane }
+
+  lane = try @lanes.get(text[..size].trim())
+  @cache.add(key, lane)
+  lane
+}
+
 pub fn Piece.add_line(edit self, line: [u8]) {
   if @has_mistake { return }
 
   @line_count += 1
-  @interpret(line) catch problem {
-    @note(:mistake(problem))
-    @has_mistake = true
-  }
+  @interpret(line) catch problem { @note_mistake(problem) }
+}
+
+fn Piece.note_mistake(edit self, problem: Problem) {
+  @note(:mistake(problem))
+  @has_mistake = true
 }
 
 fn Piece.note(edit self, take about: Subject) {
@@ -105,7 +197,7 @@ fn Piece.interpret(edit self, line: [u8]) fails Problem {
       @start_train(name)
     }
     ["train", ..] => fail :bad_train
-    [block, enter, leave] => @add_passage(block, enter, leave)
+    [block, enter, leave] => @read_passage(block, enter, leave)
     else => fail :bad_passage
   }
 }
@@ -152,11 +244,16 @@ pub fn line_of_train(train_lines: [u8], train: Size) -> Int {
   line_number
 }
 
-fn Piece.add_passage(edit self, block: Str, enter_text: Str, leave_text: Str) fails Problem {
+fn Piece.read_passage(edit self, block: Str, enter_text: Str, leave_text: Str) fails Problem {
   previous = @journey else fail :no_train
   lane = @lanes.get(block.bytes) else @add_lane(block)
-  enter = time_after(previous.leave, enter_text)
-  leave = time_after(enter, leave_text)
+  enter = carried(times.parse(enter_text) else fail :bad_time, previous.leave)
+  leave = carried(times.parse(leave_text) else fail :bad_time, enter)
+  @add_passage(previous, lane, enter, leave)
+}
+
+fn Piece.add_passage(edit self, previous: Journey, lane: u32, enter: Minutes, leave: Minutes)
+    fails Problem {
   if leave < enter { fail :leaves_before_entry }
 
   // A train may enter before it has left the previous block, since its tail is still there.
@@ -168,7 +265,7 @@ fn Piece.add_passage(edit self, block: Str, enter_text: Str, leave_text: Str) fa
     @safe_until = leave
   }
 
-  @passages.add(lane, previous.train, enter, leave)
+  @passages.add(lane, Passage(previous.train, enter, leave))
   @journey = Journey { train: previous.train, enter, leave }
 }
 
@@ -179,7 +276,6 @@ fn Piece.add_lane(edit self, block: [u8]) -> u32 {
   lane
 }
 
-fn time_after(previous: Minutes, text: Str) -> Minutes fails Problem {
-  written = times.parse(text) else fail :bad_time
+fn carried(written: Minutes, previous: Minutes) -> Minutes fails Problem {
   Minutes.of(times.carry(written, previous)) else fail :too_late
 }

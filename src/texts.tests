@@ -55,6 +55,7 @@ pub fn any_timetable(line_count: Int) -> List<u8> {
       sim.one_of([0, 11, 0x7f, 0xff, '\n', '\r', ' ', '#', '/', ':', '6'])
   }
 
+  if Sim.below(4) == 0 { text = text.replace("\n", "\r\n") }
   if Sim.below(4) == 0 { text.pop() }
   text
 }

@@ -1,0 +1,180 @@
+// Decodes a few hundred lines at once, as if each were a passage that's written in the usual way:
+// a label, and then two times such as ` 06:05 06:09`. Each step is a loop of its own over all the
+// lines, so that it has no branch to mispredict, and the arithmetic is done in vectors.
+import masks
+import ./lane_cache { Key, LaneCache, longest_label }
+import ./passage_store
+
+const most_lines = 256
+const most_bytes = 32 * 1024
+
+// Line feeds are looked for in this many bytes at a time, and lines are decoded in rows of 16.
+const window = 64
+const row_size = 16
+
+// This much is copied from each end of a line. A short line gets some of its neighbours' bytes.
+pub const end_bytes = 16
+
+pub const times_size = " 00:00 00:00".size
+pub const latest_time = 99 * 60 + 59
+
+// The entry time of a line that doesn't end in the usual way. Its leaving time is 0.
+pub const no_time = u32.max_value()
+
+pub type LineBatch {
+  pub readonly count: Int where 0 <= it <= most_lines = 0,
+
+  // Where each line starts, counted from the first. After the last, it's where the next does.
+  pub readonly starts: [u16; most_lines + 1] = [0; most_lines + 1],
+
+  // The size of each line, without its LF or CR LF.
+  pub readonly sizes: [u16; most_lines] = [0; most_lines],
+
+  // The minutes as they're written.
+  pub readonly enters: [u32; most_lines] = [0; most_lines],
+  pub readonly leaves: [u32; most_lines] = [0; most_lines],
+
+  // A line has a lane here only if it can be stored just as it's written, provided that the line
+  // above was. Then its times are ready for the store too.
+  pub readonly lanes: [u32; most_lines] = [0; most_lines],
+  pub readonly packed_times: [u32; most_lines] = [0; most_lines],
+
+  heads: [u8; end_bytes * (most_lines + 1)] = [0; end_bytes * (most_lines + 1)],
+  tails: [u8; end_bytes * most_lines] = [0; end_bytes * most_lines],
+  label_sizes: [u32; most_lines] = [0; most_lines],
+  key_lows: [u64; most_lines] = [0; most_lines],
+  key_highs: [u64; most_lines] = [0; most_lines],
+  slots: [u32; most_lines] = [0; most_lines],
+}
+
+pub fn LineBatch.new() -> LineBatch { LineBatch {} }
+
+// Takes the lines from `from` on. It leaves a very long one, and those near the text's end, so it
+// may take none. A line with a time after `latest` gets no lane.
+pub simd fn LineBatch.decode(edit self, text: [u8], from: Size, cache: LaneCache, latest: Int) {
+  require end_bytes <= from <= text.size, -1 <= latest <= latest_time
+
+  @find_lines(text[from - end_bytes..])
+  for row in 0..@count.ceil_div(row_size) { @decode_times(row * row_size, i32(latest)) }
+
+  // A passage that enters before the last one has left may have passed midnight.
+  for at in 1..@count {
+    @label_sizes[at] = if @enters[at] < @leaves[at - 1] { 0 } else { @label_sizes[at] }
+  }
+
+  for row in 0..@count.ceil_div(row_size) { @make_keys(row * row_size, cache) }
+
+  for at in 0..@count {
+    @lanes[at] = cache.lane_in(@slots[at], Key { low: @key_lows[at], high: @key_highs[at] })
+  }
+}
+
+// The first line starts `end_bytes` into the text.
+inline fn LineBatch.find_lines(edit self, text: [u8]) {
+  var count: Size = 0, at: Size = 0
+  while count + window <= most_lines
+      and at < most_bytes
+      and at + window + 2 * end_bytes < text.size {
+    if at == 0 {
+      @heads[..end_bytes].copy_from(text[end_bytes..2 * end_bytes])
+    }
+
+    var line_feeds = masks.bitmask_x64(offset => text[end_bytes + at + offset] == '\n')
+    found = Int(line_feeds.count_ones())
+
+    // Few windows have more than four. Taking that many without asking spares a branch for each.
+    for nth in 0..4 {
+      @end_line(count + nth, text, at + masks.first_set_bit(line_feeds))
+      line_feeds = masks.clear_first_set_bit(line_feeds)
+    }
+
+    for nth in 4..found {
+      @end_line(count + nth, text, at + masks.first_set_bit(line_feeds))
+      line_feeds = masks.clear_first_set_bit(line_feeds)
+    }
+
+    count += found
+    at += window
+  }
+
+  @count = count
+}
+
+inline fn LineBatch.end_line(edit self, line: Size, text: [u8], line_feed: Size) {
+  next = end_bytes + line_feed + 1
+  @starts[line + 1] = u16(line_feed + 1)
+  @tails.chunk(line, end_bytes).copy_from(text[line_feed..line_feed + end_bytes])
+  @heads.chunk(line + 1, end_bytes).copy_from(text[next..next + end_bytes])
+}
+
+// What this makes of the rest of the last row is never used.
+inline fn LineBatch.decode_times(edit self, first: Size, latest: i32) {
+  require first + row_size <= most_lines
+
+  var words = [[u32(0); row_size]; 4]
+  for word in 0..4 {
+    for k in 0..row_size {
+      words[word][k] = @tails.load_le32(end_bytes * (first + k) + 4 * word)
+    }
+  }
+
+  for k in 0..row_size {
+    at = first + k
+    has_return = words[3][k] >> 24 == '\r'
+    size =
+      @starts[at + 1].saturating_sub(@starts[at]).saturating_sub(if has_return { 2 } else { 1 })
+    @sizes[at] = size
+
+    // The last twelve bytes, as their differences from " 00:00 00:00".
+    a = moved_on(words[0][k], words[1][k], has_return) ^ 0x3a_30_30_20
+    b = moved_on(words[1][k], words[2][k], has_return) ^ 0x30_20_30_30
+    c = moved_on(words[2][k], words[3][k], has_return) ^ 0x30_30_3a_30
+    too_large = excess(a, 0x00_09_09_00) | excess(b, 0x09_00_09_05) | excess(c, 0x09_05_00_09)
+    label_size = u32(size.saturating_sub(u16(times_size)))
+    has_times = (too_large == 0) & (label_size > 0)
+
+    enter = 60 * (10 * digit(a, 1) + digit(a, 2)) + 10 * digit(b, 0) + digit(b, 1)
+    leave = 60 * (10 * digit(b, 3) + digit(c, 0)) + 10 * digit(c, 2) + digit(c, 3)
+    @enters[at] = if has_times { enter } else { no_time }
+    @leaves[at] = if has_times { leave } else { 0 }
+    @packed_times[at] = passage_store.pack_times(enter, leave)
+
+    is_ready = has_times
+      & (label_size <= longest_label)
+      & (i32(leave) <= latest)
+      & passage_store.times_fit(enter, leave)
+    @label_sizes[at] = if is_ready { label_size } else { 0 }
+  }
+}
+
+// The word, or the four bytes that start one earlier.
+inline fn moved_on(before: u32, word: u32, is_moved: Bool) -> u32 {
+  if is_moved { (before >> 24) | ((word % (1 << 24)) << 8) } else { word }
+}
+
+// It's 0 only if no byte is above its limit. One that is reaches its top bit.
+inline fn excess(bytes: u32, limits: u32) -> u32 {
+  require limits <= 0x7f7f_7f7f
+
+  (bytes | ((bytes & 0x7f7f_7f7f) + (0x7f7f_7f7f - limits))) & 0x8080_8080
+}
+
+inline fn digit(bytes: u32, at: Int) -> u32 {
+  require 0 <= at < 4
+
+  (bytes >> (8 * at)) % 16
+}
+
+inline fn LineBatch.make_keys(edit self, first: Size, cache: LaneCache) {
+  require first + row_size <= most_lines
+
+  var lows = [u64(0); row_size], highs = [u64(0); row_size]
+  for k in 0..row_size { lows[k] = @heads.load_le64(end_bytes * (first + k)) }
+  for k in 0..row_size { highs[k] = @heads.load_le64(end_bytes * (first + k) + 8) }
+  for k in 0..row_size {
+    key = lane_cache.key_of(lows[k], highs[k], @label_sizes[first + k])
+    @key_lows[first + k] = key.low
+    @key_highs[first + k] = key.high
+    @slots[first + k] = cache.first_slot(key)
+  }
+}
