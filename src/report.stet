@@ -11,17 +11,27 @@ pub fn add_conflicts(edit out: List<u8>, network: Network, block: Block, conflic
 
   opening = "{block.name}: "
   ending = ", headway {block.headway} min\n"
-  for conflict in conflicts {
+
+  // The names are scattered over memory, so they're all asked for before any is waited for.
+  names = conflicts.map(conflict => {
+    leading = network.train_name(block.passages[conflict.leader].train)
+    following = network.train_name(block.passages[conflict.follower].train)
+    leading.prefetch(0)
+    following.prefetch(0)
+    (leading, following)
+  })
+
+  for at, conflict in conflicts {
     leader = block.passages[conflict.leader]
     follower = block.passages[conflict.follower]
     gap = block.gap(conflict.leader, conflict.follower)
 
     out.extend(opening)
-    out.extend(network.train_name(leader.train))
+    out.extend(names[at].0)
     out.extend(" leaves ")
     times.add_text(edit out, leader.leave, block.period)
     out.extend(", ")
-    out.extend(network.train_name(follower.train))
+    out.extend(names[at].1)
     out.extend(" enters ")
     times.add_text(edit out, follower.enter, block.period)
     out.extend(", gap ")
