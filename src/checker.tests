@@ -10,8 +10,8 @@ fn expected_report(timetable: Timetable) -> Text {
   var text = ""
   for block in timetable.blocks {
     for conflict in expected_conflicts(block) {
-      leader = block.passages[conflict.leader]
-      follower = block.passages[conflict.follower]
+      leader = block.passage(conflict.leader)
+      follower = block.passage(conflict.follower)
       gap = block.gap(conflict.leader, conflict.follower)
       text.add(
         "{block.name}: {timetable.trains[leader.train]} leaves {when(leader.leave, block)}, "

@@ -2,7 +2,7 @@
 // position.
 import masks
 import sorted/numbers
-import ./timetable { Passage }
+import ./timetable { Block }
 
 // A passage is sorted as one number, its key. That has the entry time in its top 30 bits, then the
 // stay, and then the position, in as many bits as the block's size needs.
@@ -27,22 +27,19 @@ pub inline fn Layout.position_of(self, key: u64) -> u32 {
 pub const stride = 32
 const spare_key = u64.max_value()
 
-pub data Entries { keys: List<u64>, layout: Layout, has_returning_train: Bool }
+pub data Entries { keys: List<u64>, layout: Layout }
 
 // Up to this size, a sorting network is quicker than counting.
 const few_passages = 80
 
-pub simd fn sort(passages: [Passage]) -> Entries {
-  require 0 < passages.size <= u32.max_value()
+pub simd fn sort(block: Block) -> Entries {
+  require block.size() > 0
 
-  size = passages.size
-  var last_enter = passages[0].enter, longest_stay = passages[0].leave - passages[0].enter
-  var returns = u32(0)
-  for at in 1..size {
-    passage = passages[at]
-    last_enter = max(last_enter, passage.enter)
-    longest_stay = max(longest_stay, passage.leave - passage.enter)
-    returns |= u32(passage.train == passages[at - 1].train)
+  size = block.size()
+  var last_enter = u32(0), longest_stay = u32(0)
+  for at in 0..size {
+    last_enter = max(last_enter, block.enters[at])
+    longest_stay = max(longest_stay, block.stays[at])
   }
 
   position_bits = Int(u32(size - 1).bit_width())
@@ -50,20 +47,20 @@ pub simd fn sort(passages: [Passage]) -> Entries {
   layout = Layout { position_bits, has_stays }
 
   var keys = List.filled(size + stride, spare_key)
-  for position, passage in passages {
-    stay = u64(if has_stays { passage.leave - passage.enter } else { 0 })
-    keys[position] = (u64(passage.enter) << enter_shift) | (stay << position_bits) | u64(position)
+  for position, enter in block.enters {
+    stay = u64(if has_stays { block.stays[position] } else { 0 })
+    keys[position] = (u64(enter) << enter_shift) | (stay << position_bits) | u64(position)
   }
 
   if not has_stays {
-    keys[..size].sort_by(key => (enter_of(key), passages[layout.position_of(key)].leave))
+    keys[..size].sort_by(key => (enter_of(key), block.stays[layout.position_of(key)]))
   } else if few_passages < size <= u16.max_value() and deal(edit keys, last_enter) {
     tidy(edit keys)
   } else {
     numbers.sort_u64s(edit keys[..size])
   }
 
-  Entries { keys, layout, has_returning_train: returns != 0 }
+  Entries { keys, layout }
 }
 
 // With more keys than this in a slot, tidying could take longer than an ordinary sort.

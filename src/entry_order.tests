@@ -1,8 +1,9 @@
 import random
 import ./samples { any_block }
+import ./timetable { Passage, max_minutes }
 
 fn expect_sorted(passages: [Passage]) {
-  entries = sort(passages)
+  entries = sort(Block("A", 0, max_minutes, passages))
   positions = entries.keys[..passages.size].map(key => entries.layout.position_of(key))
   expected = List
     .filled_by(passages.size, at => u32(at))
@@ -14,7 +15,7 @@ fn expect_sorted(passages: [Passage]) {
 type Many = Int where 0 <= it <= 250
 
 test "passages are sorted by their times and then by position, on any scale" (more: Many) {
-  expect_sorted(any_block(each(1, few_passages) + more).passages)
+  expect_sorted(any_block(each(1, few_passages) + more).passages())
 }
 
 test "a slot may be full, or too full to count" {

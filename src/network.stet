@@ -1,7 +1,7 @@
 // A timetable as it's held after reading: packed, and in the parts in which it was read. A block is
 // only unpacked while it's being checked.
-import ./passage_store { PassageStore }
-import ./timetable { Block, Minutes, Passage, Period, Timetable }
+import ./passage_store { Columns, PassageStore }
+import ./timetable { Block, Minutes, Period, Time, Timetable }
 
 // Names, end to end.
 pub type Names { bytes: List<u8> = [], ends: List<Size> = [] }
@@ -46,29 +46,61 @@ pub fn Network.passage_count(self, packed: PackedBlock) -> Int {
   packed.lanes.sum(lane => @parts[lane.part].passages.size_of(lane.number))
 }
 
-pub fn Network.unpack(self, packed: PackedBlock) -> Block {
-  var passages = List<Passage>(), day_start = u32(0), next_section = 0
-  passages.reserve(@passage_count(packed))
+pub simd fn Network.unpack(self, packed: PackedBlock) -> Block {
+  var columns = Columns(@passage_count(packed))
   for lane in packed.lanes {
     part = @parts[lane.part]
-    part.passages.each(lane.number, stored => {
-      train = part.first_train + stored.train
-      if train >= next_section { (day_start, next_section) = @section_of(train) }
+    part.passages.unpack(lane.number, part.first_train, edit columns)
+  }
 
-      passage = Passage { train, enter: day_start + stored.enter, leave: day_start + stored.leave }
-      passages.push(passage.within(@period))
-    })
+  columns.trains.truncate(columns.size)
+  columns.enters.truncate(columns.size)
+  columns.stays.truncate(columns.size)
+
+  var first: Size = 0
+  while first < columns.size {
+    (day_start, count) = @first_section_of(columns.trains[first..])
+    move_to_day(edit columns.enters[first..first + count], day_start, @period)
+    first += count
   }
 
   // allow(slow-guard): it's one pass over the block, before any timing.
-  Block { name: packed.name, headway: packed.headway, period: @period, passages }
+  Block {
+    name: packed.name,
+    headway: packed.headway,
+    period: @period,
+    trains: take columns.trains,
+    enters: take columns.enters,
+    stays: take columns.stays,
+  }
 }
 
-// The start of a train's day, and the first train of the next section.
-fn Network.section_of(self, train: u32) -> (u32, Int) {
-  next = @sections.partition_point(section => section.first_train <= train)
-  end = if @sections.get(next) is some(section) { section.first_train } else { Int.max_value() }
-  (u32(@sections[next - 1].day_start), end)
+// The start of the first train's day, and how many of these trains are in its section.
+fn Network.first_section_of(self, trains: [u32]) -> (Minutes, Size) {
+  require not trains.is_empty()
+
+  next = @sections.partition_point(section => section.first_train <= trains[0])
+  count = match @sections.get(next) {
+    some(section) => trains.partition_point(train => train < section.first_train)
+    none => trains.size
+  }
+
+  (@sections[next - 1].day_start, count)
+}
+
+// A passage that begins after the last day is among the first day's trains of the next run.
+inline fn move_to_day(edit enters: [Time], day_start: Minutes, period: Period) {
+  var latest = u32(0)
+  for edit enter in enters {
+    enter += u32(day_start)
+    latest = max(latest, enter)
+  }
+
+  if latest >= period {
+    for edit enter in enters {
+      if enter >= period { enter %= u32(period) }
+    }
+  }
 }
 
 pub fn Network.unpack_all(self) -> Timetable {

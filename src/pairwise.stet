@@ -29,7 +29,7 @@ const row_size = 32
 type Dial { starts: [u16], ends: [u16], lengths: [u16] }
 
 inline fn draw_arcs(block: Block, edit starts: [u16], edit ends: [u16], edit lengths: [u16]) {
-  require starts.size >= block.passages.size
+  require starts.size >= block.size()
   require ends.size == starts.size, lengths.size == starts.size
 
   // Angles are in 32 bits. A minute's is rounded down, so a period's falls short of a full turn.
@@ -37,13 +37,14 @@ inline fn draw_arcs(block: Block, edit starts: [u16], edit ends: [u16], edit len
   headway = u32(block.headway)
   minute = u32.max_value() / period
   shortfall = 0 -% minute * period
-  for at, passage in block.passages {
-    last = max(passage.leave + headway, passage.enter + 1) - 1
-    start = u16((passage.enter *% minute) >> 16)
+  for at, enter in block.enters {
+    later_minutes = max(block.stays[at] + headway, 1) - 1
+    last = enter + later_minutes
+    start = u16((enter *% minute) >> 16)
     end = u16((last *% minute +% if last >= period { shortfall } else { 0 }) >> 16)
 
     // A long arc could come round to its own start, so it's drawn as the whole dial.
-    length = if last - passage.enter > period / 2 { u16.max_value() } else { end -% start }
+    length = if later_minutes > period / 2 { u16.max_value() } else { end -% start }
     starts[at] = start
     ends[at] = start +% length
     lengths[at] = length
@@ -100,7 +101,7 @@ data RowSuspects { row: u32, lanes: u32 }
 
 simd fn all_conflicts(block: Block) -> List<Conflict> {
   // The last row may run past the passages.
-  size = block.passages.size
+  size = block.size()
   padded = size + row_size
   var ticks = List.filled(3 * padded, u16(0))
   draw_arcs(block, edit ticks[..padded], edit ticks[padded..2 * padded], edit ticks[2 * padded..])
@@ -164,7 +165,7 @@ fn in_order(block: Block, conflicts: [Conflict]) -> List<Conflict> {
   require conflicts.size < 1 << index_bits
 
   var keys = List.filled_by(conflicts.size, at => {
-    (u64(block.passages[conflicts[at].leader].enter) << index_bits) | u64(at)
+    (u64(block.enters[conflicts[at].leader]) << index_bits) | u64(at)
   })
 
   numbers.sort_u64s(edit keys)
@@ -196,13 +197,9 @@ fn is_listed_before(block: Block, a: Conflict, b: Conflict) -> Bool {
 // the other, which takes the two of them more than a period.
 simd fn can_repeat(block: Block) -> Bool {
   var returns = u32(0), longest_stay = u32(0)
-  for at in 1..block.passages.size {
-    returns |= u32(block.passages[at].train == block.passages[at - 1].train)
-  }
+  for at in 1..block.size() { returns |= u32(block.trains[at] == block.trains[at - 1]) }
 
-  for passage in block.passages {
-    longest_stay = max(longest_stay, passage.leave - passage.enter)
-  }
+  for stay in block.stays { longest_stay = max(longest_stay, stay) }
 
   returns != 0 or 2 * (longest_stay + block.headway) > block.period
 }
@@ -210,8 +207,8 @@ simd fn can_repeat(block: Block) -> Bool {
 fn keep_first_of_each_pair(block: Block, edit conflicts: List<Conflict>) {
   var seen = Set<(u32, u32)>()
   conflicts.retain(conflict => {
-    a = block.passages[conflict.leader].train
-    b = block.passages[conflict.follower].train
+    a = block.trains[conflict.leader]
+    b = block.trains[conflict.follower]
     seen.add((min(a, b), max(a, b)))
   })
 }

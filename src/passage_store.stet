@@ -1,7 +1,7 @@
-// Holds passages in four bytes each, in a lane for each block. A lane is a chain of chunks from one
+// Holds passages in four bytes each, in a lane for each block. A lane is a list of chunks from one
 // pool, so nothing is copied as it grows, and little room is spare.
 import hint
-import ./timetable { Passage }
+import ./timetable { Passage, Time }
 
 // A passage's word has how many trains it is after the lane's last, its entry time and its stay.
 // One that doesn't fit is kept whole, and its word only marks its turn.
@@ -11,16 +11,16 @@ const train_shift = enter_bits + stay_bits
 const most_trains_between = (1 << (32 - train_shift)) - 2
 const kept_whole = u32.max_value()
 
-// A full chunk's last word is the number of the next.
 const chunk_size = 64
-const per_chunk = chunk_size - 1
 
+// What's touched for each passage is kept apart from the rest, so that it takes little cache. A
+// lane's last chunk is never full.
 type LaneEnd { next_word: Size, last_train: u32 }
-type LaneStart { first_chunk: u32, full_chunks: Size, whole: List<Passage> }
+type LaneContents { chunks: List<u32> = [], whole: List<Passage> = [] }
 
 pub type PassageStore {
   pool: List<u32> = [],
-  starts: List<LaneStart> = [],
+  contents: List<LaneContents> = [],
   ends: List<LaneEnd> = [],
 }
 
@@ -32,10 +32,11 @@ pub fn PassageStore.new(expected_passages: Size) -> PassageStore {
 
 // Returns the new lane's number.
 pub fn PassageStore.add_lane(edit self) -> u32 {
-  @starts.push(LaneStart { first_chunk: u32(@pool.size / chunk_size), full_chunks: 0, whole: [] })
-  @ends.push(LaneEnd { next_word: @pool.size, last_train: 0 })
-  @pool.grow_by(chunk_size, 0)
-  u32(@ends.size - 1)
+  lane = u32(@ends.size)
+  @contents.push(LaneContents {})
+  @ends.push(LaneEnd { next_word: 0, last_train: 0 })
+  @add_chunk(lane)
+  lane
 }
 
 pub inline fn times_fit(enter: u32, leave: u32) -> Bool {
@@ -54,7 +55,7 @@ pub fn PassageStore.add(edit self, lane: u32, passage: Passage) {
     return
   }
 
-  @starts[lane].whole.push(passage)
+  @contents[lane].whole.push(passage)
   @add_word(lane, passage.train, kept_whole)
 }
 
@@ -79,46 +80,103 @@ inline fn PassageStore.add_word(edit self, lane: u32, train: u32, word: u32) {
   at = @ends[lane].next_word
   @pool[at] = word
   @ends[lane] = LaneEnd { next_word: at + 1, last_train: train }
-  if (at + 1) % chunk_size == per_chunk { @add_chunk(lane) }
+  if (at + 1) % chunk_size == 0 { @add_chunk(lane) }
 }
 
 fn PassageStore.add_chunk(edit self, lane: u32) {
   hint.no_inline()
-  @pool[@ends[lane].next_word] = u32(@pool.size / chunk_size)
+  @contents[lane].chunks.push(u32(@pool.size / chunk_size))
   @ends[lane].next_word = @pool.size
-  @starts[lane].full_chunks += 1
   @pool.grow_by(chunk_size, 0)
 }
 
 pub fn PassageStore.size_of(self, lane: u32) -> Size {
-  @starts[lane].full_chunks * per_chunk + @ends[lane].next_word % chunk_size
+  (@contents[lane].chunks.size - 1) * chunk_size + @ends[lane].next_word % chunk_size
 }
 
-// Passes on a lane's passages, in the order in which they were added.
-pub inline fn PassageStore.each(self, lane: u32, handle: fn(Passage)) {
-  var chunk = @starts[lane].first_chunk, left = @size_of(lane), train = u32(0), wholes_done = 0
-  while left > 0 {
+// Passages that have been taken out of their words. Only the first `size` of each list count.
+pub data Columns { size: Size, trains: List<u32>, enters: List<Time>, stays: List<Time> }
+
+// A whole chunk is written at a time, so the lists have room for one more.
+pub fn Columns.new(passage_count: Size) -> Columns {
+  room = passage_count + chunk_size
+  Columns {
+    size: 0,
+    trains: List.filled(room, 0),
+    enters: List.filled(room, 0),
+    stays: List.filled(room, 0),
+  }
+}
+
+// Adds a lane's passages in the order in which they were stored. Their trains are numbered from
+// `first_train`.
+pub simd fn PassageStore.unpack(self, lane: u32, first_train: u32, edit out: Columns) {
+  contents = @contents[lane]
+
+  // The chunks are far apart, so they're all asked for before any is waited for.
+  for chunk in contents.chunks {
+    for row in 0..chunk_size / row_size { @pool.prefetch(Int(chunk) * chunk_size + row_size * row) }
+  }
+
+  var left = @size_of(lane), train = first_train, wholes_done = 0
+  for chunk in contents.chunks {
+    if left == 0 { break }
+
     words = @pool.chunk(chunk, chunk_size)
-    chunk = words[per_chunk]
-    for line in 0..chunk_size / 16 { @pool.prefetch(Int(chunk) * chunk_size + 16 * line) }
-
-    for word in words[..min(left, per_chunk)] {
-      enter = (word >> stay_bits) % (1 << enter_bits)
-      passage = if word == kept_whole {
-        wholes_done += 1
-        @starts[lane].whole[wholes_done - 1]
-      } else {
-        Passage {
-          train: train + (word >> train_shift),
-          enter,
-          leave: enter + word % (1 << stay_bits),
+    first = out.size
+    count = min(left, chunk_size)
+    edit trains = out.trains[first..first + chunk_size]
+    edit enters = out.enters[first..first + chunk_size]
+    edit stays = out.stays[first..first + chunk_size]
+    for at, word in words { enters[at] = (word >> stay_bits) % (1 << enter_bits) }
+    for at, word in words { stays[at] = word % (1 << stay_bits) }
+    if wholes_done == contents.whole.size {
+      add_up_trains(words, train, edit trains)
+    } else {
+      hint.cold_path()
+      var at = 0
+      while at < count {
+        if words[at] == kept_whole {
+          whole = contents.whole[wholes_done]
+          wholes_done += 1
+          train = first_train + whole.train
+          enters[at] = whole.enter
+          stays[at] = whole.leave - whole.enter
+        } else {
+          train += words[at] >> train_shift
         }
-      }
 
-      train = passage.train
-      handle(passage)
+        trains[at] = train
+        at += 1
+      }
     }
 
-    left = max(left - per_chunk, 0)
+    train = trains[count - 1]
+    out.size += count
+    left -= count
+  }
+}
+
+const row_size = 16
+
+// Works out the train of each word of a chunk. A row of them is added up in four steps.
+inline fn add_up_trains(words: [u32], train_before: u32, edit trains: [u32]) {
+  require words.size == chunk_size, trains.size == chunk_size
+
+  var earlier_rows = [train_before; row_size]
+  for row in 0..chunk_size / row_size {
+    var sums = [u32(0); row_size], moved = [u32(0); row_size]
+    for k in 0..row_size { sums[k] = words[row * row_size + k] >> train_shift }
+    for step in [1, 2, 4, 8] {
+      for k in 0..row_size {
+        moved[k] = if k >= step { sums[k - step] } else { 0 }
+      }
+
+      for k in 0..row_size { sums[k] += moved[k] }
+    }
+
+    for k in 0..row_size { sums[k] += earlier_rows[k] }
+    for k in 0..row_size { trains[row * row_size + k] = sums[k] }
+    for k in 0..row_size { earlier_rows[k] = sums[row_size - 1] }
   }
 }

@@ -26,9 +26,7 @@ pub fn find(block: Block) -> List<Conflict> {
 }
 
 spec fn is_real(block: Block, leader: u32, follower: u32) -> Bool {
-  leader < block.passages.size
-    and follower < block.passages.size
-    and block.is_conflict(leader, follower)
+  leader < block.size() and follower < block.size() and block.is_conflict(leader, follower)
 }
 
 spec fn has_no_repeats(block: Block, conflicts: [Conflict]) -> Bool {
@@ -46,7 +44,7 @@ fn all_conflicts(block: Block) -> List<Conflict> {
   }
 
   var conflicts = List<Conflict>()
-  for a in 0..u32(block.passages.size) {
+  for a in 0..u32(block.size()) {
     // Every conflict among the passages before `a` has been found.
     invariant every x: u32, y: u32 {
       if x < a and y < a and is_real(block, x, y) {
@@ -112,11 +110,11 @@ fn first_of_each_pair(block: Block, conflicts: [Conflict]) -> List<Conflict> {
 
 // The same pair, whichever of the trains leads.
 fn pair_of_trains(block: Block, conflict: Conflict) -> (u32, u32) {
-  spec leading = block.passages[conflict.leader].train
-  spec following = block.passages[conflict.follower].train
+  spec leading = block.trains[conflict.leader]
+  spec following = block.trains[conflict.follower]
   claim result == if leading <= following { (leading, following) } else { (following, leading) }
 
-  a = block.passages[conflict.leader].train
-  b = block.passages[conflict.follower].train
+  a = block.trains[conflict.leader]
+  b = block.trains[conflict.follower]
   (min(a, b), max(a, b))
 }

@@ -110,7 +110,7 @@ fn Draft.finish(take self) -> Timetable {
   period = @period
   blocks = @blocks.map((name, block) => {
     passages = block.passages.map(passage => passage.within(period))
-    Block { name, headway: block.headway, period, passages }
+    Block(name, block.headway, period, passages)
   })
 
   Timetable { trains: @trains, blocks }

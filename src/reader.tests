@@ -12,7 +12,7 @@ fn parse(input: [u8]) -> Network fails Rejected {
 // Each block's passages, as the train and its times.
 fn passages_of(text: Str) -> List<List<(u32, Int, Int)>> {
   parse(text).unpack_all().blocks.map(block => {
-    block.passages.map(passage => (passage.train, Int(passage.enter), Int(passage.leave)))
+    block.passages().map(passage => (passage.train, Int(passage.enter), Int(passage.leave)))
   })
 }
 

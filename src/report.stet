@@ -14,26 +14,24 @@ pub fn add_conflicts(edit out: List<u8>, network: Network, block: Block, conflic
 
   // The names are scattered over memory, so they're all asked for before any is waited for.
   names = conflicts.map(conflict => {
-    leading = network.train_name(block.passages[conflict.leader].train)
-    following = network.train_name(block.passages[conflict.follower].train)
+    leading = network.train_name(block.trains[conflict.leader])
+    following = network.train_name(block.trains[conflict.follower])
     leading.prefetch(0)
     following.prefetch(0)
     (leading, following)
   })
 
   for at, conflict in conflicts {
-    leader = block.passages[conflict.leader]
-    follower = block.passages[conflict.follower]
     gap = block.gap(conflict.leader, conflict.follower)
 
     out.extend(opening)
     out.extend(names[at].0)
     out.extend(" leaves ")
-    times.add_text(edit out, leader.leave, block.period)
+    times.add_text(edit out, block.leave(conflict.leader), block.period)
     out.extend(", ")
     out.extend(names[at].1)
     out.extend(" enters ")
-    times.add_text(edit out, follower.enter, block.period)
+    times.add_text(edit out, block.enters[conflict.follower], block.period)
     out.extend(", gap ")
     out.extend_number(gap, 10)
     out.extend(if gap < 0 { " min (overlap)" } else { " min" })

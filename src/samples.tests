@@ -5,7 +5,7 @@ import ./timetable { Block, Conflict, Minutes, Passage, max_minutes, minutes_per
 // A block of a daily timetable, from each passage's train, entry time and leaving time.
 pub fn daily_block(headway: Minutes, runs: [(u32, Minutes, Minutes)]) -> Block {
   passages = runs.map(((train, enter, leave)) => Passage(train, enter, leave))
-  Block { name: "A", headway, period: minutes_per_day, passages }
+  Block("A", headway, minutes_per_day, passages)
 }
 
 // Generated blocks repeat every 12 minutes, so that ties, exact gaps, the end of the period and
@@ -23,7 +23,7 @@ pub fn short_block(headway: Short, runs: [Run]) -> Block {
     passages.push(Passage(train, run.enter, run.enter + run.stay))
   }
 
-  Block { name: "A", headway, period: short_period, passages }
+  Block("A", headway, short_period, passages)
 }
 
 // A block on any scale of time. Many of its passages enter within a minute of where an earlier one
@@ -52,7 +52,7 @@ pub fn any_block(size: Size) -> Block {
     passages.push(Passage(train, enter, min(enter + stay, max_minutes)))
   }
 
-  Block { name: "A", headway, period, passages }
+  Block("A", headway, period, passages)
 }
 
 // A model that calls none of the program's code. It writes out two runs of the timetable in order
@@ -60,17 +60,17 @@ pub fn any_block(size: Size) -> Block {
 pub fn expected_conflicts(block: Block) -> List<Conflict> {
   var moves = List<(Int, Int, Int)>()
   for shift in [0, Int(block.period)] {
-    for at, passage in block.passages {
+    for at, passage in block.passages() {
       moves.push((passage.enter + shift, passage.leave + shift, at))
     }
   }
 
   moves.sort()
   var conflicts = List<Conflict>(), reported = List<(u32, u32)>()
-  for rank, (_, leave, leader) in moves[..block.passages.size] {
+  for rank, (_, leave, leader) in moves[..block.size()] {
     for (enter, _, follower) in moves[rank + 1..] {
-      a = block.passages[leader].train
-      b = block.passages[follower].train
+      a = block.trains[leader]
+      b = block.trains[follower]
       if enter - leave < block.headway and a != b and not reported.has((a, b)) {
         reported.extend([(a, b), (b, a)])
         conflicts.push(Conflict { leader: u32(leader), follower: u32(follower) })

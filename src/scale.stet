@@ -35,10 +35,10 @@ pub fn generated(train_count: TrainCount, seed: u64) -> Timetable {
 
   Timetable {
     trains: List.filled_by(train_count, train => "T{train + 1}"),
-    blocks: List.filled_by(headways.size, at => {
-      // allow(slow-guard): it's one pass over the block, before any timing.
-      Block { name: "B{at + 1}", headway: headways[at], period, passages: passages[at] }
-    }),
+    blocks: List.filled_by(
+      headways.size,
+      at => Block("B{at + 1}", headways[at], period, passages[at]),
+    ),
   }
 }
 
@@ -63,10 +63,11 @@ fn repeated_block(block: Block, run_size: Size, train_count: TrainCount) -> Bloc
 
   runs = train_count.ceil_div(run_size)
   period = Period.of(runs * block.period) else fail :too_long
+  one_run = block.passages()
   var passages = List<Passage>()
   for run in 0..runs {
     shift = run * block.period
-    for passage in block.passages {
+    for passage in one_run {
       train = run * run_size + passage.train
       if train >= train_count { break }
       leave = Minutes.of(passage.leave + shift) else fail :too_long
@@ -74,6 +75,5 @@ fn repeated_block(block: Block, run_size: Size, train_count: TrainCount) -> Bloc
     }
   }
 
-  // allow(slow-guard): it's one pass over the block, before any timing.
-  Block { name: block.name, headway: block.headway, period, passages }
+  Block(block.name, block.headway, period, passages)
 }

@@ -4,7 +4,7 @@ type Few = Int where 1 <= it <= 200
 
 test "a generated timetable has the trains that were asked for" (size: Few, seed: u64) {
   made = generated(size, seed)
-  expect made.trains.size == size and made.blocks[2].passages.size == size
+  expect made.trains.size == size and made.blocks[2].size() == size
 }
 
 test "the seed decides the timetable" {
@@ -14,11 +14,11 @@ test "the seed decides the timetable" {
 // A benchmark without these would say little about whether the finders agree.
 test "a generated timetable has conflicts, exact gaps and trains that run over midnight" {
   block = generated(600, 1).blocks[3]
-  positions = List.filled_by(block.passages.size, at => u32(at))
+  positions = List.filled_by(block.size(), at => u32(at))
   expect 30 <= expected_conflicts(block).size <= 300
   expect positions.any(a => positions.any(b => block.gap(a, b) == block.headway))
   expect generated(600, 1).blocks.any(each_block => {
-    each_block.passages.any(run => run.enter / minutes_per_day < run.leave / minutes_per_day)
+    each_block.passages().any(run => run.enter / minutes_per_day < run.leave / minutes_per_day)
   })
 }
 
@@ -29,16 +29,11 @@ fn two_trains_at_midnight() -> Timetable {
 test "a repeated timetable runs on the following days, and stops at the size that was asked for" {
   made = repeated(two_trains_at_midnight(), 3)
   expect made.trains == ["early", "late", "early"]
-  expect made.blocks[0] == Block {
-    name: "A",
-    headway: 3,
-    period: 2880,
-    passages: [
-      Passage { train: 0, enter: 1, leave: 5 },
-      Passage { train: 1, enter: 1430, leave: 1439 },
-      Passage { train: 2, enter: 1441, leave: 1445 },
-    ],
-  }
+  expect made.blocks[0] == Block("A", 3, 2880, [
+    Passage { train: 0, enter: 1, leave: 5 },
+    Passage { train: 1, enter: 1430, leave: 1439 },
+    Passage { train: 2, enter: 1441, leave: 1445 },
+  ])
 }
 
 test "each run of a repeated timetable has the original's conflicts" {

@@ -5,25 +5,28 @@
 import masks
 import ./entry_order { Entries, enter_of, stride }
 import ./plain_pairwise
-import ./timetable { Block, Conflict, Passage }
+import ./timetable { Block, Conflict }
 
 pub fn find(block: Block) -> List<Conflict> {
   tested claim same as plain_pairwise.find
 
-  if block.passages.size < 2 { return [] }
+  if block.size() < 2 { return [] }
 
-  entries = entry_order.sort(block.passages)
+  entries = entry_order.sort(block)
   var conflicts = sweep(block, entries)
-  if entries.has_returning_train { drop_repeats(block, edit conflicts) }
+  if not conflicts.is_empty() and has_returning_train(block.trains) {
+    drop_repeats(block, edit conflicts)
+  }
+
   conflicts
 }
 
 simd fn sweep(block: Block, entries: Entries) -> List<Conflict> {
-  require entries.keys.size == block.passages.size + stride
+  require entries.keys.size == block.size() + stride
 
   keys = entries.keys[..]
   layout = entries.layout
-  size = block.passages.size
+  size = block.size()
 
   // Without their stays, any of the passages may be a leader.
   margin = u64(block.headway) + if layout.has_stays { 0 } else { u64(block.period) + 1 }
@@ -41,11 +44,7 @@ simd fn sweep(block: Block, entries: Entries) -> List<Conflict> {
       if rank >= size { break }
 
       leader = layout.position_of(keys[rank])
-      leave = if layout.has_stays {
-        layout.leave_of(keys[rank])
-      } else {
-        block.passages[leader].leave
-      }
+      leave = if layout.has_stays { layout.leave_of(keys[rank]) } else { block.leave(leader) }
 
       clear_at = leave + u64(block.headway)
       for key in keys[rank + 1..size] {
@@ -66,10 +65,10 @@ simd fn sweep(block: Block, entries: Entries) -> List<Conflict> {
 // Past the end of the period, the earlier passages come round again.
 fn come_round(block: Block, entries: Entries, rank: Size, edit conflicts: List<Conflict>) {
   leader = entries.layout.position_of(entries.keys[rank])
-  leading = block.passages[leader]
+  leading = block.passage(leader)
   for key in entries.keys[..rank] {
     follower = entries.layout.position_of(key)
-    following = block.passages[follower]
+    following = block.passage(follower)
     if following.enter + block.period >= leading.leave + block.headway { break }
 
     is_listed = leading.enter < following.leave + block.headway
@@ -83,17 +82,24 @@ fn drop_repeats(block: Block, edit conflicts: List<Conflict>) {
   var seen = Set<(u32, u32)>()
   conflicts.retain(conflict => {
     may_repeat =
-      comes_back(block.passages, conflict.leader) or comes_back(block.passages, conflict.follower)
+      comes_back(block.trains, conflict.leader) or comes_back(block.trains, conflict.follower)
     if not may_repeat { return true }
 
-    a = block.passages[conflict.leader].train
-    b = block.passages[conflict.follower].train
+    a = block.trains[conflict.leader]
+    b = block.trains[conflict.follower]
     a != b and seen.add((min(a, b), max(a, b)))
   })
 }
 
+simd fn has_returning_train(trains: [u32]) -> Bool {
+  for at in 1..trains.size {
+    if trains[at - 1] == trains[at] { return true }
+  }
+
+  false
+}
+
 // Whether this passage's train has another in the block, which would be next to it.
-fn comes_back(passages: [Passage], at: Int) -> Bool {
-  train = passages[at].train
-  passages.get(at - 1)?.train == train or passages.get(at + 1)?.train == train
+fn comes_back(trains: [u32], at: Int) -> Bool {
+  trains.get(at - 1) == trains[at] or trains.get(at + 1) == trains[at]
 }

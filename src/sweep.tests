@@ -1,7 +1,7 @@
 import random
 import ./pairwise
 import ./samples { Run, Short, any_block, daily_block, expected_conflicts, short_block }
-import ./timetable { max_minutes }
+import ./timetable { Passage, max_minutes }
 
 test "the sweep matches the model" (headway: Short, runs: List<Run>) {
   block = short_block(headway, runs)
@@ -20,7 +20,7 @@ test "the sweep matches the model on every block of three passages, in a period 
     for b in times {
       for c in times {
         passages: List<Passage> = [a, Passage { ..b, train: 1 }, Passage { ..c, train: last_train }]
-        block = Block { name: "A", headway, period: 3, passages }
+        block = Block("A", headway, 3, passages)
         expect find(block) == expected_conflicts(block)
       }
     }
@@ -49,7 +49,7 @@ test "the largest times and headway don't overflow" {
     Passage { train: 0, enter: max_minutes - 1, leave: max_minutes },
     Passage { train: 1, enter: 0, leave: max_minutes },
   ]
-  block = Block { name: "A", headway: max_minutes, period: max_minutes, passages }
+  block = Block("A", max_minutes, max_minutes, passages)
   expect find(block) == [Conflict { leader: 1, follower: 0 }]
 }
 

@@ -32,11 +32,53 @@ pub fn Passage.within(self, period: Period) -> Passage {
 }
 
 // A block's passages are in the order of their trains, so those of one train are next to each
-// other. Each begins within the period, and may end after it.
-pub data Block { name: Text, headway: Minutes, period: Period, passages: List<Passage> }
-  where passages.size <= u32.max_value(),
-    every passage in passages { passage.enter < period },
-    every at in 1..passages.size { passages[at - 1].train <= passages[at].train }
+// other. Each begins within the period, and may end after it. There's a list for each of their
+// fields, which suits the finders' vector code.
+pub data Block {
+  name: Text,
+  headway: Minutes,
+  period: Period,
+  trains: List<u32>,
+  enters: List<Time>,
+  stays: List<Time>,
+}
+  where trains.size <= u32.max_value(),
+    enters.size == trains.size,
+    stays.size == trains.size,
+    every at in 0..trains.size { enters[at] < period },
+    every at in 0..trains.size { is_in_time(enters[at], stays[at]) },
+    every at in 1..trains.size { trains[at - 1] <= trains[at] }
+
+// As a function, this is worked out in 32 bits, and so in vectors.
+inline fn is_in_time(enter: Time, stay: Time) -> Bool { enter + stay <= max_minutes }
+
+pub fn Block.new(name: Str, headway: Minutes, period: Period, passages: [Passage]) -> Block {
+  // allow(slow-guard): it's one pass over the block, before any timing.
+  Block {
+    name,
+    headway,
+    period,
+    trains: passages.map(passage => passage.train),
+    enters: passages.map(passage => passage.enter),
+    stays: passages.map(passage => passage.leave - passage.enter),
+  }
+}
+
+pub fn Block.size(self) -> Size { @trains.size }
+
+pub fn Block.leave(self, at: Size) -> u32 {
+  require at < @size()
+
+  @enters[at] + @stays[at]
+}
+
+pub fn Block.passage(self, at: Size) -> Passage {
+  require at < @size()
+
+  Passage { train: @trains[at], enter: @enters[at], leave: @leave(at) }
+}
+
+pub fn Block.passages(self) -> List<Passage> { List.filled_by(@size(), at => @passage(at)) }
 
 pub data Timetable { trains: List<Text>, blocks: List<Block> }
 
@@ -46,36 +88,34 @@ pub data Conflict { leader: u32, follower: u32 }
 // Passages are ordered by their entry times. Of two that enter together, the first to leave is the
 // earlier, so that the order of the file only decides between passages with the same times.
 pub fn Block.is_earlier(self, first: u32, second: u32) -> Bool {
-  require first < @passages.size, second < @passages.size
+  require first < @size(), second < @size()
 
-  a = @passages[first]
-  b = @passages[second]
-  if a.enter != b.enter { return a.enter < b.enter }
-  if a.leave != b.leave { return a.leave < b.leave }
+  if @enters[first] != @enters[second] { return @enters[first] < @enters[second] }
+  if @stays[first] != @stays[second] { return @stays[first] < @stays[second] }
   first < second
 }
 
 // The time at which the follower next enters behind the leader. That's in the next run of the
 // timetable if it comes before the leader in this one.
 pub fn Block.next_entry(self, leader: u32, follower: u32) -> Int {
-  require leader < @passages.size, follower < @passages.size
+  require leader < @size(), follower < @size()
 
-  Int(@passages[follower].enter) + if @is_earlier(leader, follower) { 0 } else { @period }
+  Int(@enters[follower]) + if @is_earlier(leader, follower) { 0 } else { @period }
 }
 
 // The minutes from the leader leaving to the follower entering. It's negative only if both are in
 // the block at once.
 pub fn Block.gap(self, leader: u32, follower: u32) -> Int {
-  require leader < @passages.size, follower < @passages.size
+  require leader < @size(), follower < @size()
 
-  @next_entry(leader, follower) - @passages[leader].leave
+  @next_entry(leader, follower) - @leave(leader)
 }
 
 // The headway rule. A gap that's exactly the headway is compliant.
 pub fn Block.is_conflict(self, leader: u32, follower: u32) -> Bool {
-  require leader < @passages.size, follower < @passages.size
+  require leader < @size(), follower < @size()
 
-  @gap(leader, follower) < @headway and @passages[leader].train != @passages[follower].train
+  @gap(leader, follower) < @headway and @trains[leader] != @trains[follower]
 }
 
 // What a planner needs, whichever train is the earlier: one leaves a full headway before the other
@@ -88,18 +128,18 @@ spec fn keep_headway(block: Block, first: Passage, second: Passage, runs: Int) -
 
 // Trains that the rule passes keep the headway on every day, however often the timetable repeats.
 pub proof fn no_danger_is_missed(block: Block, first: u32, second: u32, runs: Int) {
-  require first < block.passages.size, second < block.passages.size
-  require block.passages[first].train != block.passages[second].train
+  require first < block.size(), second < block.size()
+  require block.trains[first] != block.trains[second]
   require not block.is_conflict(first, second), not block.is_conflict(second, first)
 
-  claim keep_headway(block, block.passages[first], block.passages[second], runs)
+  claim keep_headway(block, block.passage(first), block.passage(second), runs)
 }
 
 // Trains that the rule objects to really are too close, in this run or going into the next.
 pub proof fn no_alarm_is_false(block: Block, leader: u32, follower: u32) {
-  require leader < block.passages.size, follower < block.passages.size
+  require leader < block.size(), follower < block.size()
   require block.is_conflict(leader, follower)
 
-  claim not keep_headway(block, block.passages[leader], block.passages[follower], 0)
-    or not keep_headway(block, block.passages[leader], block.passages[follower], 1)
+  claim not keep_headway(block, block.passage(leader), block.passage(follower), 0)
+    or not keep_headway(block, block.passage(leader), block.passage(follower), 1)
 }
