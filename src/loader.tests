@@ -1,6 +1,6 @@
 import sim
 import system { FakeDisk }
-import xxh
+import ./names { Names }
 import ./plain_reader
 import ./rejection { Rejected }
 import ./texts { any_timetable }
@@ -60,9 +60,10 @@ test "a line may be longer than the buffer, and a train longer than a piece" {
 }
 
 test "two names with the same hash are still two trains" {
-  input = "train T35542102\ntrain T61615607\n"
-  expect xxh.xxh32("T35542102") == xxh.xxh32("T61615607")
-  expect outcome_of(input, 1, 64) is :accepted(_)
+  var colliding = Names(0)
+  for name in ["F691294", "007F663"] { colliding.add(name) }
+  expect colliding.hash(0) == colliding.hash(1)
+  expect outcome_of("train F691294\ntrain 007F663\n", 1, 64) is :accepted(_)
 }
 
 // Enough usual lines that the one between them is decoded in a batch, with its label remembered.

@@ -1,22 +1,8 @@
 // A timetable as it's held after reading: packed, and in the parts in which it was read. A block is
 // only unpacked while it's being checked.
+import ./names { Names }
 import ./passage_store { Columns, PassageStore }
 import ./timetable { Block, Minutes, Period, Time, Timetable }
-
-// Names, end to end.
-pub type Names { bytes: List<u8> = [], ends: List<Size> = [] }
-
-pub fn Names.new() -> Names { Names {} }
-pub fn Names.count(self) -> Size { @ends.size }
-
-pub fn Names.add(edit self, name: [u8]) {
-  @bytes.extend(name)
-  @ends.push(@bytes.size)
-}
-
-pub inline fn Names.get(self, at: Int) -> [u8] {
-  @bytes[(if at == 0 { 0 } else { @ends[at - 1] })..@ends[at]]
-}
 
 // Consecutive trains. Their passages number them from 0, and count time from each train's own day.
 pub data Part { first_train: u32, names: Names, passages: PassageStore }
@@ -37,9 +23,18 @@ pub data Network {
 
 pub fn Network.train_count(self) -> Int { @parts.sum(part => part.names.count()) }
 
-pub fn Network.train_name(self, train: u32) -> [u8] {
-  part = @parts[@parts.partition_point(part => part.first_train <= train) - 1]
+pub inline fn Network.train_name(self, train: u32) -> [u8] {
+  part = @part_of(train)
   part.names.get(train - part.first_train)
+}
+
+pub inline fn Network.prefetch_name(self, train: u32) {
+  part = @part_of(train)
+  part.names.prefetch(train - part.first_train)
+}
+
+inline fn Network.part_of(self, train: u32) -> read Part {
+  @parts[@parts.partition_point(part => part.first_train <= train) - 1]
 }
 
 pub fn Network.passage_count(self, packed: PackedBlock) -> Int {

@@ -11,10 +11,9 @@
 // it. Whatever depends on those is written in a note, for src/reader.stet to settle.
 import hint
 import leb128
-import xxh
 import ./lane_cache { LaneCache }
 import ./line_batch { LineBatch }
-import ./network { Names }
+import ./names { Names }
 import ./passage_store { PassageStore }
 import ./rejection { Problem }
 import ./times
@@ -33,8 +32,7 @@ pub type Subject =
 pub type Piece {
   pub readonly line_count: Int = 0,
   pub notes: List<Note> = [],
-  pub names: Names = Names(),
-  pub name_hashes: List<u32> = [],
+  pub names: Names,
   pub train_lines: List<u8> = [],  // the lines from each `train` line to the next, in LEB128
   pub passages: PassageStore,
   lanes: Map<List<u8>, u32> = Map(),
@@ -49,11 +47,16 @@ pub type Piece {
 // The train that's being read, and its latest passage, in minutes from the start of its day.
 type Journey { train: u32, enter: Minutes = 0, leave: Minutes = 0 }
 
-// No usual passage takes fewer bytes of text.
+// Room is reserved for a passage and a train for each so many bytes of text. That's usually more
+// than enough, and what isn't used takes no memory.
 const passage_bytes = "A 00:00 00:00\n".size
+const train_bytes = 8 * passage_bytes
 
 pub fn Piece.new(expected_bytes: Size) -> Piece {
-  Piece { passages: PassageStore(expected_bytes / passage_bytes) }
+  Piece {
+    names: Names(expected_bytes / train_bytes),
+    passages: PassageStore(expected_bytes / passage_bytes),
+  }
 }
 
 // Whether a piece can begin at this line.
@@ -229,7 +232,6 @@ fn Piece.start_day(edit self, digits: Str) fails Problem {
 fn Piece.start_train(edit self, name: [u8]) {
   @journey = Journey { train: u32(@names.count()) }
   @names.add(name)
-  @name_hashes.push(xxh.xxh32(name))
   leb128.put(edit @train_lines, u64(@line_count - @last_train_line))
   @last_train_line = @line_count
 }

@@ -6,13 +6,13 @@ import ./piece { Piece, Subject }
 import ./rejection { Problem, Rejected }
 import ./timetable { max_minutes, minutes_per_day }
 
-// What the search for a repeated train needs of each part.
-type TrainIndex { name_hashes: List<u32>, train_lines: List<u8>, lines_before: Int }
+// Where a part's trains are in the text, in case one of them turns out to be repeated.
+type PartLines { lines_before: Int, train_lines: List<u8> }
 
 type Draft {
   network: Network,
   block_positions: Map<List<u8>, Size> = Map(),
-  indexes: List<TrainIndex> = [],
+  lines: List<PartLines> = [],
   line_count: Int = 0,
 }
 
@@ -40,11 +40,7 @@ fn Draft.add(edit self, take next: Piece) fails Rejected {
   lines_before = @line_count
   @line_count += next.line_count
   @network.parts.push(Part { first_train, names: take next.names, passages: take next.passages })
-  @indexes.push(TrainIndex {
-    name_hashes: take next.name_hashes,
-    train_lines: take next.train_lines,
-    lines_before,
-  })
+  @lines.push(PartLines { lines_before, train_lines: take next.train_lines })
 
   for note in next.notes {
     @settle(note.about, first_train) catch problem {
@@ -83,8 +79,8 @@ fn Draft.check_names_above(self, end_line: Int) fails Rejected {
   firsts = @runs_by_day().filter_map((_, runs) => @first_repeated(runs))
   (part, train) = firsts.min() else return
 
-  index = @indexes[part]
-  line_number = index.lines_before + piece.line_of_train(index.train_lines, train)
+  lines = @lines[part]
+  line_number = lines.lines_before + piece.line_of_train(lines.train_lines, train)
   if line_number < end_line { fail Rejected { line_number, problem: :repeated_train } }
 }
 
@@ -117,8 +113,10 @@ fn Draft.runs_by_day(self) -> Map<Int, List<Run>> {
 fn Draft.first_repeated(self, runs: [Run]) -> (Size, Size)? {
   // Names whose hashes all differ needn't be looked at.
   var hashes = List<u32>()
+  hashes.reserve(runs.sum(run => run.end - run.first))
   for run in runs {
-    hashes.extend(@indexes[run.part].name_hashes[run.first..run.end])
+    names = @network.parts[run.part].names
+    for train in run.first..run.end { hashes.push(names.hash(train)) }
   }
 
   numbers.sort_u32s(edit hashes)

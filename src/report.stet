@@ -13,23 +13,20 @@ pub fn add_conflicts(edit out: List<u8>, network: Network, block: Block, conflic
   ending = ", headway {block.headway} min\n"
 
   // The names are scattered over memory, so they're all asked for before any is waited for.
-  names = conflicts.map(conflict => {
-    leading = network.train_name(block.trains[conflict.leader])
-    following = network.train_name(block.trains[conflict.follower])
-    leading.prefetch(0)
-    following.prefetch(0)
-    (leading, following)
-  })
+  for conflict in conflicts {
+    network.prefetch_name(block.trains[conflict.leader])
+    network.prefetch_name(block.trains[conflict.follower])
+  }
 
-  for at, conflict in conflicts {
+  for conflict in conflicts {
     gap = block.gap(conflict.leader, conflict.follower)
 
     out.extend(opening)
-    out.extend(names[at].0)
+    out.extend(network.train_name(block.trains[conflict.leader]))
     out.extend(" leaves ")
     times.add_text(edit out, block.leave(conflict.leader), block.period)
     out.extend(", ")
-    out.extend(names[at].1)
+    out.extend(network.train_name(block.trains[conflict.follower]))
     out.extend(" enters ")
     times.add_text(edit out, block.enters[conflict.follower], block.period)
     out.extend(", gap ")
