@@ -120,11 +120,16 @@ inline fn Piece.add_ready_passages(edit self, batch: LineBatch, first: Size) -> 
   count
 }
 
-// Does what `add_line` would, but more quickly for a train or a passage in the usual form.
+// Does what `add_line` would, but more quickly for a blank line, or a usual train or passage.
 fn Piece.add_from_batch(edit self, text: [u8], batch: LineBatch, number: Size) {
   hint.no_inline()
   onwards = text[batch.starts[number]..]
   line = onwards[..batch.sizes[number]]
+  if line.is_empty() {
+    @line_count += 1
+    return
+  }
+
   if batch.enters[number] == line_batch.no_time {
     if line.strip_prefix("train ") is some(name) and is_plain_name(name) {
       @line_count += 1
