@@ -1,6 +1,5 @@
 // Holds passages in four bytes each, in a lane for each block. A lane is a list of chunks from one
 // pool, so nothing is copied as it grows, and little room is spare.
-import hint
 import ./timetable { Passage, Time }
 
 // A passage's word has how many trains it is after the lane's last, its entry time and its stay.
@@ -84,7 +83,6 @@ inline fn PassageStore.add_word(edit self, lane: u32, train: u32, word: u32) {
 }
 
 fn PassageStore.add_chunk(edit self, lane: u32) {
-  hint.no_inline()
   @contents[lane].chunks.push(u32(@pool.size / chunk_size))
   @ends[lane].next_word = @pool.size
   @pool.grow_by(chunk_size, 0)
@@ -133,7 +131,6 @@ pub simd fn PassageStore.unpack(self, lane: u32, first_train: u32, edit out: Col
     if wholes_done == contents.whole.size {
       add_up_trains(words, train, edit trains)
     } else {
-      hint.cold_path()
       var at = 0
       while at < count {
         if words[at] == kept_whole {

@@ -9,7 +9,6 @@
 //
 // A piece begins at the top of the file or at a `train` line, and is read without the pieces before
 // it. Whatever depends on those is written in a note, for src/reader.stet to settle.
-import hint
 import leb128
 import ./lane_cache { LaneCache }
 import ./line_batch { LineBatch }
@@ -122,7 +121,6 @@ inline fn Piece.add_ready_passages(edit self, batch: LineBatch, first: Size) -> 
 
 // Does what `add_line` would, but more quickly for a blank line, or a usual train or passage.
 fn Piece.add_from_batch(edit self, text: [u8], batch: LineBatch, number: Size) {
-  hint.no_inline()
   onwards = text[batch.starts[number]..]
   line = onwards[..batch.sizes[number]]
   if line.is_empty() {
