@@ -1,60 +1,39 @@
 // The pairwise finder at its plainest, and proved. The program doesn't run it. It says what
 // src/pairwise.stet has to return, and the tests compare the two.
+import ./listing {
+  are_real, comes_before, has_no_repeats, is_covered, is_in_order, is_inside, is_listing, is_real,
+}
 import ./timetable { Block, Conflict }
 
 // Lists each conflicting pair of trains once, in the order of their leaders and then of their
 // followers. A pair that conflicts several times is listed where it does so first.
 pub fn find(block: Block) -> List<Conflict> {
-  // Every pair that's listed breaks the headway.
-  claim every listed in result { is_real(block, listed.leader, listed.follower) }
-
-  // Every pair of trains that breaks the headway is listed.
-  claim every a: u32, b: u32 {
-    if is_real(block, a, b) {
-      any listed in result {
-        pair_of_trains(block, listed) == pair_of_trains(block, Conflict { leader: a, follower: b })
-      }
-    }
-  }
-
-  // No pair of trains is listed twice.
-  claim has_no_repeats(block, result)
+  claim is_listing(block, result)
 
   var conflicts = all_conflicts(block)
   conflicts.sort_with((a, b) => is_listed_before(block, a, b))
   first_of_each_pair(block, conflicts)
 }
 
-spec fn is_real(block: Block, leader: u32, follower: u32) -> Bool {
-  leader < block.size() and follower < block.size() and block.is_conflict(leader, follower)
-}
-
-spec fn has_no_repeats(block: Block, conflicts: [Conflict]) -> Bool {
-  every i in 0..conflicts.size {
-    every j in 0..i {
-      pair_of_trains(block, conflicts[i]) != pair_of_trains(block, conflicts[j])
-    }
-  }
-}
-
 fn all_conflicts(block: Block) -> List<Conflict> {
-  claim every listed in result { is_real(block, listed.leader, listed.follower) }
-  claim every a: u32, b: u32 {
-    if is_real(block, a, b) { result.has(Conflict { leader: a, follower: b }) }
+  claim are_real(block, result)
+  claim every conflict: Conflict {
+    if is_real(block, conflict) { result.has(conflict) }
   }
 
   var conflicts = List<Conflict>()
   for a in 0..u32(block.size()) {
     // Every conflict among the passages before `a` has been found.
     invariant every x: u32, y: u32 {
-      if x < a and y < a and is_real(block, x, y) {
+      if x < a and y < a and is_real(block, Conflict { leader: x, follower: y }) {
         conflicts.has(Conflict { leader: x, follower: y })
       }
     }
 
     for b in 0..a {
       invariant every x: u32, y: u32 {
-        if (x < a and y < a or x == a and y < b or y == a and x < b) and is_real(block, x, y) {
+        if (x < a and y < a or x == a and y < b or y == a and x < b)
+            and is_real(block, Conflict { leader: x, follower: y }) {
           conflicts.has(Conflict { leader: x, follower: y })
         }
       }
@@ -68,6 +47,8 @@ fn all_conflicts(block: Block) -> List<Conflict> {
 }
 
 fn is_listed_before(block: Block, a: Conflict, b: Conflict) -> Bool {
+  claim if is_inside(block, a) and is_inside(block, b) { result == comes_before(block, a, b) }
+
   if a.leader != b.leader { return block.is_earlier(a.leader, b.leader) }
 
   a_enters = block.next_entry(a.leader, a.follower)
@@ -77,19 +58,15 @@ fn is_listed_before(block: Block, a: Conflict, b: Conflict) -> Bool {
 }
 
 fn first_of_each_pair(block: Block, conflicts: [Conflict]) -> List<Conflict> {
-  claim every first in result { conflicts.has(first) }
-  claim every conflict in conflicts {
-    any first in result {
-      pair_of_trains(block, first) == pair_of_trains(block, conflict)
-    }
-  }
-
-  claim has_no_repeats(block, result)
+  proved require are_real(block, conflicts)
+  proved require conflicts.sorted((a, b) => comes_before(block, a, b))
+  claim are_real(block, result), has_no_repeats(block, result), is_in_order(block, result)
+  claim every conflict in conflicts { is_covered(block, result, conflict) }
 
   var firsts = List<Conflict>(), seen = Set<(u32, u32)>()
   for at, conflict in conflicts {
     invariant every first in firsts {
-      conflicts.has(first) and seen.has(pair_of_trains(block, first))
+      conflicts[..at].has(first) and seen.has(pair_of_trains(block, first))
     }
 
     invariant every pair in seen {
@@ -97,10 +74,10 @@ fn first_of_each_pair(block: Block, conflicts: [Conflict]) -> List<Conflict> {
     }
 
     // No pair has been lost so far.
-    invariant every done in conflicts[..at] { seen.has(pair_of_trains(block, done)) }
+    invariant every done in conflicts[..at] { is_covered(block, firsts, done) }
 
     // None has been listed twice.
-    invariant has_no_repeats(block, firsts)
+    invariant has_no_repeats(block, firsts), is_in_order(block, firsts)
 
     if seen.add(pair_of_trains(block, conflict)) { firsts.push(conflict) }
   }
