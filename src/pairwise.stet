@@ -1,10 +1,13 @@
 // The original finder, which compares every pair of passages through a block. It compares hundreds
 // of pairs at a step, by times that are rounded outwards to 16 bits, and then puts the few pairs
 // that may be too close to the exact rule. It doesn't sort the passages, and skips no pair.
+part proofs/pairwise
+
 import masks
 import sorted/numbers
+import ./listing { is_real }
 import ./plain_pairwise
-import ./timetable { Block, Conflict }
+import ./timetable { Block, Conflict, Period }
 
 // Lists each conflicting pair of trains once, in the order of their leaders and then of their
 // followers. A pair that conflicts several times is listed where it does so first.
@@ -31,6 +34,9 @@ type Dial { starts: [u16], ends: [u16], lengths: [u16] }
 inline fn draw_arcs(block: Block, edit starts: [u16], edit ends: [u16], edit lengths: [u16]) {
   require starts.size >= block.size()
   require ends.size == starts.size, lengths.size == starts.size
+  claim every at in 0..block.size() {
+    is_arc(block, at, starts[at], lengths[at]) and ends[at] == starts[at] +% lengths[at]
+  }
 
   // Angles are in 32 bits. A minute's is rounded down, so a period's falls short of a full turn.
   period = u32(block.period)
@@ -38,6 +44,10 @@ inline fn draw_arcs(block: Block, edit starts: [u16], edit ends: [u16], edit len
   minute = u32.max_value() / period
   shortfall = 0 -% minute * period
   for at, enter in block.enters {
+    invariant every i in 0..at {
+      is_arc(block, i, starts[i], lengths[i]) and ends[i] == starts[i] +% lengths[i]
+    }
+
     later_minutes = max(block.stays[at] + headway, 1) - 1
     last = enter + later_minutes
     start = u16((enter *% minute) >> 16)
@@ -45,6 +55,16 @@ inline fn draw_arcs(block: Block, edit starts: [u16], edit ends: [u16], edit len
 
     // A long arc could come round to its own start, so it's drawn as the whole dial.
     length = if later_minutes > period / 2 { u16.max_value() } else { end -% start }
+    prove is_arc(block, at, start, length) by {
+      tick_wraps(block.period, enter, minute, shortfall)
+      ticks_keep_order(block.period, enter, enter)
+      if later_minutes <= period / 2 {
+        tick_wraps(block.period, last, minute, shortfall)
+        ticks_keep_order(block.period, enter, last)
+        half_a_period_is_less_than_a_turn(block.period, enter, last)
+      }
+    }
+
     starts[at] = start
     ends[at] = start +% length
     lengths[at] = length
@@ -61,11 +81,32 @@ inline fn Dial.suspects(
   starts_with_group: Bool,
 ) -> u32 {
   require row + row_size <= @starts.size, @lengths.size == @starts.size
+  claim every lane in 0..row_size {
+    every member in 0..group_size {
+      if (member < lane or not starts_with_group)
+          and group_ends[member][lane] -% @starts[row + lane]
+            <= @lengths[row + lane] + longest_in_group {
+        has_bit(result, lane)
+      }
+    }
+  }
 
   var starts = [u16(0); row_size], nearest = [u16.max_value(); row_size]
   for lane in 0..row_size { starts[lane] = @starts[row + lane] }
   for member in 0..group_size {
+    invariant every k in 0..row_size {
+      every m in 0..member {
+        if m < k or not starts_with_group { nearest[k] <= group_ends[m][k] -% starts[k] }
+      }
+    }
+
     for lane in 0..row_size {
+      invariant every k in 0..row_size {
+        every m in 0..member + Int(k < lane) {
+          if m < k or not starts_with_group { nearest[k] <= group_ends[m][k] -% starts[k] }
+        }
+      }
+
       ignored = if starts_with_group { up_to_member[member][lane] } else { 0 }
       nearest[lane] = min(nearest[lane], (group_ends[member][lane] -% starts[lane]) | ignored)
     }
@@ -87,6 +128,9 @@ fn lanes_up_to_each_member() -> [[u16; row_size]; group_size] {
 inline fn Dial.touching(self, group: Size, other: Size) -> u64 {
   require group + group_size <= @ends.size, group <= other < @starts.size
   require @ends.size == @starts.size, @lengths.size == @starts.size
+  claim every k in 0..64 {
+    has_bit(result, k) == (k < group_size and group + k < other and @touches(group + k, other))
+  }
 
   start = @starts[other]
   length = @lengths[other]
@@ -100,6 +144,10 @@ inline fn Dial.touching(self, group: Size, other: Size) -> u64 {
 data RowSuspects { row: u32, lanes: u32 }
 
 simd fn all_conflicts(block: Block) -> List<Conflict> {
+  claim every conflict: Conflict {
+    result.count_of(conflict) == if is_real(block, conflict) { 1 } else { 0 }
+  }
+
   // The last row may run past the passages.
   size = block.size()
   padded = size + row_size
@@ -114,41 +162,171 @@ simd fn all_conflicts(block: Block) -> List<Conflict> {
   var conflicts = List<Conflict>()
   var found = List.filled(padded / row_size, RowSuspects { row: 0, lanes: 0 })
   for group in 0..size by group_size {
-    var ends = [[u16(0); row_size]; group_size], longest = u16(0)
-    for member in 0..group_size {
-      for lane in 0..row_size { ends[member][lane] = dial.ends[group + member] }
+    invariant is_done_up_to(block, conflicts, group, 0, 0)
+
+    count = dial.find_suspects(size, group, edit found)
+    spec var next = 0
+    for at, suspects in found[..count] {
+      invariant next == if at == 0 { 0 } else { found[at - 1].row + row_size }
+      invariant is_done_up_to(block, conflicts, group, next, 0)
+
+      proof passages_that_miss_the_group_are_done(block, dial, conflicts, group, next, suspects.row)
+      judge_row(block, dial, group, suspects, edit conflicts)
+      spec next = suspects.row + row_size
     }
 
-    for member in 0..group_size { longest = max(longest, dial.lengths[group + member]) }
-
-    // Every row is stored, and only those with suspects are kept, so that this has no branch.
-    found[0] = RowSuspects { row: u32(group), lanes: dial.suspects(group, ends, longest, true) }
-    var count = Int(found[0].lanes != 0), row = group + row_size
-    while row < size {
-      lanes = dial.suspects(row, ends, longest, false)
-      found[count] = RowSuspects { row: u32(row), lanes }
-      count += Int(lanes != 0)
-      row += row_size
-    }
-
-    for suspects in found[..count] {
-      var lanes = u64(suspects.lanes)
-      while lanes != 0 {
-        other = suspects.row + masks.first_set_bit(lanes)
-        if other >= size { break }
-
-        var members = dial.touching(group, other)
-        while members != 0 {
-          judge(block, u32(group + masks.first_set_bit(members)), u32(other), edit conflicts)
-          members = masks.clear_first_set_bit(members)
-        }
-
-        lanes = masks.clear_first_set_bit(lanes)
-      }
-    }
+    proof passages_that_miss_the_group_are_done(
+      block,
+      dial,
+      conflicts,
+      group,
+      next,
+      max(next, size),
+    )
+    prove is_done_up_to(block, conflicts, group + group_size, 0, 0)
   }
 
   conflicts
+}
+
+// Compares a group with every row from its own on. It returns how many of them have suspects, and
+// puts those at the start of `found`.
+inline fn Dial.find_suspects(self, size: Size, group: Size, edit found: [RowSuspects]) -> Size {
+  require group < size, @starts.size == size + row_size
+  require @ends.size == @starts.size, @lengths.size == @starts.size
+  claim result <= found.size and @are_suspects(group, size, found[..result])
+
+  var ends = [[u16(0); row_size]; group_size], longest = u16(0)
+  for member in 0..group_size {
+    invariant every m in 0..member {
+      every k in 0..row_size { ends[m][k] == @ends[group + m] }
+    }
+
+    for lane in 0..row_size {
+      invariant every m in 0..member {
+        every k in 0..row_size { ends[m][k] == @ends[group + m] }
+      }
+
+      invariant every k in 0..lane { ends[member][k] == @ends[group + member] }
+
+      ends[member][lane] = @ends[group + member]
+    }
+  }
+
+  for member in 0..group_size {
+    invariant every m in group..group + member { @lengths[m] <= longest }
+
+    longest = max(longest, @lengths[group + member])
+  }
+
+  // Every row is stored, and only those with suspects are kept, so that this has no branch.
+  found[0] = RowSuspects { row: u32(group), lanes: @suspects(group, ends, longest, true) }
+  proof no_suspect_is_missed(self, group, ends, longest, found[0])
+  var count = Int(found[0].lanes != 0), row = group + row_size
+  while row < size {
+    invariant 0 <= count <= found.size and group + row_size <= row
+    invariant @are_suspects(group, row, found[..count])
+    invariant count == 0 or found[count - 1].row + row_size <= row
+
+    lanes = @suspects(row, ends, longest, false)
+    spec before = found[..count]
+    found[count] = RowSuspects { row: u32(row), lanes }
+    proof no_suspect_is_missed(self, group, ends, longest, found[count])
+    prove found[..count] == before, found[..count + 1] == before + [found[count]]
+    count += Int(lanes != 0)
+    row += row_size
+  }
+
+  count
+}
+
+inline fn judge_row(
+  block: Block,
+  dial: Dial,
+  group: Size,
+  suspects: RowSuspects,
+  edit conflicts: List<Conflict>,
+) {
+  proved require dial.shows(block), dial.is_flagged(group, suspects)
+  proved require is_done_up_to(block, conflicts, group, suspects.row, 0)
+  claim is_done_up_to(block, conflicts, group, suspects.row + row_size, 0)
+
+  var lanes = u64(suspects.lanes)
+  spec var next = 0
+  while lanes != 0 {
+    invariant 0 <= next <= row_size
+    invariant every k in 0..64 {
+      has_bit(lanes, k) == (k >= next and has_bit(suspects.lanes, k))
+    }
+
+    invariant is_done_up_to(block, conflicts, group, suspects.row + next, 0)
+
+    other = suspects.row + masks.first_set_bit(lanes)
+    if other >= block.size() { break }
+
+    proof passages_that_miss_the_group_are_done(
+      block,
+      dial,
+      conflicts,
+      group,
+      suspects.row + next,
+      other,
+    )
+    judge_group(block, dial, group, other, edit conflicts)
+    spec next = masks.first_set_bit(lanes) + 1
+    lanes = masks.clear_first_set_bit(lanes)
+  }
+
+  proof passages_that_miss_the_group_are_done(
+    block,
+    dial,
+    conflicts,
+    group,
+    suspects.row + next,
+    suspects.row + row_size,
+  )
+}
+
+inline fn judge_group(
+  block: Block,
+  dial: Dial,
+  group: Size,
+  other: Size,
+  edit conflicts: List<Conflict>,
+) {
+  proved require dial.shows(block), other < block.size()
+  proved require is_done_up_to(block, conflicts, group, other, 0)
+  claim is_done_up_to(block, conflicts, group, other + 1, 0)
+
+  prove every conflict: Conflict {
+    if is_real(block, conflict) {
+      dial.touches(conflict.leader, conflict.follower)
+        and dial.touches(conflict.follower, conflict.leader)
+    }
+  } by {
+    conflicting_arcs_touch(block, dial, conflict)
+  }
+
+  var members = dial.touching(group, other)
+  spec var next = 0
+  while members != 0 {
+    invariant 0 <= next <= group_size
+    invariant every k in 0..64 {
+      has_bit(members, k)
+        == (next <= k < group_size and group + k < other and dial.touches(group + k, other))
+    }
+
+    invariant is_done_up_to(block, conflicts, group, other, group + next)
+
+    member = group + masks.first_set_bit(members)
+    prove every skipped in group + next..member { not has_bit(members, skipped - group) }
+    prove is_done_up_to(block, conflicts, group, other, member)
+    judge(block, u32(member), u32(other), edit conflicts)
+    spec next = masks.first_set_bit(members) + 1
+    members = masks.clear_first_set_bit(members)
+  }
+
+  prove every skipped in group..group + group_size { not has_bit(members, skipped - group) }
 }
 
 inline fn judge(block: Block, a: u32, b: u32, edit conflicts: List<Conflict>) {
