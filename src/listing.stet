@@ -125,3 +125,33 @@ proof fn is_in_both(block: Block, a: [Conflict], b: [Conflict], conflict: Confli
     prove is_covered(block, a, first)
   }
 }
+
+// Both finders list all that may be a conflict, in order, and then keep the first for each pair of
+// trains. The rest of this file is for their proofs of that step.
+
+pub spec fn has_every_conflict(block: Block, found: [Conflict]) -> Bool {
+  every conflict: Conflict {
+    if is_real(block, conflict) { found.has(conflict) }
+  }
+}
+
+pub spec fn are_firsts(block: Block, kept: [Conflict], found: [Conflict]) -> Bool {
+  are_real(block, kept)
+    and has_no_repeats(block, kept)
+    and is_in_order(block, kept)
+    and (every first in kept { found.has(first) })
+    and every conflict in found {
+      not is_real(block, conflict) or is_covered(block, kept, conflict)
+    }
+}
+
+pub proof fn one_more(block: Block, kept: [Conflict], found: [Conflict], at: Int, is_first: Bool) {
+  require 0 <= at < found.size, is_in_order(block, found), are_firsts(block, kept, found[..at])
+  require is_first
+    == (is_real(block, found[at])
+      and every first in kept { not same_trains(block, first, found[at]) })
+
+  claim are_firsts(block, if is_first { kept + [found[at]] } else { kept }, found[..at + 1])
+
+  prove every first in kept { comes_before(block, first, found[at]) }
+}

@@ -5,19 +5,28 @@ part proofs/pairwise
 
 import masks
 import sorted/numbers
-import ./listing { is_real }
+import ./listing {
+  are_firsts, are_real, comes_before, has_every_conflict, has_no_repeats, is_inside, is_listing,
+  is_real, same_trains, trains_of,
+}
 import ./plain_pairwise
 import ./timetable { Block, Conflict, Period }
 
 // Lists each conflicting pair of trains once, in the order of their leaders and then of their
 // followers. A pair that conflicts several times is listed where it does so first.
 pub fn find(block: Block) -> List<Conflict> {
+  claim is_listing(block, result)
   tested claim same as plain_pairwise.find
 
   var conflicts = all_conflicts(block)
+  prove are_real(block, conflicts), has_every_conflict(block, conflicts)
   if conflicts.size < 2 { return conflicts }
 
   conflicts = in_order(block, conflicts)
+  prove every conflict: Conflict { conflicts.count_of(conflict) <= 1 }
+  prove conflicts.all_distinct(conflict => conflict)
+  prove are_real(block, conflicts), has_every_conflict(block, conflicts)
+  prove listing.is_in_order(block, conflicts)
   if can_repeat(block) { keep_first_of_each_pair(block, edit conflicts) }
   conflicts
 }
@@ -341,17 +350,45 @@ const index_bits = 34
 fn in_order(block: Block, conflicts: [Conflict]) -> List<Conflict> {
   // That many would fill 128 GB.
   require conflicts.size < 1 << index_bits
+  proved require are_real(block, conflicts)
+  claim is_permutation(result, conflicts)
+  claim result.sorted((a, b) => comes_before(block, a, b))
 
   var keys = List.filled_by(conflicts.size, at => {
     (u64(block.enters[conflicts[at].leader]) << index_bits) | u64(at)
   })
 
+  spec unsorted = keys
+  prove every at in 0..keys.size {
+    keys[at] % (1 << index_bits) == at
+      and keys[at] >> index_bits == block.enters[conflicts[at].leader]
+  }
+
   numbers.sort_u64s(edit keys)
   var ordered = keys.map(key => conflicts[Int(key % (1 << index_bits))])
+  prove is_permutation(ordered, conflicts) by {
+    keys_stand_for_conflicts(conflicts, unsorted, keys, ordered)
+  }
+
+  prove every j in 0..keys.size {
+    every i in 0..j { keys[i] <= keys[j] }
+  }
+
   var first = 0
   while first < keys.size {
+    invariant 0 <= first <= keys.size, ordered.size == keys.size
+    invariant is_permutation(ordered, conflicts)
+    invariant every at in 0..keys.size { is_led_at(block, ordered[at], keys[at] >> index_bits) }
+    invariant ordered[..first].sorted((a, b) => comes_before(block, a, b))
+    invariant if 0 < first < keys.size { keys[first - 1] >> index_bits < keys[first] >> index_bits }
+
     var end = first + 1
     while end < keys.size and keys[end] >> index_bits == keys[first] >> index_bits { end += 1 }
+    prove every at in first..end { keys[at] >> index_bits == keys[first] >> index_bits }
+    prove every conflict in ordered[first..end] {
+      is_led_at(block, conflict, keys[first] >> index_bits)
+    }
+
     if end - first > 1 {
       ordered[first..end].sort_with((a, b) => is_listed_before(block, a, b))
     }
@@ -363,6 +400,8 @@ fn in_order(block: Block, conflicts: [Conflict]) -> List<Conflict> {
 }
 
 fn is_listed_before(block: Block, a: Conflict, b: Conflict) -> Bool {
+  claim if is_inside(block, a) and is_inside(block, b) { result == comes_before(block, a, b) }
+
   if a.leader != b.leader { return block.is_earlier(a.leader, b.leader) }
 
   a_enters = block.next_entry(a.leader, a.follower)
@@ -374,19 +413,48 @@ fn is_listed_before(block: Block, a: Conflict, b: Conflict) -> Bool {
 // Two trains conflict more than once only if one of them is in the block twice, or if each leads
 // the other, which takes the two of them more than a period.
 simd fn can_repeat(block: Block) -> Bool {
-  var returns = u32(0), longest_stay = u32(0)
-  for at in 1..block.size() { returns |= u32(block.trains[at] == block.trains[at - 1]) }
+  claim result or every a: Conflict, b: Conflict {
+    if is_real(block, a) and is_real(block, b) and same_trains(block, a, b) { a == b }
+  }
+
+  var comebacks = u32(0), longest_stay = u32(0)
+  for at in 1..block.size() {
+    invariant comebacks != 0 or every j in 0..at {
+      every i in 0..j { block.trains[i] < block.trains[j] }
+    }
+
+    comebacks |= u32(block.trains[at] == block.trains[at - 1])
+  }
 
   for stay in block.stays { longest_stay = max(longest_stay, stay) }
+  prove every stay in block.stays { stay <= longest_stay }
 
-  returns != 0 or 2 * (longest_stay + block.headway) > block.period
+  comebacks != 0 or 2 * (longest_stay + block.headway) > block.period
 }
 
 fn keep_first_of_each_pair(block: Block, edit conflicts: List<Conflict>) {
+  proved require are_real(block, conflicts), listing.is_in_order(block, conflicts)
+  claim are_firsts(block, conflicts, old conflicts)
+
   var seen = Set<(u32, u32)>()
+  spec all = conflicts
+  spec var done = 0
+  spec var kept = List<Conflict>()
   conflicts.retain(conflict => {
+    invariant 0 <= done <= all.size and are_firsts(block, kept, all[..done])
+    invariant every pair: (u32, u32) {
+      seen.has(pair) == any first in kept { trains_of(block, first) == pair }
+    }
+
     a = block.trains[conflict.leader]
     b = block.trains[conflict.follower]
-    seen.add((min(a, b), max(a, b)))
+    is_first = seen.add((min(a, b), max(a, b)))
+    prove conflict == all[done]
+    proof listing.one_more(block, kept, all, done, is_first)
+    spec kept = if is_first { kept + [conflict] } else { kept }
+    spec done += 1
+    is_first
   })
+
+  prove conflicts == kept
 }

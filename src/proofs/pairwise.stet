@@ -205,3 +205,28 @@ proof fn no_suspect_is_missed(
     prove ends[member - group][other - suspects.row] == dial.ends[member]
   }
 }
+
+spec fn is_led_at(block: Block, conflict: Conflict, time: Int) -> Bool {
+  is_inside(block, conflict) and block.enters[conflict.leader] == time
+}
+
+proof fn keys_stand_for_conflicts(
+  conflicts: [Conflict],
+  unsorted: [u64],
+  keys: [u64],
+  ordered: [Conflict],
+) {
+  require unsorted.size == conflicts.size, is_permutation(keys, unsorted), ordered.size == keys.size
+  require every at in 0..unsorted.size { unsorted[at] % (1 << index_bits) == at }
+  require every at in 0..keys.size { conflicts.get(keys[at] % (1 << index_bits)) == ordered[at] }
+
+  claim is_permutation(ordered, conflicts)
+
+  permutation_map(keys, unsorted, key => conflict_at(conflicts, key))
+  prove ordered == keys.map(key => conflict_at(conflicts, key))
+  prove conflicts == unsorted.map(key => conflict_at(conflicts, key))
+}
+
+spec fn conflict_at(conflicts: [Conflict], key: u64) -> Conflict {
+  conflicts.get(key % (1 << index_bits)) else Conflict { leader: 0, follower: 0 }
+}
