@@ -1,15 +1,18 @@
 // Runs and times both finders, and gives out a result only if they agree.
 import extra/timing
+import ./listing
 import ./pairwise
 import ./sweep
 import ./timetable { Block, Conflict, Timetable }
 
 pub data Agreed { conflicts: List<Conflict>, pairwise_ns: Int, sweep_ns: Int }
 
-// Only a bug in one of the finders can cause this.
+// Both finders are proved to return `listing.of(block)`, so only a fault of the compiler or the
+// machine can cause this.
 pub data Disagreement { block: Text }
 
 pub fn find_twice(block: Block) -> Agreed fails Disagreement {
+  claim succeeds and result.conflicts == listing.of(block)
   claim if succeeds { result.conflicts == pairwise.find(block) }
   claim if succeeds { result.conflicts == sweep.find(block) }
 
@@ -18,6 +21,8 @@ pub fn find_twice(block: Block) -> Agreed fails Disagreement {
 
 // It's none if there are more conflicts than that. The sweep goes first, so it's quick to say so.
 pub fn find_twice_if_few(block: Block, most_conflicts: Int) -> Agreed? fails Disagreement {
+  claim never fails
+  claim if succeeds and result is some(agreed) { agreed.conflicts == listing.of(block) }
   claim if succeeds and result is some(agreed) { agreed.conflicts == pairwise.find(block) }
   claim if succeeds and result is some(agreed) { agreed.conflicts == sweep.find(block) }
 
@@ -44,8 +49,12 @@ pub data Measured { conflict_count: Int, pairwise_ns: F64, sweep_ns: F64 }
 const slow_call_ns = 100_000_000
 
 pub fn measure(subject: Timetable) -> Measured fails Disagreement {
+  claim succeeds and result.conflict_count == subject.blocks.sum(block => listing.of(block).size)
+
   var conflict_count = 0, first_call_ns = 0
-  for block in subject.blocks {
+  for at, block in subject.blocks {
+    invariant conflict_count == subject.blocks[..at].sum(done => listing.of(done).size)
+
     agreed = find_twice(block)
     conflict_count += agreed.conflicts.size
     first_call_ns += agreed.pairwise_ns

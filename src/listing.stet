@@ -1,5 +1,7 @@
 // What a finder has to return for a block. Only one list fits this, so finders that keep to it
 // agree. None of it is compiled, and no finder shares its order with it.
+part proofs/listing
+
 import ./timetable { Block, Conflict }
 
 // The block's conflicts, as they're to be reported.
@@ -113,17 +115,13 @@ pub proof fn there_is_only_one(block: Block, a: [Conflict], b: [Conflict]) {
   same_members_sorted(a, b, (x, y) => comes_before(block, x, y))
 }
 
-proof fn is_in_both(block: Block, a: [Conflict], b: [Conflict], conflict: Conflict) {
-  require is_listing(block, a), is_listing(block, b), a.has(conflict)
+// That list, for claims that have to name it.
+pub spec fn of(block: Block) -> [Conflict] {
+  opaque
 
-  claim b.has(conflict)
+  claim is_listing(block, result)
 
-  prove is_covered(block, b, conflict)
-  prove every first in b {
-    if stands_for(block, first, conflict) { first == conflict }
-  } by {
-    prove is_covered(block, a, first)
-  }
+  of_pairs_before(block, block.size(), 0)
 }
 
 // Both finders list all that may be a conflict, in order, and then keep the first for each pair of

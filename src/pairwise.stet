@@ -9,14 +9,15 @@ import ./listing {
   are_firsts, are_real, comes_before, has_every_conflict, has_no_repeats, is_inside, is_listing,
   is_real, same_trains, trains_of,
 }
-import ./plain_pairwise
 import ./timetable { Block, Conflict, Period }
 
 // Lists each conflicting pair of trains once, in the order of their leaders and then of their
 // followers. A pair that conflicts several times is listed where it does so first.
 pub fn find(block: Block) -> List<Conflict> {
   claim is_listing(block, result)
-  tested claim same as plain_pairwise.find
+  claim result == listing.of(block) by {
+    listing.there_is_only_one(block, result, listing.of(block))
+  }
 
   var conflicts = all_conflicts(block)
   prove are_real(block, conflicts), has_every_conflict(block, conflicts)

@@ -1,3 +1,4 @@
+import ./plain_pairwise
 import ./samples { Run, Short, any_block, daily_block, expected_conflicts, short_block }
 import ./timetable { Minutes }
 
@@ -38,6 +39,10 @@ test "the plain finder matches the model" (headway: Short, runs: List<Run>) {
 
 test "rounding the times loses no pair, on any scale" (size: Several) {
   block = any_block(size)
+  expect find(block) == plain_pairwise.find(block)
+}
+
+test "the pairwise finder returns the plain one's list for any block" (block: Block) {
   expect find(block) == plain_pairwise.find(block)
 }
 

@@ -1,5 +1,5 @@
-// The pairwise finder at its plainest, and proved. The program doesn't run it. It says what
-// src/pairwise.stet has to return, and the tests compare the two.
+// The pairwise finder at its plainest, and proved. The program doesn't run it. It shows that
+// every block has a listing, and the tests use it to see that the fast finders do return.
 import ./listing {
   are_real, comes_before, has_no_repeats, is_covered, is_in_order, is_inside, is_listing, is_real,
 }
@@ -9,6 +9,9 @@ import ./timetable { Block, Conflict }
 // followers. A pair that conflicts several times is listed where it does so first.
 pub fn find(block: Block) -> List<Conflict> {
   claim is_listing(block, result)
+  claim result == listing.of(block) by {
+    listing.there_is_only_one(block, result, listing.of(block))
+  }
 
   var conflicts = all_conflicts(block)
   conflicts.sort_with((a, b) => is_listed_before(block, a, b))

@@ -10,12 +10,13 @@ import ./listing {
   are_firsts, comes_before, enters_first, is_covered, is_in_order, is_inside, is_listing, is_real,
   same_trains, trains_of,
 }
-import ./plain_pairwise
 import ./timetable { Block, Conflict }
 
 pub fn find(block: Block) -> List<Conflict> {
   claim is_listing(block, result)
-  tested claim same as plain_pairwise.find
+  claim result == listing.of(block) by {
+    listing.there_is_only_one(block, result, listing.of(block))
+  }
 
   if block.size() < 2 { return [] }
 

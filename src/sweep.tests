@@ -1,5 +1,6 @@
 import random
 import ./pairwise
+import ./plain_pairwise
 import ./samples { Run, Short, any_block, daily_block, expected_conflicts, short_block }
 import ./timetable { Passage, max_minutes }
 
@@ -31,6 +32,10 @@ type Many = Int where 0 <= it <= 160
 
 test "the sweep matches the plain finder, on any scale" (size: Many) {
   block = any_block(size)
+  expect find(block) == plain_pairwise.find(block)
+}
+
+test "the sweep returns the plain finder's list for any block" (block: Block) {
   expect find(block) == plain_pairwise.find(block)
 }
 
