@@ -3,7 +3,7 @@
 // lines, so that it has no branch to mispredict, and the arithmetic is done in vectors.
 import masks
 import ./lane_cache { Key, LaneCache, longest_label }
-import ./passage_store
+import ./passage_store { PackedTimes }
 
 const most_lines = 256
 const most_bytes = 32 * 1024
@@ -37,7 +37,7 @@ pub type LineBatch {
   // A line has a lane here only if it can be stored just as it's written, provided that the line
   // above was. Then its times are ready for the store too.
   pub readonly lanes: [u32; most_lines] = [0; most_lines],
-  pub readonly packed_times: [u32; most_lines] = [0; most_lines],
+  pub readonly packed_times: [PackedTimes; most_lines] = [0; most_lines],
 
   heads: [u8; end_bytes * (most_lines + 1)] = [0; end_bytes * (most_lines + 1)],
   tails: [u8; end_bytes * most_lines] = [0; end_bytes * most_lines],

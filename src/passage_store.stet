@@ -1,5 +1,7 @@
 // Holds passages in four bytes each, in a lane for each block. A lane is a list of chunks from one
 // pool, so nothing is copied as it grows, and little room is spare.
+part proofs/passage_store
+
 import ./timetable { Passage, Time }
 
 // A passage's word has how many trains it is after the lane's last, its entry time and its stay.
@@ -17,24 +19,42 @@ const chunk_size = 64
 type LaneEnd { next_word: Size, last_train: u32 }
 type LaneContents { chunks: List<u32> = [], whole: List<Passage> = [] }
 
-pub type PassageStore {
+type Lanes {
   pool: List<u32> = [],
   contents: List<LaneContents> = [],
   ends: List<LaneEnd> = [],
+  words: ProofOnly<List<List<u32>>> = proof_only([]),  // each lane's, wherever they are in the pool
+  owners: ProofOnly<List<Owner>> = proof_only([]),     // whose each chunk of the pool is
 }
 
+spec data Owner { lane: Int, nth: Int }
+
+pub type PassageStore {
+  lanes: Lanes = Lanes {},
+  pub readonly added: ProofOnly<List<List<Passage>>> = proof_only([]),
+}
+  // Each lane holds just the passages that were added to it.
+  claim @lanes.is_laid_out() and @added.size == @lanes.ends.size
+  claim every lane, passages in @added { @lanes.holds(lane, passages) }
+
 pub fn PassageStore.new(expected_passages: Size) -> PassageStore {
+  claim result.added.is_empty()
+
   var store = PassageStore {}
-  store.pool.reserve(expected_passages)
+  store.lanes.pool.reserve(expected_passages)
   store
 }
 
 // Returns the new lane's number.
 pub fn PassageStore.add_lane(edit self) -> u32 {
-  lane = u32(@ends.size)
-  @contents.push(LaneContents {})
-  @ends.push(LaneEnd { next_word: 0, last_train: 0 })
-  @add_chunk(lane)
+  claim result == old @added.size and @added == old @added + [[]]
+
+  lane = u32(@lanes.ends.size)
+  @lanes.contents.push(LaneContents {})
+  @lanes.ends.push(LaneEnd { next_word: 0, last_train: 0 })
+  @lanes.words = proof_only(@lanes.words + [[]])
+  @lanes.add_chunk(lane)
+  @added = proof_only(@added + [[]])
   lane
 }
 
@@ -42,58 +62,183 @@ pub inline fn times_fit(enter: u32, leave: u32) -> Bool {
   (enter < 1 << enter_bits) & (enter <= leave) & (max(leave, enter) - enter < 1 << stay_bits)
 }
 
-// The low bits of a passage's word. They mean nothing unless the times fit.
-pub inline fn pack_times(enter: u32, leave: u32) -> u32 {
+// The low bits of a passage's word.
+pub type PackedTimes = u32 where it < 1 << train_shift
+
+// They mean nothing unless the times fit.
+pub inline fn pack_times(enter: u32, leave: u32) -> PackedTimes {
+  claim if times_fit(enter, leave) {
+    unpacked(0, result).enter == enter and unpacked(0, result).leave == leave
+  }
+
   if times_fit(enter, leave) { (enter << stay_bits) | (leave - enter) } else { 0 }
+}
+
+pub spec fn unpacked(train: u32, times: u32) -> Passage {
+  enter = (times >> stay_bits) % (1 << enter_bits)
+  Passage { train, enter: u32(enter), leave: u32(enter + times % (1 << stay_bits)) }
+}
+
+// The lanes, once a passage has been added to one of them.
+pub spec fn with_passage(added: [[Passage]], lane: Int, passage: Passage) -> [[Passage]] {
+  if 0 <= lane < added.size { added.with_item_at(lane, added[lane] + [passage]) } else { added }
+}
+
+pub spec fn with_packed(
+  added: [[Passage]],
+  train: u32,
+  lanes: [u32],
+  times: [PackedTimes],
+  count: Int,
+) -> [[Passage]] {
+  require 0 <= count <= lanes.size, count <= times.size
+  decreases count
+  claim result.size == added.size
+
+  if count == 0 { return added }
+  with_passage(
+    with_packed(added, train, lanes, times, count - 1),
+    lanes[count - 1],
+    unpacked(train, times[count - 1]),
+  )
 }
 
 // A lane's passages have to be added in the order of their trains.
 pub fn PassageStore.add(edit self, lane: u32, passage: Passage) {
+  claim @added == with_passage(old @added, lane, passage)
+
   fits = times_fit(passage.enter, passage.leave)
   if fits and @add_packed(passage.train, [lane], [pack_times(passage.enter, passage.leave)]) == 1 {
     return
   }
 
-  @contents[lane].whole.push(passage)
-  @add_word(lane, passage.train, kept_whole)
+  spec whole = @lanes.contents.get(lane)?.whole else []
+  @lanes.contents[lane].whole.push(passage)
+  proof one_more_word(@lanes.words[lane], whole, @added[lane], kept_whole, passage)
+  @lanes.add_word(lane, passage.train, kept_whole)
+  @added = proof_only(with_passage(@added, lane, passage))
 }
 
 // Adds one train's passages, and returns how many. It stops at a number that isn't a lane's, or at
 // a passage that has to be kept whole.
-pub inline fn PassageStore.add_packed(edit self, train: u32, lanes: [u32], times: [u32]) -> Size {
+pub inline fn PassageStore.add_packed(
+  edit self,
+  train: u32,
+  lanes: [u32],
+  times: [PackedTimes],
+) -> Size {
   require times.size == lanes.size
   claim result <= lanes.size
+  claim every lane in lanes[..result] { lane < @added.size }
+  claim @added == with_packed(old @added, train, lanes, times, result)
 
   for at, lane in lanes {
-    if lane >= @ends.size { return at }
+    invariant @lanes.is_laid_out() and @added.size == @lanes.ends.size
+    invariant every other, passages in @added { @lanes.holds(other, passages) }
+    invariant @added == with_packed(old @added, train, lanes, times, at)
+    invariant every done in lanes[..at] { done < @added.size }
 
-    trains_between = train - @ends[lane].last_train
+    if lane >= @lanes.ends.size { return at }
+
+    trains_between = train - @lanes.ends[lane].last_train
     if trains_between > most_trains_between { return at }
-    @add_word(lane, train, (trains_between << train_shift) | times[at])
+
+    word = (trains_between << train_shift) | times[at]
+    spec passage = unpacked(train, times[at])
+    prove word != kept_whole and is_packed(word, @lanes.ends[lane].last_train, passage)
+    proof one_more_word(
+      @lanes.words[lane],
+      @lanes.contents[lane].whole,
+      @added[lane],
+      word,
+      passage,
+    )
+    @lanes.add_word(lane, train, word)
+    @added = proof_only(with_passage(@added, lane, passage))
   }
 
   lanes.size
 }
 
-inline fn PassageStore.add_word(edit self, lane: u32, train: u32, word: u32) {
+inline fn Lanes.add_word(edit self, lane: u32, train: u32, word: u32) {
+  proved require @is_laid_out(), lane < @ends.size
+  claim @is_laid_out(), @words == (old @words).with_item_at(lane, (old @words)[lane] + [word])
+  claim @ends[lane].last_train == train
+  claim every other in 0..@ends.size {
+    @contents[other].whole == (old @contents)[other].whole
+      and (other == lane or @ends[other] == (old @ends)[other])
+  }
+
   at = @ends[lane].next_word
+  prove @has_its_words(lane), @has_room(lane)
+  prove @owners.get(at / chunk_size) == Owner { lane, nth: @words[lane].size / chunk_size }
+  prove every other in 0..@ends.size {
+    every i in 0..@words[other].size { place_of(@contents[other].chunks, i) != at }
+  } by {
+    prove @has_its_words(other)
+  }
+
   @pool[at] = word
   @ends[lane] = LaneEnd { next_word: at + 1, last_train: train }
+  @words = proof_only(@words.with_item_at(lane, @words[lane] + [word]))
+  prove every other in 0..@ends.size { @has_its_words(other) } by {
+    prove (old self).has_its_words(other)
+  }
+
   if (at + 1) % chunk_size == 0 { @add_chunk(lane) }
 }
 
-fn PassageStore.add_chunk(edit self, lane: u32) {
+fn Lanes.add_chunk(edit self, lane: u32) {
+  proved require @ends.size == @contents.size, @words.size == @contents.size, lane < @ends.size
+  proved require @pool.size == @owners.size * chunk_size,
+    @words[lane].size == @contents[lane].chunks.size * chunk_size
+  proved require every other in 0..@ends.size {
+    @has_its_words(other) and (other == lane or @has_room(other))
+  }
+
+  claim @is_laid_out(), @words == old @words, @ends[lane].last_train == (old @ends)[lane].last_train
+  claim every other in 0..@ends.size {
+    @contents[other].whole == (old @contents)[other].whole
+      and (other == lane or @ends[other] == (old @ends)[other])
+  }
+
+  @owners = proof_only(@owners + [Owner { lane, nth: @contents[lane].chunks.size }])
   @contents[lane].chunks.push(u32(@pool.size / chunk_size))
   @ends[lane].next_word = @pool.size
   @pool.grow_by(chunk_size, 0)
+  prove every other in 0..@ends.size { @has_its_words(other) } by {
+    prove (old self).has_its_words(other)
+  }
 }
 
 pub fn PassageStore.size_of(self, lane: u32) -> Size {
-  (@contents[lane].chunks.size - 1) * chunk_size + @ends[lane].next_word % chunk_size
+  claim lane < @added.size and result == @added[lane].size
+
+  (@lanes.contents[lane].chunks.size - 1) * chunk_size + @lanes.ends[lane].next_word % chunk_size
 }
 
 // Passages that have been taken out of their words. Only the first `size` of each list count.
 pub data Columns { size: Size, trains: List<u32>, enters: List<Time>, stays: List<Time> }
+
+// Whether they have this passage there, with its train numbered from `first_train`.
+pub spec fn Columns.has_at(self, at: Int, first_train: Int, passage: Passage) -> Bool {
+  0 <= at < min(@trains.size, min(@enters.size, @stays.size))
+    and @trains[at] == first_train + passage.train
+    and @enters[at] == passage.enter
+    and @stays[at] == passage.leave - passage.enter
+}
+
+// They have all that the earlier ones had.
+pub spec fn Columns.extends(self, earlier: Columns) -> Bool {
+  @trains.size == earlier.trains.size
+    and @enters.size == earlier.enters.size
+    and @stays.size == earlier.stays.size
+    and every at in 0..earlier.size {
+      @trains.get(at) == earlier.trains.get(at)
+        and @enters.get(at) == earlier.enters.get(at)
+        and @stays.get(at) == earlier.stays.get(at)
+    }
+}
 
 // A whole chunk is written at a time, so the lists have room for one more.
 pub fn Columns.new(passage_count: Size) -> Columns {
@@ -109,30 +254,68 @@ pub fn Columns.new(passage_count: Size) -> Columns {
 // Adds a lane's passages in the order in which they were stored. Their trains are numbered from
 // `first_train`.
 pub simd fn PassageStore.unpack(self, lane: u32, first_train: u32, edit out: Columns) {
-  contents = @contents[lane]
+  claim lane < @added.size and out.size == old out.size + @added[lane].size and out.extends(old out)
+  claim every at, passage in @added[lane] { out.has_at(old out.size + at, first_train, passage) }
+
+  contents = @lanes.contents[lane]
+  pool = @lanes.pool[..]
 
   // The chunks are far apart, so they're all asked for before any is waited for.
   for chunk in contents.chunks {
-    for row in 0..chunk_size / row_size { @pool.prefetch(Int(chunk) * chunk_size + row_size * row) }
+    for row in 0..chunk_size / row_size { pool.prefetch(Int(chunk) * chunk_size + row_size * row) }
   }
 
+  spec passages = @added[lane]
+  spec all_words = @lanes.words[lane]
+  spec var done = 0
+  prove @lanes.has_its_words(lane), @lanes.has_room(lane), @lanes.holds(lane, passages)
+
   var left = @size_of(lane), train = first_train, wholes_done = 0
-  for chunk in contents.chunks {
+  for nth, chunk in contents.chunks {
+    invariant done == min(nth * chunk_size, passages.size), left == passages.size - done
+    invariant out.size == old out.size + done, out.extends(old out)
+    invariant every i in 0..done { out.has_at(old out.size + i, first_train, passages[i]) }
+    invariant train == first_train + last_train_before(passages, done)
+    invariant wholes_done == all_words[..done].count_of(kept_whole)
+
     if left == 0 { break }
 
-    words = @pool.chunk(chunk, chunk_size)
+    words = pool.chunk(chunk, chunk_size)
     first = out.size
     count = min(left, chunk_size)
+    prove every i in 0..count { words[i] == all_words[done + i] } by {
+      prove place_of(contents.chunks, done + i) == chunk * chunk_size + i
+    }
+
+    spec before = out
     edit trains = out.trains[first..first + chunk_size]
     edit enters = out.enters[first..first + chunk_size]
     edit stays = out.stays[first..first + chunk_size]
     for at, word in words { enters[at] = (word >> stay_bits) % (1 << enter_bits) }
     for at, word in words { stays[at] = word % (1 << stay_bits) }
+    prove every i in 0..count {
+      enters[i] == (words[i] >> stay_bits) % (1 << enter_bits)
+        and stays[i] == words[i] % (1 << stay_bits)
+    }
+
     if wholes_done == contents.whole.size {
       add_up_trains(words, train, edit trains)
+      proof none_is_whole(all_words, contents.whole, passages, done, count, words)
     } else {
       var at = 0
       while at < count {
+        invariant 0 <= at <= count, train == first_train + last_train_before(passages, done + at)
+        invariant wholes_done == all_words[..done + at].count_of(kept_whole)
+        invariant every i in 0..at {
+          is_unpacked(trains[i], enters[i], stays[i], first_train, passages[done + i])
+        }
+
+        invariant every i in at..count {
+          enters[i] == (words[i] >> stay_bits) % (1 << enter_bits)
+            and stays[i] == words[i] % (1 << stay_bits)
+        }
+
+        prove words[at] == all_words[done + at]
         if words[at] == kept_whole {
           whole = contents.whole[wholes_done]
           wholes_done += 1
@@ -148,9 +331,27 @@ pub simd fn PassageStore.unpack(self, lane: u32, first_train: u32, edit out: Col
       }
     }
 
+    prove every i in 0..count {
+      is_unpacked(trains[i], enters[i], stays[i], first_train, passages[done + i])
+    }
+
     train = trains[count - 1]
+    prove out.extends(before)
+    prove every i in done..done + count {
+      out.has_at(old out.size + i, first_train, passages[i])
+    } by {
+      prove is_unpacked(
+        out.trains[first + i - done],
+        out.enters[first + i - done],
+        out.stays[first + i - done],
+        first_train,
+        passages[i],
+      )
+    }
+
     out.size += count
     left -= count
+    spec done += count
   }
 }
 
@@ -159,12 +360,29 @@ const row_size = 16
 // Works out the train of each word of a chunk. A row of them is added up in four steps.
 inline fn add_up_trains(words: [u32], train_before: u32, edit trains: [u32]) {
   require words.size == chunk_size, trains.size == chunk_size
+  claim every at in 0..chunk_size { trains[at] == train_before + trains_passed(words, at + 1) }
 
   var earlier_rows = [train_before; row_size]
   for row in 0..chunk_size / row_size {
+    invariant every at in 0..row * row_size {
+      trains[at] == train_before + trains_passed(words, at + 1)
+    }
+
+    invariant every k in 0..row_size {
+      earlier_rows[k] == train_before + trains_passed(words, row * row_size)
+    }
+
     var sums = [u32(0); row_size], moved = [u32(0); row_size]
     for k in 0..row_size { sums[k] = words[row * row_size + k] >> train_shift }
-    for step in [1, 2, 4, 8] {
+    for round, step in [1, 2, 4, 8] {
+      // Each lane has the sum for the `step` words that end with its own.
+      invariant every k in 0..row_size {
+        sums[k]
+          == trains_passed(words, row * row_size + k + 1)
+            - trains_passed(words, row * row_size + max(k + 1 - (1 << round), 0))
+      }
+
+      prove step == 1 << round
       for k in 0..row_size {
         moved[k] = if k >= step { sums[k - step] } else { 0 }
       }
