@@ -7,31 +7,90 @@ import xxh
 const slot_size = 8
 const is_long = 255
 
-pub type Names { slots: List<u8> = [], long_bytes: List<u8> = [], long_ends: List<Size> = [] }
+pub type Names {
+  slots: List<u8> = [],
+  long_bytes: List<u8> = [],
+  long_ends: List<Size> = [],
+  pub readonly added: ProofOnly<List<List<u8>>> = proof_only([]),
+}
+  // Each slot leads to the name that was added in its turn.
+  claim @slots.size == slot_size * @added.size and @long_ends.size <= @added.size
+  claim @long_bytes.size == long_start(@long_ends, @long_ends.size)
+  claim every at, name in @added {
+    leads_to(@slots.load_le64(slot_size * at), @long_bytes, @long_ends, name)
+  }
+
+spec fn long_start(ends: [Size], long: Int) -> Int { ends.get(long - 1) else 0 }
+
+spec fn leads_to(slot: u64, long_bytes: [u8], long_ends: [Size], name: [u8]) -> Bool {
+  if name.size < slot_size {
+    return slot >> 56 == name.size and every at, byte in name { byte_of(slot, at) == byte }
+  }
+
+  long = slot % (1 << 56)
+  start = long_start(long_ends, long)
+  slot >> 56 == is_long
+    and long_ends.get(long) == start + name.size
+    and appears_at(long_bytes, name, start)
+}
 
 pub fn Names.new(expected_count: Size) -> Names {
+  claim result.added.is_empty()
+
   var names = Names {}
   names.slots.reserve(slot_size * expected_count)
   names
 }
 
-pub fn Names.count(self) -> Size { @slots.size / slot_size }
+pub fn Names.count(self) -> Size {
+  claim result == @added.size
+
+  @slots.size / slot_size
+}
 
 pub fn Names.add(edit self, name: [u8]) {
+  claim @added == old @added + [name]
+
   if name.size < slot_size {
-    @slots.put_le64(name.load_le64_padded() | (u64(name.size) << 56))
+    @slots.put_le64(short_slot(name))
   } else {
     @slots.put_le64(u64(@long_ends.size) | (u64(is_long) << 56))
     @long_bytes.extend(name)
     @long_ends.push(@long_bytes.size)
   }
+
+  prove every at in 0..@added.size {
+    @slots.load_le64(slot_size * at) == (old @slots).load_le64(slot_size * at)
+  } by {
+    loads_same(@slots, slot_size * at, old @slots, slot_size * at)
+  }
+
+  @added = proof_only(@added + [name])
+}
+
+inline fn short_slot(name: [u8]) -> u64 {
+  require name.size < slot_size
+  claim result >> 56 == name.size
+  claim every at, byte in name { byte_of(result, at) == byte }
+
+  padded = name.load_le64_padded()
+  prove u8.wrap(padded >> (8 * 7)) == 0
+  slot = padded | (u64(name.size) << 56)
+  prove every at in 0..7 { byte_of(slot, at) == byte_of(padded, at) } by bits
+  slot
 }
 
 pub inline fn Names.get(self, at: Size) -> [u8] {
+  claim at < @added.size and result == @added[at]
+
   slot = @slots.chunk(at, slot_size)
   size = slot[slot_size - 1]
+  proof loaded_word_has_bytes(@slots, slot_size * at)
+  prove size == byte_of(@slots.load_le64(slot_size * at), 7)
+  prove leads_to(@slots.load_le64(slot_size * at), @long_bytes, @long_ends, @added[at])
   if size != is_long { return slot[..size] }
 
+  proof loads_same(slot, 0, @slots, slot_size * at)
   long = Int(slot.load_le64(0) % (1 << 56))
   @long_bytes[(if long == 0 { 0 } else { @long_ends[long - 1] })..@long_ends[long]]
 }

@@ -1,8 +1,10 @@
 // A timetable as it's held after reading: packed, and in the parts in which it was read. A block is
 // only unpacked while it's being checked.
+part proofs/network
+
 import ./names { Names }
 import ./passage_store { Columns, PassageStore }
-import ./timetable { Block, Minutes, Period, Time, Timetable }
+import ./timetable { Block, Minutes, Passage, Period, Time, Timetable }
 
 // Consecutive trains. Their passages number them from 0, and count time from each train's own day.
 pub data Part { first_train: u32, names: Names, passages: PassageStore }
@@ -21,10 +23,74 @@ pub data Network {
   period: Period,
 }
 
-pub fn Network.train_count(self) -> Int { @parts.sum(part => part.names.count()) }
+// The parts number their trains in turn, and the sections are in order.
+pub spec fn Network.is_valid(self) -> Bool {
+  (every at, part in @parts { part.first_train == names_in(@parts[..at]).size })
+    and are_in_order(@sections)
+}
+
+pub spec fn are_in_order(sections: [Section]) -> Bool {
+  every j in 0..sections.size {
+    every i in 0..j { sections[i].first_train <= sections[j].first_train }
+  }
+}
+
+// The name of each train.
+pub spec fn names_in(parts: [Part]) -> [[u8]] { parts.flat_map(part => part.names.added) }
+
+// A passage, with its train's number in the whole timetable, and times from that train's own day.
+pub spec data Visit { train: Int, enter: Int, leave: Int }
+
+pub spec fn visits_in(parts: [Part], lanes: [Lane]) -> [Visit] {
+  lanes.flat_map(lane => lane_visits(parts, lane))
+}
+
+pub spec fn lane_visits(parts: [Part], lane: Lane) -> [Visit] {
+  part = parts.get(lane.part) else return []
+  as_visits(part.passages.added.get(lane.number) else [], part.first_train)
+}
+
+pub spec fn as_visits(passages: [Passage], first_train: Int) -> [Visit] {
+  passages.map(passage => Visit {
+    train: first_train + passage.train,
+    enter: passage.enter,
+    leave: passage.leave,
+  })
+}
+
+// A train starts on the day of the last section that begins at it or before it.
+pub spec fn day_start_of(sections: [Section], train: Int) -> Int {
+  last = sections.last() else return 0
+  if last.first_train <= train {
+    last.day_start
+  } else {
+    day_start_of(sections[..sections.size - 1], train)
+  }
+}
+
+// The block has just these visits, in this order, each on its train's day.
+pub spec fn has_visits(block: Block, visits: [Visit], sections: [Section]) -> Bool {
+  block.size() == visits.size and every at, visit in visits {
+    block.trains[at] == visit.train
+      and block.enters[at] == (day_start_of(sections, visit.train) + visit.enter) % block.period
+      and block.stays[at] == visit.leave - visit.enter
+  }
+}
+
+pub fn Network.train_count(self) -> Int {
+  claim result == names_in(@parts).size
+
+  @parts.sum(part => part.names.count())
+}
 
 pub inline fn Network.train_name(self, train: u32) -> [u8] {
+  claim if @is_valid() { names_in(@parts).get(train) == result }
+
   part = @part_of(train)
+  prove every at in 0..@parts.size {
+    names_in(@parts) == names_in(@parts[..at]) + @parts[at].names.added + names_in(@parts[at + 1..])
+  }
+
   part.names.get(train - part.first_train)
 }
 
@@ -42,20 +108,53 @@ pub fn Network.passage_count(self, packed: PackedBlock) -> Int {
 }
 
 pub simd fn Network.unpack(self, packed: PackedBlock) -> Block {
+  claim result.name == packed.name, result.headway == packed.headway, result.period == @period
+  claim if @is_valid() {
+    has_visits(result, visits_in(@parts, packed.lanes), @sections)
+  }
+
   var columns = Columns(@passage_count(packed))
-  for lane in packed.lanes {
+  for at, lane in packed.lanes {
+    invariant are_written(columns, visits_in(@parts, packed.lanes[..at]))
+
     part = @parts[lane.part]
+    spec before = columns
     part.passages.unpack(lane.number, part.first_train, edit columns)
+    proof one_more_lane(
+      before,
+      columns,
+      visits_in(@parts, packed.lanes[..at]),
+      part.passages.added[lane.number],
+      part.first_train,
+    )
   }
 
   columns.trains.truncate(columns.size)
   columns.enters.truncate(columns.size)
   columns.stays.truncate(columns.size)
 
+  spec visits = visits_in(@parts, packed.lanes)
+  prove are_written(columns, visits)
+
+  // Block's `where` sees to it that the trains are in order.
+  spec is_searchable = are_in_order(@sections) and columns.trains.is_sorted()
   var first: Size = 0
   while first < columns.size {
+    invariant first <= columns.size, columns.enters.size == columns.size
+    invariant every at in first..columns.size { columns.enters[at] == visits[at].enter }
+    invariant if is_searchable {
+      every at in 0..first {
+        columns.enters[at]
+          == (day_start_of(@sections, visits[at].train) + visits[at].enter) % @period
+      }
+    }
+
     (day_start, count) = @first_section_of(columns.trains[first..])
     move_to_day(edit columns.enters[first..first + count], day_start, @period)
+    prove if is_searchable {
+      every at in first..first + count { day_start_of(@sections, columns.trains[at]) == day_start }
+    }
+
     first += count
   }
 
@@ -73,6 +172,10 @@ pub simd fn Network.unpack(self, packed: PackedBlock) -> Block {
 // The start of the first train's day, and how many of these trains are in its section.
 fn Network.first_section_of(self, trains: [u32]) -> (Minutes, Size) {
   require not trains.is_empty()
+  claim result.1 <= trains.size
+  claim if are_in_order(@sections) and trains.is_sorted() {
+    every train in trains[..result.1] { day_start_of(@sections, train) == result.0 }
+  }
 
   next = @sections.partition_point(section => section.first_train <= trains[0])
   count = match @sections.get(next) {
@@ -80,13 +183,37 @@ fn Network.first_section_of(self, trains: [u32]) -> (Minutes, Size) {
     none => trains.size
   }
 
+  prove if are_in_order(@sections) and trains.is_sorted() and next > 0 {
+    every train in trains[..count] {
+      day_start_of(@sections, train) == @sections[next - 1].day_start
+    }
+  } by {
+    prove every j in 0..trains.size {
+      every i in 0..j { trains[i] <= trains[j] }
+    }
+
+    prove every train in trains[..count] {
+      day_start_of(@sections, train) == @sections[next - 1].day_start
+    } by {
+      section_is_found(@sections, next - 1, train)
+    }
+  }
+
   (@sections[next - 1].day_start, count)
 }
 
 // A passage that begins after the last day is among the first day's trains of the next run.
 inline fn move_to_day(edit enters: [Time], day_start: Minutes, period: Period) {
+  claim every at in 0..enters.size { enters[at] == (day_start + (old enters)[at]) % period }
+
   var latest = u32(0)
-  for edit enter in enters {
+  for at, edit enter in enters {
+    invariant every i in 0..at {
+      enters[i] == day_start + (old enters)[i] and enters[i] <= latest
+    }
+
+    invariant every i in at..enters.size { enters[i] == (old enters)[i] }
+
     enter += u32(day_start)
     latest = max(latest, enter)
   }

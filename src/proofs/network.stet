@@ -1,0 +1,36 @@
+// The terms and lemmas of the proof that unpacking keeps every passage.
+part of network
+
+spec fn are_written(columns: Columns, visits: [Visit]) -> Bool {
+  columns.size == visits.size and every at, visit in visits {
+    columns.trains.get(at) == visit.train
+      and columns.enters.get(at) == visit.enter
+      and columns.stays.get(at) == visit.leave - visit.enter
+  }
+}
+
+proof fn one_more_lane(
+  before: Columns,
+  after: Columns,
+  visits: [Visit],
+  passages: [Passage],
+  first_train: Int,
+) {
+  require are_written(before, visits),
+    after.extends(before),
+    after.size == before.size + passages.size
+  require every at, passage in passages { after.has_at(before.size + at, first_train, passage) }
+
+  claim are_written(after, visits + as_visits(passages, first_train))
+
+  prove every at in before.size..after.size {
+    after.has_at(at, first_train, passages[at - before.size])
+  }
+}
+
+proof fn section_is_found(sections: [Section], at: Int, train: Int) {
+  require 0 <= at < sections.size, sections[at].first_train <= train
+  require every later in at + 1..sections.size { train < sections[later].first_train }
+
+  claim day_start_of(sections, train) == sections[at].day_start
+}
