@@ -2,6 +2,7 @@
 // only unpacked while it's being checked.
 part proofs/network
 
+import ./meaning { Day, Visit, day_start_of }
 import ./names { Names }
 import ./passage_store { Columns, PassageStore }
 import ./timetable { Block, Minutes, Passage, Period, Time, Timetable }
@@ -38,9 +39,6 @@ pub spec fn are_in_order(sections: [Section]) -> Bool {
 // The name of each train.
 pub spec fn names_in(parts: [Part]) -> [[u8]] { parts.flat_map(part => part.names.added) }
 
-// A passage, with its train's number in the whole timetable, and times from that train's own day.
-pub spec data Visit { train: Int, enter: Int, leave: Int }
-
 pub spec fn visits_in(parts: [Part], lanes: [Lane]) -> [Visit] {
   lanes.flat_map(lane => lane_visits(parts, lane))
 }
@@ -58,21 +56,15 @@ pub spec fn as_visits(passages: [Passage], first_train: Int) -> [Visit] {
   })
 }
 
-// A train starts on the day of the last section that begins at it or before it.
-pub spec fn day_start_of(sections: [Section], train: Int) -> Int {
-  last = sections.last() else return 0
-  if last.first_train <= train {
-    last.day_start
-  } else {
-    day_start_of(sections[..sections.size - 1], train)
-  }
+pub spec fn Network.days(self) -> [Day] {
+  @sections.map(section => Day { first_train: section.first_train, start: section.day_start })
 }
 
 // The block has just these visits, in this order, each on its train's day.
-pub spec fn has_visits(block: Block, visits: [Visit], sections: [Section]) -> Bool {
+pub spec fn has_visits(block: Block, visits: [Visit], days: [Day]) -> Bool {
   block.size() == visits.size and every at, visit in visits {
     block.trains[at] == visit.train
-      and block.enters[at] == (day_start_of(sections, visit.train) + visit.enter) % block.period
+      and block.enters[at] == (day_start_of(days, visit.train) + visit.enter) % block.period
       and block.stays[at] == visit.leave - visit.enter
   }
 }
@@ -109,9 +101,7 @@ pub fn Network.passage_count(self, packed: PackedBlock) -> Int {
 
 pub simd fn Network.unpack(self, packed: PackedBlock) -> Block {
   claim result.name == packed.name, result.headway == packed.headway, result.period == @period
-  claim if @is_valid() {
-    has_visits(result, visits_in(@parts, packed.lanes), @sections)
-  }
+  claim if @is_valid() { has_visits(result, visits_in(@parts, packed.lanes), @days()) }
 
   var columns = Columns(@passage_count(packed))
   for at, lane in packed.lanes {
@@ -144,15 +134,14 @@ pub simd fn Network.unpack(self, packed: PackedBlock) -> Block {
     invariant every at in first..columns.size { columns.enters[at] == visits[at].enter }
     invariant if is_searchable {
       every at in 0..first {
-        columns.enters[at]
-          == (day_start_of(@sections, visits[at].train) + visits[at].enter) % @period
+        columns.enters[at] == (day_start_of(@days(), visits[at].train) + visits[at].enter) % @period
       }
     }
 
     (day_start, count) = @first_section_of(columns.trains[first..])
     move_to_day(edit columns.enters[first..first + count], day_start, @period)
     prove if is_searchable {
-      every at in first..first + count { day_start_of(@sections, columns.trains[at]) == day_start }
+      every at in first..first + count { day_start_of(@days(), columns.trains[at]) == day_start }
     }
 
     first += count
@@ -174,7 +163,7 @@ fn Network.first_section_of(self, trains: [u32]) -> (Minutes, Size) {
   require not trains.is_empty()
   claim result.1 <= trains.size
   claim if are_in_order(@sections) and trains.is_sorted() {
-    every train in trains[..result.1] { day_start_of(@sections, train) == result.0 }
+    every train in trains[..result.1] { day_start_of(@days(), train) == result.0 }
   }
 
   next = @sections.partition_point(section => section.first_train <= trains[0])
@@ -185,7 +174,7 @@ fn Network.first_section_of(self, trains: [u32]) -> (Minutes, Size) {
 
   prove if are_in_order(@sections) and trains.is_sorted() and next > 0 {
     every train in trains[..count] {
-      day_start_of(@sections, train) == @sections[next - 1].day_start
+      day_start_of(@days(), train) == @sections[next - 1].day_start
     }
   } by {
     prove every j in 0..trains.size {
@@ -193,9 +182,9 @@ fn Network.first_section_of(self, trains: [u32]) -> (Minutes, Size) {
     }
 
     prove every train in trains[..count] {
-      day_start_of(@sections, train) == @sections[next - 1].day_start
+      day_start_of(@days(), train) == @sections[next - 1].day_start
     } by {
-      section_is_found(@sections, next - 1, train)
+      day_is_found(@days(), next - 1, train)
     }
   }
 

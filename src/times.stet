@@ -1,15 +1,27 @@
 // Times as planners write them, and what they mean past midnight.
-import ./timetable { Minutes, Period, minutes_per_day }
+import ./timetable { Minutes, Period, max_minutes, minutes_per_day }
 
 const half_a_day = minutes_per_day / 2
 
 // Reads a time such as 6:05 or 23:59. The hours may run on past midnight, as in 24:03.
 pub fn parse(text: Str) -> Minutes? {
+  claim result == meaning(text.bytes)
+
   (hour_digits, some(minute_digits)) = text.cut(':') else return none
   hours = try Minutes.of(try hour_digits.parse_digits(10))
   minutes = try minute_digits.parse_digits(10)
   if minute_digits.size != 2 or minutes >= 60 { return none }
   Minutes.of(hours * 60 + minutes)
+}
+
+pub spec fn meaning(word: [u8]) -> Minutes? {
+  colon = word.size - 3
+  if word.get(colon) != ':' { return none }
+
+  hours = try word[..colon].parse_digits(10)
+  minutes = try word[colon + 1..].parse_digits(10)
+  time = 60 * hours + minutes
+  if minutes < 60 and 0 <= time <= max_minutes { time } else { none }
 }
 
 // Places a written time after the train's previous one. Both count from the start of its first day.

@@ -28,9 +28,9 @@ proof fn one_more_lane(
   }
 }
 
-proof fn section_is_found(sections: [Section], at: Int, train: Int) {
-  require 0 <= at < sections.size, sections[at].first_train <= train
-  require every later in at + 1..sections.size { train < sections[later].first_train }
+proof fn day_is_found(days: [Day], at: Int, train: Int) {
+  require 0 <= at < days.size, days[at].first_train <= train
+  require every later in at + 1..days.size { train < days[later].first_train }
 
-  claim day_start_of(sections, train) == sections[at].day_start
+  claim day_start_of(days, train) == days[at].start
 }
