@@ -1,5 +1,6 @@
 // Remembers which lane the start of a passage's line stands for. That's the block's name with any
 // spaces around it, so a line that's laid out like an earlier one needn't be split into words.
+part proofs/lane_cache
 
 pub const longest_label = 16
 
@@ -17,7 +18,18 @@ pub inline fn key_of(low: u64, high: u64, size: u64) -> Key {
   }
 }
 
+// The label that a key stands for.
+pub spec fn Key.label(self) -> [u8] {
+  opaque
+
+  @label_from(0)
+}
+
 inline fn first_bytes(word: u64, count: u64) -> u64 {
+  claim every at in 0..8 {
+    byte_of(result, at) == if at < count { byte_of(word, at) } else { 0 }
+  } by bits
+
   if count < 8 { word & ((u64(1) << (8 * count)) - 1) } else { word }
 }
 
@@ -35,7 +47,23 @@ pub type LaneCache {
   slots: List<u16> = List.filled(1 << 6, 0),
 }
 
-pub fn LaneCache.new() -> LaneCache { LaneCache {} }
+// Each remembered label has the name of its lane, with only spaces around it.
+pub spec fn LaneCache.is_right(self, lane_names: [[u8]]) -> Bool {
+  every entry in @entries {
+    entry.lane == no_lane or lane_names.get(entry.lane) == entry.key.label().trim()
+  }
+}
+
+// Whether it was told that this key stands for this lane.
+pub spec fn LaneCache.has(self, key: Key, lane: u32) -> Bool {
+  lane != no_lane and @entries.has(Entry { key, lane })
+}
+
+pub fn LaneCache.new() -> LaneCache {
+  claim result.is_right([])
+
+  LaneCache {}
+}
 
 pub inline fn LaneCache.first_slot(self, key: Key) -> u32 {
   u32(((key.low ^ key.high.rotate_left(29)) *% 0x9e37_79b9_7f4a_7c15) >> (64 - @slot_bits))
@@ -43,6 +71,8 @@ pub inline fn LaneCache.first_slot(self, key: Key) -> u32 {
 
 // It's `no_lane` if the key isn't in that slot.
 pub inline fn LaneCache.lane_in(self, slot: Size, key: Key) -> u32 {
+  claim result == no_lane or @has(key, result)
+
   entry = @entries[@slots[slot]]
   if ((entry.key.low ^ key.low) | (entry.key.high ^ key.high)) == 0 { entry.lane } else { no_lane }
 }
@@ -51,6 +81,8 @@ pub inline fn LaneCache.lane_in(self, slot: Size, key: Key) -> u32 {
 const tries = 4
 
 pub fn LaneCache.get(self, key: Key) -> u32? {
+  claim if result is some(lane) { @has(key, lane) }
+
   for attempt in 0..tries {
     lane = @lane_in(Int(@first_slot(key)) ^ attempt, key)
     if lane != no_lane { return lane }
@@ -60,6 +92,8 @@ pub fn LaneCache.get(self, key: Key) -> u32? {
 }
 
 pub fn LaneCache.add(edit self, key: Key, lane: u32) {
+  claim @entries == old @entries or @entries == old @entries + [Entry { key, lane }]
+
   position = u16.of(@entries.size) else return
   if @entries.size * slots_per_entry > @slots.size {
     @slot_bits += 2
