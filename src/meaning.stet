@@ -77,7 +77,9 @@ pub spec fn is_keyword(word: [u8]) -> Bool {
 }
 
 pub spec fn is_printable(word: [u8]) -> Bool {
-  word.utf8() is some(text) and every char in text.chars { not char.is_unsafe_to_print() }
+  every char: Char {
+    if utf8_chars(word).has(Int(char)) { not char.is_unsafe_to_print() }
+  }
 }
 
 spec fn as_minutes(number: Int?) -> Minutes? {

@@ -14,3 +14,29 @@ pub proof fn first_mistake_stands(start: Reading, lines: [Line], count: Int) {
     first_mistake_stands(start, lines[..lines.size - 1], count)
   }
 }
+
+// The text stops at the end of a line.
+pub spec fn is_whole(text: [u8]) -> Bool { text.is_empty() or text.last() == '\n' }
+
+pub proof fn lines_join(a: [u8], b: [u8]) {
+  require is_whole(a)
+  decreases a.size
+
+  claim lines_in(a + b) == lines_in(a) + lines_in(b)
+
+  if a.find('\n') is some(end) {
+    prove (a + b).find('\n') == end
+    prove (a + b)[..end] == a[..end], (a + b)[end + 1..] == a[end + 1..] + b
+    lines_join(a[end + 1..], b)
+  }
+}
+
+pub proof fn one_line(line: [u8]) {
+  require not line.has('\n')
+
+  claim lines_in(line + ['\n']) == [of_line(line)]
+  claim line.is_empty() or lines_in(line) == [of_line(line)]
+
+  prove (line + ['\n']).find('\n') == line.size
+  prove (line + ['\n'])[..line.size] == line
+}
