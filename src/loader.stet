@@ -65,7 +65,7 @@ fn read_piece(
 ) -> Piece {
   require buffer_bytes > 0
 
-  var result = Piece(expected_bytes), wanted = buffer_bytes
+  var filled = Piece(expected_bytes), wanted = buffer_bytes
   if start == 0 {
     _ = input.fill(byte_order_mark.size)
     if input.buffered().starts_with(byte_order_mark) { input.skip(byte_order_mark.size) }
@@ -73,12 +73,14 @@ fn read_piece(
 
   // The buffer only grows for a line that doesn't fit.
   loop {
+    invariant filled.is_open()
+
     is_last = input.fill(wanted) < wanted
-    input.skip(result.add_whole_lines(input.buffered()))
+    input.skip(filled.add_whole_lines(input.buffered()))
     if is_last { break }
     wanted = max(buffer_bytes, 2 * input.buffered().size)
   }
 
-  if not input.buffered().is_empty() { result.add_line(input.buffered()) }
-  result
+  filled.finish(input.buffered())
+  filled
 }

@@ -9,14 +9,20 @@
 //
 // A piece begins at the top of the file or at a `train` line, and is read without the pieces before
 // it. Whatever depends on those is written in a note, for src/reader.stet to settle.
+part proofs/piece
+
 import leb128
 import ./lane_cache { LaneCache }
 import ./line_batch { LineBatch }
+import ./meaning { Stay, Visit, is_whole, lines_in, of_line }
 import ./names { Names }
+import ./network
 import ./passage_store { PassageStore }
+import ./piece_model { Model }
 import ./rejection { Problem }
 import ./times
 import ./timetable { Minutes, Passage, max_minutes, minutes_per_day }
+import ./usual_lines { is_block_word }
 
 pub data Note { line_number: Int, about: Subject }
 
@@ -41,6 +47,17 @@ pub type Piece {
   knows_day: Bool = false,
   safe_until: Int = -1,  // No time up to this one needs to be checked for being too late.
   has_mistake: Bool = false,
+  pub readonly text: ProofOnly<List<u8>> = proof_only([]),  // all that it has been given
+  heeded: ProofOnly<List<u8>> = proof_only([]),  // the same, but it may stop after a mistake
+  lane_names: ProofOnly<List<List<u8>>> = proof_only([]),
+}
+
+// The piece holds just what its text says.
+pub spec fn Piece.is_read(self) -> Bool { @model() == piece_model.of(lines_in(@text)) }
+
+// It's ready for more text.
+pub spec fn Piece.is_open(self) -> Bool {
+  @is_after(@heeded) and @heeded.is_prefix_of(@text) and (@has_mistake or @heeded == @text)
 }
 
 // The train that's being read, and its latest passage, in minutes from the start of its day.
@@ -52,6 +69,8 @@ const passage_bytes = "A 00:00 00:00\n".size
 const train_bytes = 8 * passage_bytes
 
 pub fn Piece.new(expected_bytes: Size) -> Piece {
+  claim result.is_open() and result.text.is_empty()
+
   Piece {
     names: Names(expected_bytes / train_bytes),
     passages: PassageStore(expected_bytes / passage_bytes),
@@ -63,38 +82,92 @@ pub fn is_train_line(line: [u8]) -> Bool { line.words().first() == "train".bytes
 
 // Reads the lines that end in `text`, and returns their size.
 pub fn Piece.add_whole_lines(edit self, text: [u8]) -> Size {
+  proved require @is_open()
   claim result <= text.size
+  claim @is_open() and @text == old @text + text[..result] and not text[result..].has('\n')
 
   var batch = LineBatch(), at: Size = 0
   while not @has_mistake {
+    invariant at <= text.size and @is_after(@heeded + text[..at])
+
     if at >= line_batch.end_bytes { at = @add_batches(text, at, edit batch) }
 
-    size = text[at..].find('\n') else return at
+    size = text[at..].find('\n') else break
+    proof one_more_line(@heeded, text, at, at + size + 1)
     @add_line(text[at..at + size])
     at += size + 1
   }
 
-  text.size
+  end = if @has_mistake { text.size } else { at }
+  @heeded = proof_only(@heeded + text[..at])
+  @text = proof_only(@text + text[..end])
+  end
+}
+
+// Reads what follows the last line feed, which may be nothing.
+pub fn Piece.finish(edit self, rest: [u8]) {
+  proved require @is_open(), not rest.has('\n')
+  claim @is_read() and @text == old @text + rest
+
+  spec unheeded = @text[@heeded.size..] + rest
+  prove @text + rest == @heeded + unheeded
+  proof meaning.lines_join(@heeded, unheeded)
+  proof if @has_mistake {
+    piece_model.lines_after_a_mistake_are_ignored(lines_in(@heeded), lines_in(unheeded))
+    unfold @model().after(of_line(rest))
+  } else {
+    meaning.one_line(rest)
+    piece_model.one_more(lines_in(@heeded), of_line(rest))
+  }
+
+  if not rest.is_empty() { @add_line(rest) }
+  @text = proof_only(@text + rest)
 }
 
 // Returns where the lines start that no batch could take.
 simd fn Piece.add_batches(edit self, text: [u8], from: Size, edit batch: LineBatch) -> Size {
+  proved require from <= text.size and @is_after(@heeded + text[..from])
+  claim from <= result <= text.size and @is_after(@heeded + text[..result])
+
   var at = from
   while not @has_mistake {
+    invariant from <= at <= text.size and @is_after(@heeded + text[..at])
+
     latest = min(@safe_until, line_batch.latest_time)
     batch.decode(text, at, @cache, latest)
     if batch.count == 0 { break }
 
+    spec above = @heeded + text[..at]
+    spec rest = text[at..]
+    spec cache = @cache
+
     // A `day` line may make the batch's times too late.
     var line: Size = 0
     while line < batch.count and not @has_mistake and @safe_until >= latest {
-      line += @add_ready_passages(batch, line)
+      invariant line <= batch.count
+        and batch.starts[line] <= rest.size
+        and @is_after(above + rest[..batch.starts[line]])
+      invariant cache.is_right(@lane_names)
+
+      spec before = self
+      prove every later in line..batch.count {
+        batch.lanes[later] >= @lane_names.size or batch.has_storable_times(later, latest)
+      } by {
+        line_is_ready(self, rest, batch, cache, latest, later)
+      }
+
+      count = @add_ready_passages(batch, line)
+      proof ready_lines_are_read(before, above, rest, batch, cache, latest, line, count)
+      line += count
       if line == batch.count { break }
 
+      prove batch.has_line(rest, line)
+      proof one_more_from_batch(above, rest, batch, line)
       @add_from_batch(text[at..], batch, line)
       line += 1
     }
 
+    prove above + rest[..batch.starts[line]] == @heeded + text[..at + batch.starts[line]]
     at += batch.starts[line]
   }
 
@@ -104,6 +177,15 @@ simd fn Piece.add_batches(edit self, text: [u8], from: Size, edit batch: LineBat
 // Returns how many lines, from this one on, could be stored just as they're written.
 inline fn Piece.add_ready_passages(edit self, batch: LineBatch, first: Size) -> Size {
   require first < batch.count
+  proved require @is_sound()
+  proved require every at in first..batch.count {
+    batch.lanes[at] >= @lane_names.size or batch.has_storable_times(at, max_minutes)
+  }
+
+  claim first + result <= batch.count
+    and @model() == (old self).model_after_ready(batch, first, result)
+  claim @is_sound(), every at in first..first + result { batch.lanes[at] < @lane_names.size }
+  claim result == 0 or old @journey is some(previous) and previous.leave <= batch.enters[first]
 
   journey = @journey else return 0
   if batch.enters[first] < journey.leave { return 0 }
@@ -121,25 +203,33 @@ inline fn Piece.add_ready_passages(edit self, batch: LineBatch, first: Size) -> 
 
 // Does what `add_line` would, but more quickly for a blank line, or a usual train or passage.
 fn Piece.add_from_batch(edit self, text: [u8], batch: LineBatch, number: Size) {
+  proved require @is_sound(), not @has_mistake, batch.has_line(text, number)
+  claim @is_sound(), (old @lane_names).is_prefix_of(@lane_names)
+  claim @model() == (old self).model().after(of_line(batch.line(text, number)))
+
+  proof unfold @model().after(of_line(batch.line(text, number)))
   onwards = text[batch.starts[number]..]
   line = onwards[..batch.sizes[number]]
+  prove line == batch.line(text, number)
   if line.is_empty() {
+    proof usual_lines.empty_line_is_blank()
     @line_count += 1
     return
   }
 
   if batch.enters[number] == line_batch.no_time {
     if line.strip_prefix("train ") is some(name) and is_plain_name(name) {
+      proof usual_lines.usual_train(line, name)
       @line_count += 1
       return @start_train(name)
     }
   } else if @journey is some(previous)
       and @lane_of(onwards, line.size - line_batch.times_size) is some(lane) {
+    prove onwards[..line.size - line_batch.times_size] == line[..line.size - line_batch.times_size]
+    proof usual_lines.usual_passage(line, batch.enters[number], batch.leaves[number])
+    proof lane_is_found(@lanes, @lane_names, lane)
     @line_count += 1
-    {
-      enter = carried(batch.enters[number], previous.leave)
-      @add_passage(previous, lane, enter, carried(batch.leaves[number], enter))
-    } catch problem {
+    @add_passage(previous, lane, batch.enters[number], batch.leaves[number]) catch problem {
       @note_mistake(problem)
     }
 
@@ -155,9 +245,16 @@ fn is_plain_name(name: [u8]) -> Bool {
 
 // The lane of the block that's named in the first `size` bytes, if the piece has used it before.
 fn Piece.lane_of(edit self, text: [u8], size: Size) -> u32? {
+  proved require @is_sound(), every at in 0..size { text.get(at) != '\n' }
+  claim @is_sound(), @model() == (old self).model()
+  claim if result is some(lane) {
+    size <= text.size and @lane_names.get(lane) == text[..size].trim()
+  }
+
   if size > lane_cache.longest_label { return try @lanes.get(text[..size].trim()) }
 
   key = lane_cache.key_of(text.load_le64(0), text.load_le64(8), u64(size))
+  proof lane_cache.key_keeps_its_label(text, 0, u64(size))
   if @cache.get(key) is some(lane) { return lane }
 
   lane = try @lanes.get(text[..size].trim())
@@ -165,7 +262,12 @@ fn Piece.lane_of(edit self, text: [u8], size: Size) -> u32? {
   lane
 }
 
-pub fn Piece.add_line(edit self, line: [u8]) {
+fn Piece.add_line(edit self, line: [u8]) {
+  proved require @is_sound()
+  claim @is_sound(), (old @lane_names).is_prefix_of(@lane_names)
+  claim @model() == (old self).model().after(of_line(line))
+
+  proof unfold @model().after(of_line(line))
   if @has_mistake { return }
 
   @line_count += 1
@@ -173,25 +275,42 @@ pub fn Piece.add_line(edit self, line: [u8]) {
 }
 
 fn Piece.note_mistake(edit self, problem: Problem) {
+  claim @model() == (old self).model().with_mistake(problem)
+
   @note(:mistake(problem))
   @has_mistake = true
 }
 
 fn Piece.note(edit self, take about: Subject) {
+  claim @model() == (old self).model().noting(about.model())
+
   @notes.push(Note { line_number: @line_count, about })
 }
 
 fn Piece.interpret(edit self, line: [u8]) fails Problem {
+  proved require @is_sound()
+  spec expected = (old self).model().with_line(of_line(line))
+  claim @is_sound(), (old @lane_names).is_prefix_of(@lane_names)
+  claim if succeeds { @model() == expected }
+  claim if fails problem { @model().with_mistake(problem) == expected }
+
+  proof if not is_utf8(line) { unfold of_line(line) }
   text = line.utf8() else fail :not_text
 
   // No kind of line has four words.
   var words: [Str; 4] = [""; 4], count: Size = 0
+  spec var taken = List<List<u8>>()
   for word in text.words() {
+    invariant count <= 4, taken.size == count, taken + _rest.remaining() == line.word_list()
+    invariant every at in 0..count { words[at].bytes == taken[at] and taken[at].first() != '#' }
+
     if word.starts_with("#") or count == words.size { break }
     words[count] = word
     count += 1
+    spec taken += [word.bytes]
   }
 
+  proof four_words_are_enough(line, taken)
   match words[..count] {
     [] => {}
     ["block", name, headway] => @declare_block(name, headway)
@@ -210,6 +329,9 @@ fn Piece.interpret(edit self, line: [u8]) fails Problem {
 
 // Names end up in the report, where a control character could hide a line.
 fn check_printable(name: Str) fails Problem {
+  claim if meaning.is_printable(name.bytes) { succeeds } else { fails :not_text }
+
+  proof chars_are_printable(name)
   if name.chars.any(char => char.is_unsafe_to_print()) { fail :not_text }
 }
 
@@ -233,6 +355,9 @@ fn Piece.start_day(edit self, digits: Str) fails Problem {
 }
 
 fn Piece.start_train(edit self, name: [u8]) {
+  proved require @is_sound()
+  claim @is_sound(), @model() == (old self).model().with_line(:train(name))
+
   @journey = Journey { train: u32(@names.count()) }
   @names.add(name)
   leb128.put(edit @train_lines, u64(@line_count - @last_train_line))
@@ -250,15 +375,36 @@ pub fn line_of_train(train_lines: [u8], train: Size) -> Int {
 }
 
 fn Piece.read_passage(edit self, block: Str, enter_text: Str, leave_text: Str) fails Problem {
+  proved require @is_sound(), is_block_word(block.bytes)
+  spec expected = (old self).model().with_line(
+    :passage(block.bytes, times.meaning(enter_text.bytes), times.meaning(leave_text.bytes))
+  )
+  claim @is_sound(), (old @lane_names).is_prefix_of(@lane_names)
+  claim if succeeds { @model() == expected }
+  claim if fails problem { @model().with_mistake(problem) == expected }
+
   previous = @journey else fail :no_train
   lane = @lanes.get(block.bytes) else @add_lane(block)
-  enter = carried(times.parse(enter_text) else fail :bad_time, previous.leave)
-  leave = carried(times.parse(leave_text) else fail :bad_time, enter)
-  @add_passage(previous, lane, enter, leave)
+  proof lane_is_found(@lanes, @lane_names, lane)
+  @add_passage(previous, lane, times.parse(enter_text), times.parse(leave_text))
 }
 
-fn Piece.add_passage(edit self, previous: Journey, lane: u32, enter: Minutes, leave: Minutes)
-    fails Problem {
+// The times are as they're written, or none if they aren't valid.
+fn Piece.add_passage(
+  edit self,
+  previous: Journey,
+  lane: u32,
+  written_enter: Minutes?,
+  written_leave: Minutes?,
+) fails Problem {
+  proved require @is_sound(), @journey == previous, lane < @lane_names.size
+  spec expected = (old self).model().with_times(lane, previous.stay(), written_enter, written_leave)
+  claim @is_sound()
+  claim if succeeds { @model() == expected }
+  claim if fails problem { @model().with_mistake(problem) == expected }
+
+  enter = carried(written_enter else fail :bad_time, previous.leave)
+  leave = carried(written_leave else fail :bad_time, enter)
   if leave < enter { fail :leaves_before_entry }
 
   // A train may enter before it has left the previous block, since its tail is still there.
@@ -270,13 +416,18 @@ fn Piece.add_passage(edit self, previous: Journey, lane: u32, enter: Minutes, le
     @safe_until = leave
   }
 
+  proof one_more_visit(@passages.added, lane, Passage(previous.train, enter, leave))
   @passages.add(lane, Passage(previous.train, enter, leave))
   @journey = Journey { train: previous.train, enter, leave }
 }
 
 fn Piece.add_lane(edit self, block: [u8]) -> u32 {
+  proved require @is_sound(), is_block_word(block), not @lanes.has(block)
+  claim @is_sound(), result == old @lane_names.size, @model() == (old self).model().with_lane(block)
+
   lane = @passages.add_lane()
   @lanes[block] = lane
+  @lane_names = proof_only(@lane_names + [block])
   @note(:first_uses(block, lane))
   lane
 }

@@ -1,0 +1,229 @@
+// The terms and lemmas of the proof that a piece follows its model.
+part of piece
+
+pub spec fn Piece.model(self) -> Model {
+  Model {
+    line_count: @line_count,
+    notes: @notes.map(note => piece_model.Note {
+      line_number: note.line_number,
+      about: note.about.model(),
+    }),
+    trains: @names.added,
+    lanes: @lane_names,
+    visits: visits_of(@passages.added),
+    latest: if @journey is some(journey) { journey.stay() } else { none },
+    knows_day: @knows_day,
+    safe_until: @safe_until,
+    has_mistake: @has_mistake,
+  }
+}
+
+pub spec fn Subject.model(self) -> piece_model.Subject {
+  match self {
+    :declares(name, headway) => :declares(name.bytes, headway)
+    :first_uses(name, lane) => :first_uses(name, lane)
+    :starts_day(day_start, trains_before) => :starts_day(day_start, trains_before)
+    :reaches(time) => :reaches(time)
+    :mistake(problem) => :mistake(problem)
+  }
+}
+
+pub spec fn visits_of(added: [[Passage]]) -> [[Visit]] {
+  added.map(passages => network.as_visits(passages, 0))
+}
+
+spec fn Journey.stay(self) -> Stay { Stay { enter: @enter, leave: @leave } }
+
+// What the model leaves out agrees with it.
+spec fn Piece.is_sound(self) -> Bool {
+  are_lanes(@lanes, @lane_names)
+    and @passages.added.size == @lane_names.size
+    and @cache.is_right(@lane_names)
+    and (@journey is not some(journey)
+      or journey.train == @names.added.size - 1 and journey.enter <= journey.leave)
+}
+
+spec fn are_lanes(lanes: Map<List<u8>, u32>, names: [[u8]]) -> Bool {
+  lanes.size == names.size
+    and (every name in names { is_block_word(name) })
+    and (every lane, name in names { lanes.get(name) == lane })
+    and every name, lane in lanes { names.get(lane) == name }
+}
+
+// The piece has taken in these whole lines, and nothing else.
+spec fn Piece.is_after(self, text: [u8]) -> Bool {
+  @is_sound() and is_whole(text) and @model() == piece_model.of(lines_in(text))
+}
+
+proof fn one_more_line(above: [u8], text: [u8], start: Int, end: Int) {
+  require line_batch.is_one_line(text, start, end), is_whole(above + text[..start])
+
+  claim is_whole(above + text[..end])
+  claim piece_model.of(lines_in(above + text[..end]))
+    == piece_model.of(lines_in(above + text[..start])).after(of_line(text[start..end - 1]))
+
+  line = text[start..end - 1]
+  prove above + text[..end] == above + text[..start] + (line + ['\n'])
+  meaning.lines_join(above + text[..start], line + ['\n'])
+  meaning.one_line(line)
+  piece_model.one_more(lines_in(above + text[..start]), of_line(line))
+}
+
+proof fn one_more_from_batch(above: [u8], text: [u8], batch: LineBatch, at: Int) {
+  require batch.has_line(text, at), is_whole(above + text[..batch.starts[at]])
+
+  claim is_whole(above + text[..batch.starts[at + 1]])
+  claim piece_model.of(lines_in(above + text[..batch.starts[at + 1]]))
+    == piece_model.of(lines_in(above + text[..batch.starts[at]]))
+      .after(of_line(batch.line(text, at)))
+
+  one_more_line(above, text, batch.starts[at], batch.starts[at + 1])
+  with_return = text[batch.starts[at]..batch.starts[at + 1] - 1]
+  prove with_return == batch.line(text, at) or with_return == batch.line(text, at) + ['\r']
+  usual_lines.return_is_ignored(batch.line(text, at))
+}
+
+proof fn one_more_visit(added: [[Passage]], lane: Int, passage: Passage) {
+  require 0 <= lane < added.size
+
+  spec visit = Visit { train: passage.train, enter: passage.enter, leave: passage.leave }
+  claim visits_of(passage_store.with_passage(added, lane, passage))
+    == visits_of(added).with_item_at(lane, visits_of(added)[lane] + [visit])
+
+  prove network.as_visits(added[lane] + [passage], 0) == network.as_visits(added[lane], 0) + [visit]
+}
+
+proof fn lane_is_found(lanes: Map<List<u8>, u32>, names: [[u8]], lane: Int) {
+  require are_lanes(lanes, names), 0 <= lane < names.size
+
+  claim names.find(names[lane]) == lane
+}
+
+// The model after `count` of a batch's lines have been stored just as they're written.
+spec fn Piece.model_after_ready(self, batch: LineBatch, first: Int, count: Int) -> Model {
+  require 0 <= first, 0 <= count, first + count <= batch.count
+
+  journey = @journey else return @model()
+  if count == 0 { return @model() }
+
+  last = first + count - 1
+  lanes = batch.lanes[first..batch.count]
+  times = batch.packed_times[first..batch.count]
+  passage = passage_store.unpacked(journey.train, batch.packed_times[last])
+  Model {
+    ..@model(),
+    line_count: @line_count + count,
+    visits: visits_of(
+      passage_store.with_packed(@passages.added, journey.train, lanes, times, count)
+    ),
+    latest: Stay { enter: passage.enter, leave: passage.leave },
+  }
+}
+
+// A line that has a lane is a passage through that lane's block, and needs no carrying or checking.
+proof fn line_is_ready(
+  piece: Piece,
+  text: [u8],
+  batch: LineBatch,
+  cache: LaneCache,
+  latest: Int,
+  at: Int,
+) {
+  require piece.is_sound(), batch.describes(text, cache, latest), cache.is_right(piece.lane_names)
+  require 0 <= at < batch.count, batch.lanes[at] < piece.lane_names.size
+
+  claim batch.has_storable_times(at, latest), at == 0 or batch.leaves[at - 1] <= batch.enters[at]
+  claim of_line(batch.line(text, at))
+    == :passage(piece.lane_names[batch.lanes[at]], batch.enters[at], batch.leaves[at])
+
+  prove batch.has_line(text, at), batch.is_ready(at, batch.line(text, at), cache, latest)
+  prove is_block_word(piece.lane_names[batch.lanes[at]])
+  prove batch.has_storable_times(at, latest)
+
+  usual_lines.usual_passage(batch.line(text, at), batch.enters[at], batch.leaves[at])
+}
+
+// Storing lines just as they're written is what reading them one by one would do.
+proof fn ready_lines_are_read(
+  piece: Piece,
+  above: [u8],
+  text: [u8],
+  batch: LineBatch,
+  cache: LaneCache,
+  latest: Int,
+  first: Int,
+  count: Int,
+) {
+  require batch.describes(text, cache, latest),
+    cache.is_right(piece.lane_names),
+    latest <= piece.safe_until
+  require 0 <= first < batch.count, 0 <= count, first + count <= batch.count
+  require batch.starts[first] <= text.size,
+    piece.is_after(above + text[..batch.starts[first]]),
+    not piece.has_mistake
+  require count == 0 or piece.journey is some(journey) and journey.leave <= batch.enters[first]
+  require every at in first..first + count { batch.lanes[at] < piece.lane_names.size }
+  decreases count
+
+  claim batch.starts[first + count] <= text.size
+    and is_whole(above + text[..batch.starts[first + count]])
+    and piece.model_after_ready(batch, first, count)
+      == piece_model.of(lines_in(above + text[..batch.starts[first + count]]))
+
+  if count > 0 and piece.journey is some(journey) {
+    last = first + count - 1
+    ready_lines_are_read(piece, above, text, batch, cache, latest, first, count - 1)
+    prove batch.has_line(text, last)
+    one_more_from_batch(above, text, batch, last)
+    line_is_ready(piece, text, batch, cache, latest, last)
+    if count > 1 { line_is_ready(piece, text, batch, cache, latest, last - 1) }
+
+    lane = batch.lanes[last]
+    lane_is_found(piece.lanes, piece.lane_names, lane)
+    before = piece.model_after_ready(batch, first, count - 1)
+    stay = Stay { enter: batch.enters[last], leave: batch.leaves[last] }
+    piece_model.plain_passage(before, lane, stay)
+    added = passage_store.with_packed(
+      piece.passages.added,
+      journey.train,
+      batch.lanes[first..batch.count],
+      batch.packed_times[first..batch.count],
+      count - 1,
+    )
+    one_more_visit(added, lane, passage_store.unpacked(journey.train, batch.packed_times[last]))
+    prove piece.model_after_ready(batch, first, count)
+      == Model { ..before, line_count: before.line_count + 1 }.with_visit(lane, stay)
+  }
+}
+
+// A line's first four words decide what it means.
+proof fn four_words_are_enough(line: [u8], taken: [[u8]]) {
+  require is_utf8(line),
+    taken.is_prefix_of(line.word_list()),
+    every word in taken { word.first() != '#' }
+  require taken.size == 4
+    or taken.size == line.word_list().size
+    or line.word_list()[taken.size].first() == '#'
+
+  claim of_line(line) == meaning.of_words(taken)
+  claim every word in taken { usual_lines.is_word(word) }
+
+  no_word_is_empty(line)
+  unfold of_line(line)
+  prove taken.is_prefix_of(meaning.before_comment(line.word_list()))
+  prove taken.size == 4 or taken == meaning.before_comment(line.word_list())
+}
+
+proof fn no_word_is_empty(line: [u8]) {
+  claim every word in line.word_list() { not word.is_empty() }
+}
+
+proof fn chars_are_printable(name: Str) {
+  claim meaning.is_printable(name.bytes)
+    == every char in name.chars.remaining() { not char.is_unsafe_to_print() }
+
+  chars = name.chars.remaining()
+  prove name.char_list() == chars
+  prove chars.map(char => Int(u32(char))) == utf8_chars(name.bytes)
+  prove every char: Char { utf8_chars(name.bytes).has(Int(char)) == chars.has(char) }
+}
