@@ -40,10 +40,13 @@ fn load_in_pieces(file: io.File, size: Size, piece_count: Int, buffer_bytes: Siz
   }
 
   spans = List.filled_by(starts.size, at => (starts[at], starts.get(at + 1).map(end => end)))
-  reader.join(cores.map(spans, ((start, end)) => {
+  pieces = cores.map(spans, ((start, end)) => {
     input = file.reader(start, if end is some(offset) { offset - start } else { system.no_limit })
     read_piece(input, start, max((end else size) - start, 0), buffer_bytes)
-  }))
+  })
+
+  prove every each in pieces { each.is_read() }
+  reader.join(pieces)
 }
 
 fn train_line_after(file: io.File, offset: Size) -> Size? {
@@ -64,6 +67,7 @@ fn read_piece(
   buffer_bytes: Size,
 ) -> Piece {
   require buffer_bytes > 0
+  claim if succeeds { result.is_read() }
 
   var filled = Piece(expected_bytes), wanted = buffer_bytes
   if start == 0 {

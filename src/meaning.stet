@@ -19,8 +19,14 @@ pub spec type Line =
 
 pub spec data Mistake { line_number: Int, problem: Problem }
 
-pub spec fn of_file(contents: [u8]) -> Reading fails Mistake {
-  after_lines(at_the_top(), lines_in(without_mark(contents)))
+pub spec type Verdict = accepted(Reading) | rejected(Mistake)
+
+pub spec fn of_file(contents: [u8]) -> Verdict {
+  verdict_after(at_the_top(), lines_in(without_mark(contents)))
+}
+
+pub spec fn verdict_after(start: Reading, lines: [Line]) -> Verdict {
+  Verdict.accepted(after_lines(start, lines) catch mistake { return :rejected(mistake) })
 }
 
 pub spec fn without_mark(contents: [u8]) -> [u8] {
@@ -103,7 +109,7 @@ pub spec data Declared { name: List<u8>, headway: Minutes }
 pub spec data Visit { train: Int, enter: Int, leave: Int }
 
 // The trains from this one on start on this day, until the next.
-pub spec data Day { first_train: Int, start: Int }
+pub spec data Day { first_train: Int, start: Minutes }
 
 pub spec data Stay { enter: Minutes, leave: Minutes }
 
@@ -147,9 +153,7 @@ pub spec fn Reading.after(self, line: Line) -> Reading fails Problem {
 
       stay = stay_after(previous, enter, leave)
       if @today() + stay.leave > max_minutes { fail :too_late }
-
-      visit = Visit { train: @trains.size - 1, enter: stay.enter, leave: stay.leave }
-      Reading { ..self, visits: @visits + [(block, visit)], latest: stay }
+      @with_visit(block, stay)
     }
     :mistake(problem) => fail problem
   }
@@ -162,7 +166,12 @@ pub spec fn Reading.with_block(self, name: [u8], valid_headway: Minutes?) -> Rea
   Reading { ..self, blocks: @blocks + [Declared { name, headway }] }
 }
 
-pub spec fn Reading.with_day(self, first_train: Int, start: Int) -> Reading {
+pub spec fn Reading.with_visit(self, block: [u8], stay: Stay) -> Reading {
+  visit = Visit { train: @trains.size - 1, enter: stay.enter, leave: stay.leave }
+  Reading { ..self, visits: @visits + [(block, visit)], latest: stay }
+}
+
+pub spec fn Reading.with_day(self, first_train: Int, start: Minutes) -> Reading {
   Reading {
     ..self,
     days: @days + [Day { first_train, start }],

@@ -2,7 +2,7 @@
 // only unpacked while it's being checked.
 part proofs/network
 
-import ./meaning { Day, Visit, day_start_of }
+import ./meaning { Day, Reading, Visit, day_start_of }
 import ./names { Names }
 import ./passage_store { Columns, PassageStore }
 import ./timetable { Block, Minutes, Passage, Period, Time, Timetable }
@@ -24,10 +24,29 @@ pub data Network {
   period: Period,
 }
 
-// The parts number their trains in turn, and the sections are in order.
-pub spec fn Network.is_valid(self) -> Bool {
-  (every at, part in @parts { part.first_train == names_in(@parts[..at]).size })
-    and are_in_order(@sections)
+// The network has just the reading's trains and blocks, and each block has just its passages.
+pub spec fn Network.holds(self, reading: Reading) -> Bool {
+  @is_valid()
+    and @has_frame_of(reading)
+    and names_in(@parts) == reading.trains
+    and every packed in @blocks {
+      visits_in(@parts, packed.lanes) == reading.visits_to(packed.name.bytes)
+    }
+}
+
+pub spec fn Network.has_frame_of(self, reading: Reading) -> Bool {
+  @days() == reading.days
+    and @period == reading.period
+    and @blocks.size == reading.blocks.size
+    and every at, packed in @blocks {
+      packed.name.bytes == reading.blocks[at].name and packed.headway == reading.blocks[at].headway
+    }
+}
+
+pub spec fn Network.is_valid(self) -> Bool { @numbers_trains_in_turn() and are_in_order(@sections) }
+
+pub spec fn Network.numbers_trains_in_turn(self) -> Bool {
+  every at, part in @parts { part.first_train == names_in(@parts[..at]).size }
 }
 
 pub spec fn are_in_order(sections: [Section]) -> Bool {

@@ -40,3 +40,19 @@ pub proof fn one_line(line: [u8]) {
   prove (line + ['\n']).find('\n') == line.size
   prove (line + ['\n'])[..line.size] == line
 }
+
+pub spec fn Reading.has_days_in_order(self) -> Bool {
+  every j in 0..@days.size {
+    @days[j].first_train <= @trains.size
+      and every i in 0..j { @days[i].first_train <= @days[j].first_train }
+  }
+}
+
+pub proof fn days_stay_in_order(start: Reading, lines: [Line]) {
+  require start.has_days_in_order()
+  decreases lines.size
+
+  claim if after_lines(start, lines) returns reading { reading.has_days_in_order() }
+
+  if not lines.is_empty() { days_stay_in_order(start, lines[..lines.size - 1]) }
+}
