@@ -78,7 +78,11 @@ pub fn Piece.new(expected_bytes: Size) -> Piece {
 }
 
 // Whether a piece can begin at this line.
-pub fn is_train_line(line: [u8]) -> Bool { line.words().first() == "train".bytes }
+pub fn is_train_line(line: [u8]) -> Bool {
+  claim if result { of_line(line) is :train(_) | :mistake(_) } by { unfold of_line(line) }
+
+  line.words().first() == "train".bytes
+}
 
 // Reads the lines that end in `text`, and returns their size.
 pub fn Piece.add_whole_lines(edit self, text: [u8]) -> Size {
