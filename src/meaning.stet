@@ -6,7 +6,7 @@ part proofs/meaning
 
 import ./rejection { Problem }
 import ./times
-import ./timetable { Minutes, max_minutes, minutes_per_day }
+import ./timetable { Block, Minutes, max_minutes, minutes_per_day }
 
 // What a line says by itself. A headway or a time is none if it isn't valid.
 pub spec type Line =
@@ -201,6 +201,44 @@ pub spec fn Reading.today(self) -> Int { @days.last()?.start else 0 }
 
 pub spec fn Reading.visits_to(self, block: [u8]) -> [Visit] {
   @visits.filter(named => named.0 == block).map(named => named.1)
+}
+
+// The blocks as the finders should get them. One is none if it's too large to hold.
+pub spec fn Reading.to_blocks(self) -> [Block?] {
+  @blocks.map(block => block_of(block, @visits_to(block.name), @days, @period))
+}
+
+// A visit is put on its train's day. One that's after the last day is on the first of the next run.
+pub spec fn block_of(declared: Declared, visits: [Visit], days: [Day], period: Int) -> Block? {
+  opaque
+
+  if not fits_in_a_block(declared, visits, days, period) { return none }
+  Block {
+    name: try declared.name.utf8(),
+    headway: declared.headway,
+    period,
+    trains: visits.map(visit => u32(visit.train)),
+    enters: visits.map(visit => u32(entry_time(visit, days, period))),
+    stays: visits.map(visit => u32(visit.leave - visit.enter)),
+  }
+}
+
+pub spec fn entry_time(visit: Visit, days: [Day], period: Int) -> Int {
+  require period > 0
+
+  (day_start_of(days, visit.train) + visit.enter) % period
+}
+
+spec fn fits_in_a_block(declared: Declared, visits: [Visit], days: [Day], period: Int) -> Bool {
+  declared.name.size <= Size.max_items()
+    and 0 < period <= max_minutes
+    and visits.size <= u32.max_value()
+    and (every at in 1..visits.size { visits[at - 1].train <= visits[at].train })
+    and every visit in visits {
+      enter = entry_time(visit, days, period)
+      0 <= visit.train <= u32.max_value()
+        and 0 <= enter <= enter + visit.leave - visit.enter <= max_minutes
+    }
 }
 
 pub spec fn day_start_of(days: [Day], train: Int) -> Int {

@@ -2,7 +2,7 @@
 // only unpacked while it's being checked.
 part proofs/network
 
-import ./meaning { Day, Reading, Visit, day_start_of }
+import ./meaning { Day, Declared, Reading, Visit, day_start_of }
 import ./names { Names }
 import ./passage_store { Columns, PassageStore }
 import ./timetable { Block, Minutes, Passage, Period, Time, Timetable }
@@ -79,13 +79,20 @@ pub spec fn Network.days(self) -> [Day] {
   @sections.map(section => Day { first_train: section.first_train, start: section.day_start })
 }
 
-// The block has just these visits, in this order, each on its train's day.
-pub spec fn has_visits(block: Block, visits: [Visit], days: [Day]) -> Bool {
-  block.size() == visits.size and every at, visit in visits {
-    block.trains[at] == visit.train
-      and block.enters[at] == (day_start_of(days, visit.train) + visit.enter) % block.period
-      and block.stays[at] == visit.leave - visit.enter
-  }
+pub spec fn Network.block_of(self, packed: PackedBlock) -> Block? {
+  declared = Declared { name: packed.name.bytes, headway: packed.headway }
+  meaning.block_of(declared, visits_in(@parts, packed.lanes), @days(), @period)
+}
+
+pub spec fn Network.to_blocks(self) -> [Block?] { @blocks.map(packed => @block_of(packed)) }
+
+// So unpacking gives the blocks that the text means.
+pub proof fn Network.has_the_blocks_of(self, reading: Reading) {
+  require @holds(reading)
+
+  claim @to_blocks() == reading.to_blocks()
+
+  prove every at, packed in @blocks { @block_of(packed) == reading.to_blocks()[at] }
 }
 
 pub fn Network.train_count(self) -> Int {
@@ -119,8 +126,9 @@ pub fn Network.passage_count(self, packed: PackedBlock) -> Int {
 }
 
 pub simd fn Network.unpack(self, packed: PackedBlock) -> Block {
-  claim result.name == packed.name, result.headway == packed.headway, result.period == @period
-  claim if @is_valid() { has_visits(result, visits_in(@parts, packed.lanes), @days()) }
+  claim if @is_valid() { @block_of(packed) == result } by {
+    visits_make_the_block(self, packed, result)
+  }
 
   var columns = Columns(@passage_count(packed))
   for at, lane in packed.lanes {
@@ -234,6 +242,8 @@ inline fn move_to_day(edit enters: [Time], day_start: Minutes, period: Period) {
 }
 
 pub fn Network.unpack_all(self) -> Timetable {
+  claim if @is_valid() { result.blocks.map(block => some(block)) == @to_blocks() }
+
   Timetable {
     trains: List.filled_by(@train_count(), train => @train_name(u32(train)).utf8_lossy()),
     blocks: @blocks.map(packed => @unpack(packed)),

@@ -1,12 +1,51 @@
 // The wording of what the commands print.
 import ./compare { Measured }
-import ./network { Network }
+import ./listing
+import ./network { Network, names_in }
 import ./times
 import ./timetable { Block, Conflict }
+
+// All that `check` prints on standard output: each block's listing, once, in the blocks' order.
+pub spec fn of(trains: [[u8]], blocks: [Block?]) -> [u8] {
+  blocks.flat_map(block => of_block(trains, block))
+}
+
+pub spec fn of_block(trains: [[u8]], block: Block?) -> [u8] {
+  if block is some(held) { lines_for(trains, held, listing.of(held)) } else { [] }
+}
+
+pub spec fn lines_for(trains: [[u8]], block: Block, conflicts: [Conflict]) -> [u8] {
+  conflicts.flat_map(conflict => line_for(trains, block, conflict))
+}
+
+spec fn line_for(trains: [[u8]], block: Block, conflict: Conflict) -> [u8] {
+  opaque
+
+  if not listing.is_inside(block, conflict) { return [] }
+
+  leader = block.passage(conflict.leader)
+  follower = block.passage(conflict.follower)
+  gap = block.gap(conflict.leader, conflict.follower)
+  "{block.name}: ".bytes
+    + (trains.get(leader.train) else [])
+    + " leaves ".bytes
+    + times.text_of(leader.leave, block.period)
+    + ", ".bytes
+    + (trains.get(follower.train) else [])
+    + " enters ".bytes
+    + times.text_of(follower.enter, block.period)
+    + ", gap {gap} min".bytes
+    + (if gap < 0 { " (overlap)".bytes } else { [] })
+    + ", headway {block.headway} min\n".bytes
+}
 
 // Adds a line for each conflict, such as
 // `Harbour: 2N14 leaves 23:59, 6F01 enters 00:01, gap 2 min, headway 3 min`.
 pub fn add_conflicts(edit out: List<u8>, network: Network, block: Block, conflicts: [Conflict]) {
+  proved require network.is_valid()
+  spec trains = names_in(network.parts)
+  claim out == old out + lines_for(trains, block, conflicts)
+
   if conflicts.is_empty() { return }
 
   opening = "{block.name}: "
@@ -18,7 +57,10 @@ pub fn add_conflicts(edit out: List<u8>, network: Network, block: Block, conflic
     network.prefetch_name(block.trains[conflict.follower])
   }
 
-  for conflict in conflicts {
+  for at, conflict in conflicts {
+    invariant out == old out + lines_for(trains, block, conflicts[..at])
+
+    spec above = out
     gap = block.gap(conflict.leader, conflict.follower)
 
     out.extend(opening)
@@ -33,6 +75,9 @@ pub fn add_conflicts(edit out: List<u8>, network: Network, block: Block, conflic
     out.extend_number(gap, 10)
     out.extend(if gap < 0 { " min (overlap)" } else { " min" })
     out.extend(ending)
+    prove out == above + line_for(trains, block, conflict) by {
+      unfold line_for(trains, block, conflict)
+    }
   }
 }
 

@@ -42,8 +42,26 @@ pub fn carry(written: Minutes, previous: Minutes) -> Int {
   written + (earliest - written).round_up(minutes_per_day)
 }
 
-// Adds the time of day, after the day's number if the timetable has more than one.
+// The time of day, after the day's number if the timetable has more than one.
+pub spec fn text_of(time: Int, period: Period) -> [u8] {
+  opaque
+
+  day = if period > minutes_per_day {
+    "day {time % period / minutes_per_day + 1} ".bytes
+  } else {
+    []
+  }
+
+  day + two_digits(time % period / 60 % 24) + [':'] + two_digits(time % period % 60)
+}
+
+spec fn two_digits(number: Int) -> [u8] {
+  [u8('0' + number.floor_mod(100) / 10), u8('0' + number.floor_mod(10))]
+}
+
 pub inline fn add_text(edit out: List<u8>, time: u32, period: Period) {
+  claim out == old out + text_of(time, period) by { unfold text_of(time, period) }
+
   in_period = if time < period { time } else { time % u32(period) }
   if period > minutes_per_day {
     out.extend("day ")

@@ -34,3 +34,24 @@ proof fn day_is_found(days: [Day], at: Int, train: Int) {
 
   claim day_start_of(days, train) == days[at].start
 }
+
+proof fn visits_make_the_block(packing: Network, packed: PackedBlock, block: Block) {
+  spec visits = visits_in(packing.parts, packed.lanes)
+
+  require block.name == packed.name, block.headway == packed.headway, block.period == packing.period
+  require block.size() == visits.size
+  require every at, visit in visits {
+    block.trains[at] == visit.train
+      and block.enters[at] == meaning.entry_time(visit, packing.days(), block.period)
+      and block.stays[at] == visit.leave - visit.enter
+  }
+
+  claim packing.block_of(packed) == block
+
+  unfold meaning.block_of(
+    Declared { name: packed.name.bytes, headway: packed.headway },
+    visits,
+    packing.days(),
+    packing.period,
+  )
+}
