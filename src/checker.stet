@@ -2,7 +2,8 @@
 import cores
 import io
 import ./compare
-import ./network { Network, PackedBlock }
+import ./network { Network, PackedBlock, names_in }
+import ./timetable { Block, Conflict }
 import ./report
 
 // The times are added up over the blocks, so they're what one core would have taken.
@@ -32,29 +33,126 @@ const batch_conflicts = 20_000
 data Batch { first: Size, end: Size }
 data Checked { lines: List<u8>, totals: Totals, rest: Batch }
 
-pub fn check(network: Network) -> Totals {
-  check_batches(network, batches_of(network, batch_passages), batch_conflicts)
+spec fn blocks_in(network: Network, batch: Batch) -> [Block?] {
+  if batch.first <= batch.end <= network.blocks.size {
+    network.to_blocks()[batch.first..batch.end]
+  } else {
+    []
+  }
 }
 
-fn check_batches(network: Network, batches: [Batch], most_conflicts: Int) -> Totals {
-  if batches is [only] { return check_and_print(network, only) }
+spec fn report_of(network: Network, batch: Batch) -> [u8] {
+  report.of(names_in(network.parts), blocks_in(network, batch))
+}
+
+spec fn count_of(network: Network, batch: Batch) -> Int {
+  report.count_in(blocks_in(network, batch))
+}
+
+// What the batches have come to so far. A proof can't follow printing from one core to the next, so
+// each batch's turn copies what it has printed into `printed`.
+pub type Output {
+  pub readonly totals: Totals = Totals {},
+  pub readonly printed: ProofOnly<List<u8>> = proof_only([]),
+}
+
+pub fn check(network: Network) -> Output {
+  proved require network.is_valid()
+  claim never uses Stdout except [Output.take_turn]
+
+  // Each block's conflicts are printed once, in order, and counted.
+  claim if succeeds {
+    result.printed == report.of(names_in(network.parts), network.to_blocks())
+  }
+
+  claim if succeeds {
+    result.totals.conflicts == report.count_in(network.to_blocks())
+  }
+
+  batches = batches_of(network, batch_passages)
+  proof batches_add_up(network, batches, network.blocks.size)
+  check_batches(network, batches, batch_conflicts)
+}
+
+fn check_batches(network: Network, batches: [Batch], most_conflicts: Int) -> Output {
+  proved require network.is_valid()
+  claim if succeeds {
+    result.printed == batches.flat_map(batch => report_of(network, batch))
+  }
+
+  claim if succeeds {
+    result.totals.conflicts == batches.sum(batch => count_of(network, batch))
+  }
+
+  if batches is [only] {
+    var output = Output {}
+    output.take_turn(network, Checked { lines: [], totals: Totals {}, rest: only })
+    return output
+  }
 
   cores.fold(
     batches,
     :in_order,
-    Totals {},
+    Output {},
     batch => check_ahead(network, batch, most_conflicts),
-    (edit totals, take checked) => {
-      io.with_stdout(add => add(checked.lines))
-      totals.add(checked.totals)
-      totals.add(check_and_print(network, checked.rest))
-    },
+    (edit output, take checked) => output.take_turn(network, checked),
   )
 }
 
+fn Output.take_turn(edit self, network: Network, checked: Checked) {
+  proved require network.is_valid()
+  spec turn = checked.lines + report_of(network, checked.rest)
+  claim if succeeds { io.printed() == turn and @printed == old @printed + turn }
+  claim if succeeds {
+    @totals.conflicts
+      == old @totals.conflicts + checked.totals.conflicts + count_of(network, checked.rest)
+  }
+
+  io.with_stdout(add => add(checked.lines))
+  @totals.add(checked.totals)
+  @totals.add(check_and_print(network, checked.rest))
+  @printed = proof_only(@printed + turn)
+}
+
+// The batches take the first `count` blocks in turn.
+spec fn are_all_of(batches: [Batch], count: Int) -> Bool {
+  last = batches.last() else return count == 0
+  last.first <= last.end == count and are_all_of(batches[..batches.size - 1], last.first)
+}
+
+proof fn batches_add_up(network: Network, batches: [Batch], count: Size) {
+  require are_all_of(batches, count), count <= network.blocks.size
+  decreases batches.size
+
+  claim batches.flat_map(batch => report_of(network, batch))
+    == report_of(network, Batch { first: 0, end: count })
+  claim batches.sum(batch => count_of(network, batch))
+    == count_of(network, Batch { first: 0, end: count })
+
+  if batches.last() is some(last) {
+    batches_add_up(network, batches[..batches.size - 1], last.first)
+    batch_splits(network, Batch { first: 0, end: count }, last.first)
+  }
+}
+
+proof fn batch_splits(network: Network, batch: Batch, middle: Size) {
+  require batch.first <= middle <= batch.end <= network.blocks.size
+
+  spec early = Batch { ..batch, end: middle }
+  spec late = Batch { ..batch, first: middle }
+  claim report_of(network, batch) == report_of(network, early) + report_of(network, late)
+  claim count_of(network, batch) == count_of(network, early) + count_of(network, late)
+
+  prove blocks_in(network, batch) == blocks_in(network, early) + blocks_in(network, late)
+}
+
 fn batches_of(network: Network, least_passages: Int) -> List<Batch> {
+  claim are_all_of(result, network.blocks.size)
+
   var batches = List<Batch>(), first: Size = 0, passages = 0
   for at, packed in network.blocks {
+    invariant first <= at, are_all_of(batches, first), at < network.blocks.size or first == at
+
     passages += network.passage_count(packed)
     if passages >= least_passages or at + 1 == network.blocks.size {
       batches.push(Batch { first, end: at + 1 })
@@ -66,8 +164,24 @@ fn batches_of(network: Network, least_passages: Int) -> List<Batch> {
 }
 
 fn check_ahead(network: Network, batch: Batch, most_conflicts: Int) -> Checked {
+  proved require network.is_valid()
+  claim if succeeds {
+    result.lines + report_of(network, result.rest) == report_of(network, batch)
+  }
+
+  claim if succeeds {
+    result.totals.conflicts + count_of(network, result.rest) == count_of(network, batch)
+  }
+
   var checked = Checked { lines: [], totals: Totals {}, rest: batch }
-  for packed in network.blocks[batch.first..batch.end] {
+  for at, packed in network.blocks[batch.first..batch.end] {
+    invariant checked.rest == Batch { ..batch, first: batch.first + at }
+    invariant checked.lines + report_of(network, checked.rest) == report_of(network, batch)
+    invariant checked.totals.conflicts + count_of(network, checked.rest) == count_of(network, batch)
+
+    proof batch_splits(network, checked.rest, checked.rest.first + 1)
+    prove blocks_in(network, Batch { ..checked.rest, end: checked.rest.first + 1 })
+      == [network.block_of(packed)]
     block = network.unpack(packed)
     agreed = compare.find_twice_if_few(block, most_conflicts - checked.totals.conflicts) else break
     report.add_conflicts(edit checked.lines, network, block, agreed.conflicts)
@@ -81,20 +195,43 @@ fn check_ahead(network: Network, batch: Batch, most_conflicts: Int) -> Checked {
 const lines_at_a_time = 512
 
 fn check_and_print(network: Network, batch: Batch) -> Totals {
-  var totals = Totals {}, lines = List<u8>()
-  io.with_stdout(add => {
-    for packed in network.blocks[batch.first..batch.end] {
-      block = network.unpack(packed)
-      agreed = compare.find_twice(block)
-      for conflicts in agreed.conflicts.chunks(lines_at_a_time) {
-        lines.clear()
-        report.add_conflicts(edit lines, network, block, conflicts)
-        add(lines)
-      }
+  proved require network.is_valid()
+  claim if succeeds { io.printed() == report_of(network, batch) }
+  claim if succeeds { result.conflicts == count_of(network, batch) }
 
-      totals.add(totals_of(agreed))
-    }
-  })
+  var totals = Totals {}, lines = List<u8>()
+  for at, packed in network.blocks[batch.first..batch.end] {
+    spec done = Batch { ..batch, end: batch.first + at }
+
+    invariant io.printed() == report_of(network, done), totals.conflicts == count_of(network, done)
+
+    proof batch_splits(network, Batch { ..done, end: done.end + 1 }, done.end)
+    prove blocks_in(network, Batch { first: done.end, end: done.end + 1 })
+      == [network.block_of(packed)]
+    block = network.unpack(packed)
+    agreed = compare.find_twice(block)
+    print_conflicts(network, block, agreed.conflicts, edit lines)
+    totals.add(totals_of(agreed))
+  }
 
   totals
+}
+
+fn print_conflicts(network: Network, block: Block, conflicts: [Conflict], edit lines: List<u8>) {
+  proved require network.is_valid()
+  spec trains = names_in(network.parts)
+  claim if succeeds { io.printed() == report.lines_for(trains, block, conflicts) }
+
+  var done: Size = 0
+  while done < conflicts.size {
+    invariant done <= conflicts.size,
+      io.printed() == report.lines_for(trains, block, conflicts[..done])
+
+    end = min(done + lines_at_a_time, conflicts.size)
+    prove conflicts[..end] == conflicts[..done] + conflicts[done..end]
+    lines.clear()
+    report.add_conflicts(edit lines, network, block, conflicts[done..end])
+    io.with_stdout(add => add(lines))
+    done = end
+  }
 }

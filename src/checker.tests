@@ -34,7 +34,7 @@ fn when(time: Int, block: Block) -> Text {
 fn check_in_small_batches() -> u8 {
   {
     loaded = loader.load("timetable")
-    totals = check_batches(loaded, batches_of(loaded, 20), 3)
+    totals = check_batches(loaded, batches_of(loaded, 20), 3).totals
     Console.print("{totals.conflicts}")
   } catch _ {
     return 2

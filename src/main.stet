@@ -63,7 +63,9 @@ fn run(command: Command) -> u8 {
 
 // Prints the conflicts and returns their number.
 fn check(loaded: Network) -> Int {
-  totals = checker.check(loaded)
+  proved require loaded.is_valid()
+
+  totals = checker.check(loaded).totals
   io.print_error(
     report.summary(totals.conflicts, loaded.train_count(), totals.pairwise_ns, totals.sweep_ns)
   )
