@@ -1,4 +1,6 @@
 // Checks a timetable's blocks on all cores, and prints their conflicts in order.
+part proofs/checker
+
 import cores
 import io
 import ./compare
@@ -33,22 +35,6 @@ const batch_conflicts = 20_000
 data Batch { first: Size, end: Size }
 data Checked { lines: List<u8>, totals: Totals, rest: Batch }
 
-spec fn blocks_in(network: Network, batch: Batch) -> [Block?] {
-  if batch.first <= batch.end <= network.blocks.size {
-    network.to_blocks()[batch.first..batch.end]
-  } else {
-    []
-  }
-}
-
-spec fn report_of(network: Network, batch: Batch) -> [u8] {
-  report.of(names_in(network.parts), blocks_in(network, batch))
-}
-
-spec fn count_of(network: Network, batch: Batch) -> Int {
-  report.count_in(blocks_in(network, batch))
-}
-
 // What the batches have come to so far. A proof can't follow printing from one core to the next, so
 // each batch's turn copies what it has printed into `printed`.
 pub type Output {
@@ -69,6 +55,8 @@ pub fn check(network: Network) -> Output {
     result.totals.conflicts == report.count_in(network.to_blocks())
   }
 
+  claim if succeeds { not network.to_blocks().has(none) }
+
   batches = batches_of(network, batch_passages)
   proof batches_add_up(network, batches, network.blocks.size)
   check_batches(network, batches, batch_conflicts)
@@ -82,6 +70,10 @@ fn check_batches(network: Network, batches: [Batch], most_conflicts: Int) -> Out
 
   claim if succeeds {
     result.totals.conflicts == batches.sum(batch => count_of(network, batch))
+  }
+
+  claim if succeeds {
+    every batch in batches { are_held(network, batch) }
   }
 
   if batches is [only] {
@@ -108,42 +100,12 @@ fn Output.take_turn(edit self, network: Network, checked: Checked) {
       == old @totals.conflicts + checked.totals.conflicts + count_of(network, checked.rest)
   }
 
+  claim if succeeds { are_held(network, checked.rest) }
+
   io.with_stdout(add => add(checked.lines))
   @totals.add(checked.totals)
   @totals.add(check_and_print(network, checked.rest))
   @printed = proof_only(@printed + turn)
-}
-
-// The batches take the first `count` blocks in turn.
-spec fn are_all_of(batches: [Batch], count: Int) -> Bool {
-  last = batches.last() else return count == 0
-  last.first <= last.end == count and are_all_of(batches[..batches.size - 1], last.first)
-}
-
-proof fn batches_add_up(network: Network, batches: [Batch], count: Size) {
-  require are_all_of(batches, count), count <= network.blocks.size
-  decreases batches.size
-
-  claim batches.flat_map(batch => report_of(network, batch))
-    == report_of(network, Batch { first: 0, end: count })
-  claim batches.sum(batch => count_of(network, batch))
-    == count_of(network, Batch { first: 0, end: count })
-
-  if batches.last() is some(last) {
-    batches_add_up(network, batches[..batches.size - 1], last.first)
-    batch_splits(network, Batch { first: 0, end: count }, last.first)
-  }
-}
-
-proof fn batch_splits(network: Network, batch: Batch, middle: Size) {
-  require batch.first <= middle <= batch.end <= network.blocks.size
-
-  spec early = Batch { ..batch, end: middle }
-  spec late = Batch { ..batch, first: middle }
-  claim report_of(network, batch) == report_of(network, early) + report_of(network, late)
-  claim count_of(network, batch) == count_of(network, early) + count_of(network, late)
-
-  prove blocks_in(network, batch) == blocks_in(network, early) + blocks_in(network, late)
 }
 
 fn batches_of(network: Network, least_passages: Int) -> List<Batch> {
@@ -173,11 +135,14 @@ fn check_ahead(network: Network, batch: Batch, most_conflicts: Int) -> Checked {
     result.totals.conflicts + count_of(network, result.rest) == count_of(network, batch)
   }
 
+  claim if succeeds { are_held(network, result.rest) == are_held(network, batch) }
+
   var checked = Checked { lines: [], totals: Totals {}, rest: batch }
   for at, packed in network.blocks[batch.first..batch.end] {
     invariant checked.rest == Batch { ..batch, first: batch.first + at }
     invariant checked.lines + report_of(network, checked.rest) == report_of(network, batch)
     invariant checked.totals.conflicts + count_of(network, checked.rest) == count_of(network, batch)
+    invariant are_held(network, checked.rest) == are_held(network, batch)
 
     proof batch_splits(network, checked.rest, checked.rest.first + 1)
     prove blocks_in(network, Batch { ..checked.rest, end: checked.rest.first + 1 })
@@ -197,13 +162,16 @@ const lines_at_a_time = 512
 fn check_and_print(network: Network, batch: Batch) -> Totals {
   proved require network.is_valid()
   claim if succeeds { io.printed() == report_of(network, batch) }
-  claim if succeeds { result.conflicts == count_of(network, batch) }
+  claim if succeeds {
+    result.conflicts == count_of(network, batch) and are_held(network, batch)
+  }
 
   var totals = Totals {}, lines = List<u8>()
   for at, packed in network.blocks[batch.first..batch.end] {
     spec done = Batch { ..batch, end: batch.first + at }
 
     invariant io.printed() == report_of(network, done), totals.conflicts == count_of(network, done)
+    invariant are_held(network, done)
 
     proof batch_splits(network, Batch { ..done, end: done.end + 1 }, done.end)
     prove blocks_in(network, Batch { first: done.end, end: done.end + 1 })

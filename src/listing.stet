@@ -88,6 +88,23 @@ pub spec fn enters_first(block: Block, a: Int, b: Int) -> Bool {
         and (block.stays[a] < block.stays[b] or block.stays[a] == block.stays[b] and a < b))
 }
 
+// Two trains that come closer than the headway, on any repeat of the timetable, are listed.
+pub proof fn every_danger_is_listed(block: Block, first: u32, second: u32, runs: Int) {
+  require first < block.size(), second < block.size(), block.trains[first] != block.trains[second]
+  require not timetable.keep_headway(block, block.passage(first), block.passage(second), runs)
+
+  spec pair = Conflict { leader: first, follower: second }
+  claim any listed in of(block) { same_trains(block, listed, pair) }
+
+  if block.is_conflict(first, second) {
+    prove is_covered(block, of(block), pair)
+  } else if block.is_conflict(second, first) {
+    prove is_covered(block, of(block), Conflict { leader: second, follower: first })
+  } else {
+    timetable.no_danger_is_missed(block, first, second, runs)
+  }
+}
+
 // The earlier train is named first. The one that enters later in the timetable only leads if the
 // two are a full headway apart in that run, and it's too close to the other's next run.
 pub proof fn the_earlier_train_leads(block: Block, listed: [Conflict], at: Size) {

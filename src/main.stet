@@ -4,8 +4,9 @@ import io
 import system
 import ./checker
 import ./compare
-import ./loader { load }
-import ./network { Network }
+import ./loader { input_holds, load }
+import ./meaning
+import ./reader
 import ./rejection
 import ./report
 import ./scale
@@ -53,7 +54,7 @@ fn complain(exit_code: u8, message: Str) -> u8 {
 
 fn run(command: Command) -> u8 {
   match command {
-    :check(file) => if check(load(file.path())) == 0 { 0 } else { exit_conflicts }
+    :check(file) => check(file.path())
     :bench(file, options) => {
       bench(if file is some(named) { load(named.path()).unpack_all() } else { none }, options)
       0
@@ -61,15 +62,45 @@ fn run(command: Command) -> u8 {
   }
 }
 
-// Prints the conflicts and returns their number.
-fn check(loaded: Network) -> Int {
-  proved require loaded.is_valid()
+// Prints the conflicts and returns the exit code.
+fn check(path: Path?) -> u8 {
+  claim never uses Stdout except [checker.check]
+  claim checker.check.calls.size <= 1
+
+  // The report and the exit code are those of what the text means.
+  claim every contents: List<u8> {
+    if succeeds and input_holds(path, contents) {
+      meaning.of_file(contents) is :accepted(reading)
+        and not reading.to_blocks().has(none)
+        and result == (if report.count_in(reading.to_blocks()) == 0 { 0 } else { exit_conflicts })
+        and any checker.check(_) returned output {
+          output.printed == report.of(reading.trains, reading.to_blocks())
+        }
+    }
+  }
+
+  // A timetable is rejected for its first mistake, before anything is printed.
+  claim if fails rejection.Rejected(_) { checker.check never called }
+  claim every contents: List<u8> {
+    if fails rejection.Rejected(rejected) and input_holds(path, contents) {
+      reader.is_rejected_as(meaning.of_file(contents), rejected)
+    }
+  }
+
+  loaded = load(path)
+  prove every contents: List<u8> {
+    if meaning.of_file(contents) is :accepted(reading) and loaded.holds(reading) {
+      loaded.to_blocks() == reading.to_blocks()
+    }
+  } by {
+    if meaning.of_file(contents) is :accepted(meant) { loaded.has_the_blocks_of(meant) }
+  }
 
   totals = checker.check(loaded).totals
   io.print_error(
     report.summary(totals.conflicts, loaded.train_count(), totals.pairwise_ns, totals.sweep_ns)
   )
-  totals.conflicts
+  if totals.conflicts == 0 { 0 } else { exit_conflicts }
 }
 
 // Prints each row as soon as it's measured, since the last ones take a while.

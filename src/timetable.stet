@@ -120,7 +120,7 @@ pub fn Block.is_conflict(self, leader: u32, follower: u32) -> Bool {
 
 // What a planner needs, whichever train is the earlier: one leaves a full headway before the other
 // enters. The second passage is taken `runs` repeats of the timetable later.
-spec fn keep_headway(block: Block, first: Passage, second: Passage, runs: Int) -> Bool {
+pub spec fn keep_headway(block: Block, first: Passage, second: Passage, runs: Int) -> Bool {
   shift = runs * block.period
   first.leave + block.headway <= second.enter + shift
     or second.leave + shift + block.headway <= first.enter
