@@ -159,6 +159,9 @@ fn check_ahead(network: Network, batch: Batch, most_conflicts: Int) -> Checked {
 
 const lines_at_a_time = 512
 
+// Lines wait until there are this many bytes of them, since each print is a system call.
+const print_bytes = 32 * 1024
+
 fn check_and_print(network: Network, batch: Batch) -> Totals {
   proved require network.is_valid()
   claim if succeeds { io.printed() == report_of(network, batch) }
@@ -170,7 +173,8 @@ fn check_and_print(network: Network, batch: Batch) -> Totals {
   for at, packed in network.blocks[batch.first..batch.end] {
     spec done = Batch { ..batch, end: batch.first + at }
 
-    invariant io.printed() == report_of(network, done), totals.conflicts == count_of(network, done)
+    invariant io.printed() is some(out) and out + lines == report_of(network, done)
+    invariant totals.conflicts == count_of(network, done)
     invariant are_held(network, done)
 
     proof batch_splits(network, Batch { ..done, end: done.end + 1 }, done.end)
@@ -182,24 +186,32 @@ fn check_and_print(network: Network, batch: Batch) -> Totals {
     totals.add(totals_of(agreed))
   }
 
+  io.with_stdout(add => add(lines))
   totals
 }
 
+// It leaves the last of its lines waiting.
 fn print_conflicts(network: Network, block: Block, conflicts: [Conflict], edit lines: List<u8>) {
   proved require network.is_valid()
   spec trains = names_in(network.parts)
-  claim if succeeds { io.printed() == report.lines_for(trains, block, conflicts) }
+  claim if succeeds {
+    io.printed() is some(out)
+      and out + lines == old lines + report.lines_for(trains, block, conflicts)
+  }
 
   var done: Size = 0
   while done < conflicts.size {
-    invariant done <= conflicts.size,
-      io.printed() == report.lines_for(trains, block, conflicts[..done])
+    invariant done <= conflicts.size
+    invariant io.printed() is some(out)
+      and out + lines == old lines + report.lines_for(trains, block, conflicts[..done])
 
     end = min(done + lines_at_a_time, conflicts.size)
     prove conflicts[..end] == conflicts[..done] + conflicts[done..end]
-    lines.clear()
     report.add_conflicts(edit lines, network, block, conflicts[done..end])
-    io.with_stdout(add => add(lines))
     done = end
+    if lines.size >= print_bytes {
+      io.with_stdout(add => add(lines))
+      lines.clear()
+    }
   }
 }

@@ -51,3 +51,17 @@ test "batches print each conflict once and in order, even if they stop early" (l
     expect run_command("").stdout == "{expected}{expected.count("\n")}\n"
   })
 }
+
+test "a block's lines are printed once, though there are more than fit in one print"
+    with scenarios {
+  var input = "block A 3\nblock B 3\n"
+  for train in 0..50 {
+    input.add("train T{train}\nA 10:00 10:05\nB 10:05 10:{10 + train}\n")
+  }
+
+  expected = expected_report(plain_reader.parse(input))
+  expect expected.size > 4 * print_bytes
+  scenarios.run(check_in_small_batches, autostart: false, files: [("timetable", input)], () => {
+    expect run_command("").stdout == "{expected}{50 * 49}\n"
+  })
+}
