@@ -201,12 +201,12 @@ fn print_conflicts(network: Network, block: Block, conflicts: [Conflict], edit l
 
   var done: Size = 0
   while done < conflicts.size {
+    // Each line so far has either been printed or is waiting.
     invariant done <= conflicts.size
-    invariant io.printed() is some(out)
+      and io.printed() is some(out)
       and out + lines == old lines + report.lines_for(trains, block, conflicts[..done])
 
     end = min(done + lines_at_a_time, conflicts.size)
-    prove conflicts[..end] == conflicts[..done] + conflicts[done..end]
     report.add_conflicts(edit lines, network, block, conflicts[done..end])
     done = end
     if lines.size >= print_bytes {

@@ -52,9 +52,7 @@ pub fn measure(subject: Timetable) -> Measured fails Disagreement {
   claim succeeds and result.conflict_count == subject.blocks.sum(block => listing.of(block).size)
 
   var conflict_count = 0, first_call_ns = 0
-  for at, block in subject.blocks {
-    invariant conflict_count == subject.blocks[..at].sum(done => listing.of(done).size)
-
+  for block in subject.blocks {
     agreed = find_twice(block)
     conflict_count += agreed.conflicts.size
     first_call_ns += agreed.pairwise_ns

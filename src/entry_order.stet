@@ -71,8 +71,6 @@ pub simd fn sort(block: Block) -> Entries {
   size = block.size()
   var last_enter = u32(0), longest_stay = u32(0)
   for at in 0..size {
-    invariant every stay in block.stays[..at] { stay <= longest_stay }
-
     last_enter = max(last_enter, block.enters[at])
     longest_stay = max(longest_stay, block.stays[at])
   }
@@ -83,11 +81,6 @@ pub simd fn sort(block: Block) -> Entries {
 
   var keys = List.filled(size + stride, spare_key)
   for position, enter in block.enters {
-    invariant keys.size == size + stride, every at in size..keys.size { keys[at] == spare_key }
-    invariant every at in 0..position {
-      layout.position_of(keys[at]) == at and is_key(block, layout, keys[at])
-    }
-
     stay = u64(if has_stays { block.stays[position] } else { 0 })
     keys[position] = layout.key_of(enter, stay, position)
   }
@@ -97,11 +90,9 @@ pub simd fn sort(block: Block) -> Entries {
   if not has_stays {
     keys[..size].sort_by(key => (enter_of(key), block.stays[layout.position_of(key)]))
     proof reordering_keeps_the_keys(block, layout, unsorted[..size], keys[..size])
-    prove are_in_order(block, layout, keys[..size])
   } else if few_passages < size <= u16.max_value() and deal(edit keys, last_enter) {
     tidy(edit keys)
     proof spares_aside(keys, unsorted, size)
-    proof ascending_keys_are_in_order(block, layout, unsorted[..size], keys[..size])
   } else {
     numbers.sort_u64s(edit keys[..size])
     proof ascending_keys_are_in_order(block, layout, unsorted[..size], keys[..size])
@@ -131,10 +122,7 @@ simd fn deal(edit keys_and_spares: List<u64>, last_enter: u32) -> Bool {
   var counts = List.filled(((Int(last_enter) >> width_bits) + 1).round_up(stride), u8(0))
   var places_in_slot = List.filled(keys.size, u8(0))
   for at, key in keys {
-    invariant places_in_slot.size == keys.size
-    invariant are_counted(keys[..at], slot_shift, counts, places_in_slot)
-
-    prove slot_of(key, slot_shift) == key >> slot_shift by { unfold slot_of(key, slot_shift) }
+    prove slot_of(key, slot_shift) == key >> slot_shift
     edit count = counts[Int(key >> slot_shift)]
     if count >= crowded_slot { return false }
     places_in_slot[at] = count
@@ -144,7 +132,6 @@ simd fn deal(edit keys_and_spares: List<u64>, last_enter: u32) -> Bool {
   starts = totals_before(counts)
   var nearly_sorted = List.filled(keys.size + stride, spare_key)
   for at, key in keys {
-    invariant nearly_sorted.size == keys.size + stride
     invariant every place in 0..nearly_sorted.size {
       nearly_sorted[place] == spare_key
         or place < keys.size and any i in 0..at {
@@ -157,9 +144,8 @@ simd fn deal(edit keys_and_spares: List<u64>, last_enter: u32) -> Bool {
         == keys[..at].count_of(other) + if other == spare_key { keys.size + stride - at } else { 0 }
     }
 
-    prove slot_of(key, slot_shift) == key >> slot_shift by { unfold slot_of(key, slot_shift) }
+    prove slot_of(key, slot_shift) == key >> slot_shift
     proof no_place_is_shared(keys, slot_shift, counts, places_in_slot, at)
-    prove nearly_sorted[dealt_to(keys, slot_shift, counts, places_in_slot, at)] == spare_key
     nearly_sorted[Int(starts[Int(key >> slot_shift)]) + places_in_slot[at]] = key
   }
 
@@ -181,7 +167,6 @@ inline fn totals_before(counts: [u8]) -> List<u16> {
   var totals = List.filled(counts.size, u16(0)), earlier_rows = [u16(0); stride], at: Size = 0
   while at + stride <= counts.size {
     invariant at % stride == 0, at <= counts.size, totals.size == counts.size
-    invariant every i in 0..at { totals[i] == total_of(counts, i) }
     invariant every k in 0..stride { earlier_rows[k] == total_of(counts, at) }
 
     var sums = [u16(0); stride], row = [u16(0); stride]
@@ -193,7 +178,6 @@ inline fn totals_before(counts: [u8]) -> List<u16> {
           == total_of(counts, at + k + 1) - total_of(counts, at + max(k + 1 - (1 << round), 0))
       }
 
-      prove step == 1 << round
       for lane in 0..stride {
         row[lane] = if lane >= step { sums[lane - step] } else { 0 }
       }
@@ -217,7 +201,6 @@ simd fn tidy(edit keys: [u64]) {
 
   var first: Size = 0
   while first + stride < keys.size {
-    invariant is_reordered(keys, old keys), first < keys.size
     invariant is_ascending(keys[..first + 1])
 
     // The keys up to `done` are in order, and none from there on has moved since the test.
@@ -225,24 +208,17 @@ simd fn tidy(edit keys: [u64]) {
     spec var done = first
     var descents = u64(masks.bitmask_x32(lane => keys[first + lane] > keys[first + lane + 1]))
     while descents != 0 {
-      invariant is_reordered(keys, old keys), first <= done < keys.size
       invariant is_ascending(keys[..done + 1])
       invariant every i in done..keys.size { keys[i] == tested[i] }
       invariant every i in done..first + stride {
         tested[i] <= tested[i + 1] or has_bit(descents, i - first)
       }
 
-      invariant every k in stride..64 { not has_bit(descents, k) }
-
       // Moving a key back brings a larger one forward, which the next key may be below as well.
       var at = first + masks.first_set_bit(descents) + 1
       prove every i in done..at - 1 { keys[i] <= keys[i + 1] }
-      proof ascent_goes_on(keys, done, at - 1)
-      spec start = at
       while keys[at - 1] > keys[at] {
-        invariant is_reordered(keys, old keys), start <= at <= keys.size
         invariant is_ascending(keys[..max(at, done + 1)])
-        invariant every i in max(at, done)..keys.size { keys[i] == tested[i] }
 
         move_back(edit keys, at)
         at += 1
@@ -252,8 +228,6 @@ simd fn tidy(edit keys: [u64]) {
       descents = masks.clear_first_set_bit(descents)
     }
 
-    prove every i in done..first + stride { keys[i] <= keys[i + 1] }
-    proof ascent_goes_on(keys, done, first + stride)
     first += stride
   }
 }
@@ -267,13 +241,6 @@ inline fn move_back(edit keys: [u64], from: Size) {
   key = keys[from]
   var place = from
   while place > 0 and keys[place - 1] > key {
-    invariant place <= from, is_permutation(keys.with_item_at(place, key), old keys)
-    invariant every at in 0..keys.size {
-      keys[at] == (old keys)[if place < at <= from { at - 1 } else { at }]
-    }
-
-    invariant every at in place..from { (old keys)[at] > key }
-
     keys[place] = keys[place - 1]
     place -= 1
   }

@@ -132,31 +132,18 @@ pub simd fn LineBatch.decode(edit self, text: [u8], from: Size, cache: LaneCache
   claim @describes(text[from..], cache, latest)
 
   @find_lines(text[from - end_bytes..])
-  for row in 0..@count.ceil_div(row_size) {
-    invariant @are_decoded(row * row_size, latest)
-
-    @decode_times(row * row_size, i32(latest))
-  }
+  for row in 0..@count.ceil_div(row_size) { @decode_times(row * row_size, i32(latest)) }
 
   prove every at in 0..@count { @has_line(text[from..], at) and @has_label_size(at, latest) } by {
     tail_is_the_end_of_the_line(self, text, from, at, latest)
   }
 
   // A passage that enters before the last one has left may have passed midnight.
-  spec label_sizes = @label_sizes
   for at in 1..@count {
-    invariant every i in 0..most_lines {
-      @label_sizes[i] == if 0 < i < at and @enters[i] < @leaves[i - 1] { 0 } else { label_sizes[i] }
-    }
-
     @label_sizes[at] = if @enters[at] < @leaves[at - 1] { 0 } else { @label_sizes[at] }
   }
 
-  for row in 0..@count.ceil_div(row_size) {
-    invariant @have_keys(row * row_size)
-
-    @make_keys(row * row_size, cache)
-  }
+  for row in 0..@count.ceil_div(row_size) { @make_keys(row * row_size, cache) }
 
   for at in 0..@count {
     invariant every i in 0..at {
@@ -166,7 +153,6 @@ pub simd fn LineBatch.decode(edit self, text: [u8], from: Size, cache: LaneCache
     @lanes[at] = cache.lane_in(@slots[at], Key { low: @key_lows[at], high: @key_highs[at] })
   }
 
-  prove every at in 0..@count { @has_line(text[from..], at) and @has_label_size(at, latest) }
   prove every at in 0..@count {
     @lanes[at] == no_lane or @is_ready(at, @line(text[from..], at), cache, latest)
   } by {
@@ -271,16 +257,6 @@ inline fn LineBatch.decode_times(edit self, first: Size, latest: i32) {
     }
 
     for k in 0..row_size {
-      invariant every w in 0..word {
-        every i in 0..row_size {
-          words[w][i] == @tails.load_le32(end_bytes * (first + i) + 4 * w)
-        }
-      }
-
-      invariant every i in 0..k {
-        words[word][i] == @tails.load_le32(end_bytes * (first + i) + 4 * word)
-      }
-
       words[word][k] = @tails.load_le32(end_bytes * (first + k) + 4 * word)
     }
   }
@@ -305,7 +281,6 @@ inline fn LineBatch.decode_times(edit self, first: Size, latest: i32) {
     enter = 60 * (10 * digit(a, 1) + digit(a, 2)) + 10 * digit(b, 0) + digit(b, 1)
     leave = 60 * (10 * digit(b, 3) + digit(c, 0)) + 10 * digit(c, 2) + digit(c, 3)
     proof word_has_bytes(@tails, end_bytes * at + 12)
-    prove has_return == (@tails[end_bytes * at + 15] == '\r')
     spec times_at = end_bytes * at + 4 - Int(has_return)
     prove if too_large == 0 {
       has_time_at(@tails, times_at, enter) and has_time_at(@tails, times_at + 6, leave)
@@ -325,7 +300,6 @@ inline fn LineBatch.decode_times(edit self, first: Size, latest: i32) {
       & (i32(leave) <= latest)
       & passage_store.times_fit(enter, leave)
     @label_sizes[at] = if is_ready { label_size } else { 0 }
-    prove @is_decoded(at, latest)
   }
 }
 
@@ -356,8 +330,6 @@ inline fn LineBatch.make_keys(edit self, first: Size, cache: LaneCache) {
   for k in 0..row_size { lows[k] = @heads.load_le64(end_bytes * (first + k)) }
   for k in 0..row_size { highs[k] = @heads.load_le64(end_bytes * (first + k) + 8) }
   for k in 0..row_size {
-    invariant @have_keys(first + k)
-
     key = lane_cache.key_of(lows[k], highs[k], @label_sizes[first + k])
     @key_lows[first + k] = key.low
     @key_highs[first + k] = key.high

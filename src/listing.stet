@@ -96,12 +96,13 @@ pub proof fn every_danger_is_listed(block: Block, first: u32, second: u32, runs:
   spec pair = Conflict { leader: first, follower: second }
   claim any listed in of(block) { same_trains(block, listed, pair) }
 
-  if block.is_conflict(first, second) {
-    prove is_covered(block, of(block), pair)
-  } else if block.is_conflict(second, first) {
-    prove is_covered(block, of(block), Conflict { leader: second, follower: first })
-  } else {
+  // The rule objects to the two one way round or the other.
+  if not block.is_conflict(first, second) and not block.is_conflict(second, first) {
     timetable.no_danger_is_missed(block, first, second, runs)
+  }
+
+  if block.is_conflict(second, first) {
+    prove is_covered(block, of(block), Conflict { leader: second, follower: first })
   }
 }
 
@@ -127,6 +128,8 @@ pub proof fn there_is_only_one(block: Block, a: [Conflict], b: [Conflict]) {
   claim a == b
 
   prove every conflict in a { b.has(conflict) } by { is_in_both(block, a, b, conflict) }
+
+  // The same goes the other way, and both are in order.
   prove every conflict in b { a.has(conflict) } by { is_in_both(block, b, a, conflict) }
 
   same_members_sorted(a, b, (x, y) => comes_before(block, x, y))
@@ -167,6 +170,4 @@ pub proof fn one_more(block: Block, kept: [Conflict], found: [Conflict], at: Int
       and every first in kept { not same_trains(block, first, found[at]) })
 
   claim are_firsts(block, if is_first { kept + [found[at]] } else { kept }, found[..at + 1])
-
-  prove every first in kept { comes_before(block, first, found[at]) }
 }

@@ -73,16 +73,7 @@ fn load_whole(take input: io.Reader, expected_bytes: Size, buffer_bytes: Size) -
     }
   }
 
-  spec name = input.name
-  whole = read_piece(input, 0, expected_bytes, buffer_bytes)
-  prove every contents: List<u8> {
-    if io.holds(name, contents) { reader.verdict_on([whole.text]) == meaning.of_file(contents) }
-  } by {
-    one_piece_is_the_file(contents, whole.text)
-  }
-
-  prove [whole].map(each => each.text) == [whole.text]
-  reader.join([whole])
+  reader.join([read_piece(input, 0, expected_bytes, buffer_bytes)])
 }
 
 // The last piece runs to the end of the file, whatever its size was said to be.
@@ -187,7 +178,6 @@ fn read_piece(
 
   // The buffer only grows for a line that doesn't fit.
   loop {
-    invariant filled.is_open(), input.name == (old input).name, input.end == (old input).end
     invariant every contents: List<u8> {
       if io.holds(input.name, contents) and start <= min(input.end, contents.size) {
         input.position() <= min(input.end, contents.size)

@@ -92,8 +92,6 @@ fn check(path: Path?) -> u8 {
     if meaning.of_file(contents) is :accepted(reading) and loaded.holds(reading) {
       loaded.to_blocks() == reading.to_blocks()
     }
-  } by {
-    if meaning.of_file(contents) is :accepted(meant) { loaded.has_the_blocks_of(meant) }
   }
 
   totals = checker.check(loaded).totals

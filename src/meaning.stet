@@ -270,8 +270,4 @@ pub proof fn leaving_before_entering_is_rejected(
       and previous.leave <= max_minutes - minutes_per_day {
     after_lines(at_the_top(), lines) fails mistake and mistake.problem is :leaves_before_entry
   }
-
-  prove lines[..at + 1][..at] == lines[..at]
-
-  first_mistake_stands(at_the_top(), lines, at + 1)
 }

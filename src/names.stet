@@ -59,12 +59,6 @@ pub fn Names.add(edit self, name: [u8]) {
     @long_ends.push(@long_bytes.size)
   }
 
-  prove every at in 0..@added.size {
-    @slots.load_le64(slot_size * at) == (old @slots).load_le64(slot_size * at)
-  } by {
-    loads_same(@slots, slot_size * at, old @slots, slot_size * at)
-  }
-
   @added = proof_only(@added + [name])
 }
 
@@ -73,11 +67,7 @@ inline fn short_slot(name: [u8]) -> u64 {
   claim result >> 56 == name.size
   claim every at, byte in name { byte_of(result, at) == byte }
 
-  padded = name.load_le64_padded()
-  prove u8.wrap(padded >> (8 * 7)) == 0
-  slot = padded | (u64(name.size) << 56)
-  prove every at in 0..7 { byte_of(slot, at) == byte_of(padded, at) } by bits
-  slot
+  name.load_le64_padded() | (u64(name.size) << 56)
 }
 
 pub inline fn Names.get(self, at: Size) -> [u8] {
@@ -85,12 +75,8 @@ pub inline fn Names.get(self, at: Size) -> [u8] {
 
   slot = @slots.chunk(at, slot_size)
   size = slot[slot_size - 1]
-  proof loaded_word_has_bytes(@slots, slot_size * at)
-  prove size == byte_of(@slots.load_le64(slot_size * at), 7)
-  prove leads_to(@slots.load_le64(slot_size * at), @long_bytes, @long_ends, @added[at])
   if size != is_long { return slot[..size] }
 
-  proof loads_same(slot, 0, @slots, slot_size * at)
   long = Int(slot.load_le64(0) % (1 << 56))
   @long_bytes[(if long == 0 { 0 } else { @long_ends[long - 1] })..@long_ends[long]]
 }

@@ -86,15 +86,6 @@ pub spec fn Network.block_of(self, packed: PackedBlock) -> Block? {
 
 pub spec fn Network.to_blocks(self) -> [Block?] { @blocks.map(packed => @block_of(packed)) }
 
-// So unpacking gives the blocks that the text means.
-pub proof fn Network.has_the_blocks_of(self, reading: Reading) {
-  require @holds(reading)
-
-  claim @to_blocks() == reading.to_blocks()
-
-  prove every at, packed in @blocks { @block_of(packed) == reading.to_blocks()[at] }
-}
-
 pub fn Network.train_count(self) -> Int {
   claim result == names_in(@parts).size
 
@@ -105,10 +96,6 @@ pub inline fn Network.train_name(self, train: u32) -> [u8] {
   claim if @is_valid() { names_in(@parts).get(train) == result }
 
   part = @part_of(train)
-  prove every at in 0..@parts.size {
-    names_in(@parts) == names_in(@parts[..at]) + @parts[at].names.added + names_in(@parts[at + 1..])
-  }
-
   part.names.get(train - part.first_train)
 }
 
@@ -135,15 +122,7 @@ pub simd fn Network.unpack(self, packed: PackedBlock) -> Block {
     invariant are_written(columns, visits_in(@parts, packed.lanes[..at]))
 
     part = @parts[lane.part]
-    spec before = columns
     part.passages.unpack(lane.number, part.first_train, edit columns)
-    proof one_more_lane(
-      before,
-      columns,
-      visits_in(@parts, packed.lanes[..at]),
-      part.passages.added[lane.number],
-      part.first_train,
-    )
   }
 
   columns.trains.truncate(columns.size)
@@ -151,13 +130,11 @@ pub simd fn Network.unpack(self, packed: PackedBlock) -> Block {
   columns.stays.truncate(columns.size)
 
   spec visits = visits_in(@parts, packed.lanes)
-  prove are_written(columns, visits)
 
   // Block's `where` sees to it that the trains are in order.
   spec is_searchable = are_in_order(@sections) and columns.trains.is_sorted()
   var first: Size = 0
   while first < columns.size {
-    invariant first <= columns.size, columns.enters.size == columns.size
     invariant every at in first..columns.size { columns.enters[at] == visits[at].enter }
     invariant if is_searchable {
       every at in 0..first {
@@ -167,9 +144,6 @@ pub simd fn Network.unpack(self, packed: PackedBlock) -> Block {
 
     (day_start, count) = @first_section_of(columns.trains[first..])
     move_to_day(edit columns.enters[first..first + count], day_start, @period)
-    prove if is_searchable {
-      every at in first..first + count { day_start_of(@days(), columns.trains[at]) == day_start }
-    }
 
     first += count
   }
@@ -199,22 +173,6 @@ fn Network.first_section_of(self, trains: [u32]) -> (Minutes, Size) {
     none => trains.size
   }
 
-  prove if are_in_order(@sections) and trains.is_sorted() and next > 0 {
-    every train in trains[..count] {
-      day_start_of(@days(), train) == @sections[next - 1].day_start
-    }
-  } by {
-    prove every j in 0..trains.size {
-      every i in 0..j { trains[i] <= trains[j] }
-    }
-
-    prove every train in trains[..count] {
-      day_start_of(@days(), train) == @sections[next - 1].day_start
-    } by {
-      day_is_found(@days(), next - 1, train)
-    }
-  }
-
   (@sections[next - 1].day_start, count)
 }
 
@@ -223,13 +181,7 @@ inline fn move_to_day(edit enters: [Time], day_start: Minutes, period: Period) {
   claim every at in 0..enters.size { enters[at] == (day_start + (old enters)[at]) % period }
 
   var latest = u32(0)
-  for at, edit enter in enters {
-    invariant every i in 0..at {
-      enters[i] == day_start + (old enters)[i] and enters[i] <= latest
-    }
-
-    invariant every i in at..enters.size { enters[i] == (old enters)[i] }
-
+  for edit enter in enters {
     enter += u32(day_start)
     latest = max(latest, enter)
   }

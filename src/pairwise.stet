@@ -20,14 +20,11 @@ pub fn find(block: Block) -> List<Conflict> {
   }
 
   var conflicts = all_conflicts(block)
-  prove are_real(block, conflicts), has_every_conflict(block, conflicts)
   if conflicts.size < 2 { return conflicts }
 
   conflicts = in_order(block, conflicts)
   prove every conflict: Conflict { conflicts.count_of(conflict) <= 1 }
   prove conflicts.all_distinct(conflict => conflict)
-  prove are_real(block, conflicts), has_every_conflict(block, conflicts)
-  prove listing.is_in_order(block, conflicts)
   if can_repeat(block) { keep_first_of_each_pair(block, edit conflicts) }
   conflicts
 }
@@ -54,10 +51,6 @@ inline fn draw_arcs(block: Block, edit starts: [u16], edit ends: [u16], edit len
   minute = u32.max_value() / period
   shortfall = 0 -% minute * period
   for at, enter in block.enters {
-    invariant every i in 0..at {
-      is_arc(block, i, starts[i], lengths[i]) and ends[i] == starts[i] +% lengths[i]
-    }
-
     later_minutes = max(block.stays[at] + headway, 1) - 1
     last = enter + later_minutes
     start = u16((enter *% minute) >> 16)
@@ -66,11 +59,8 @@ inline fn draw_arcs(block: Block, edit starts: [u16], edit ends: [u16], edit len
     // A long arc could come round to its own start, so it's drawn as the whole dial.
     length = if later_minutes > period / 2 { u16.max_value() } else { end -% start }
     prove is_arc(block, at, start, length) by {
-      tick_wraps(block.period, enter, minute, shortfall)
       ticks_keep_order(block.period, enter, enter)
       if later_minutes <= period / 2 {
-        tick_wraps(block.period, last, minute, shortfall)
-        ticks_keep_order(block.period, enter, last)
         half_a_period_is_less_than_a_turn(block.period, enter, last)
       }
     }
@@ -104,12 +94,6 @@ inline fn Dial.suspects(
   var starts = [u16(0); row_size], nearest = [u16.max_value(); row_size]
   for lane in 0..row_size { starts[lane] = @starts[row + lane] }
   for member in 0..group_size {
-    invariant every k in 0..row_size {
-      every m in 0..member {
-        if m < k or not starts_with_group { nearest[k] <= group_ends[m][k] -% starts[k] }
-      }
-    }
-
     for lane in 0..row_size {
       invariant every k in 0..row_size {
         every m in 0..member + Int(k < lane) {
@@ -172,13 +156,13 @@ simd fn all_conflicts(block: Block) -> List<Conflict> {
   var conflicts = List<Conflict>()
   var found = List.filled(padded / row_size, RowSuspects { row: 0, lanes: 0 })
   for group in 0..size by group_size {
+    // Each passage of the earlier groups has been compared with all that come after it.
     invariant is_done_up_to(block, conflicts, group, 0, 0)
 
     count = dial.find_suspects(size, group, edit found)
     spec var next = 0
     for at, suspects in found[..count] {
       invariant next == if at == 0 { 0 } else { found[at - 1].row + row_size }
-      invariant is_done_up_to(block, conflicts, group, next, 0)
 
       proof passages_that_miss_the_group_are_done(block, dial, conflicts, group, next, suspects.row)
       judge_row(block, dial, group, suspects, edit conflicts)
@@ -193,7 +177,6 @@ simd fn all_conflicts(block: Block) -> List<Conflict> {
       next,
       max(next, size),
     )
-    prove is_done_up_to(block, conflicts, group + group_size, 0, 0)
   }
 
   conflicts
@@ -208,41 +191,22 @@ inline fn Dial.find_suspects(self, size: Size, group: Size, edit found: [RowSusp
 
   var ends = [[u16(0); row_size]; group_size], longest = u16(0)
   for member in 0..group_size {
-    invariant every m in 0..member {
-      every k in 0..row_size { ends[m][k] == @ends[group + m] }
-    }
-
-    for lane in 0..row_size {
-      invariant every m in 0..member {
-        every k in 0..row_size { ends[m][k] == @ends[group + m] }
-      }
-
-      invariant every k in 0..lane { ends[member][k] == @ends[group + member] }
-
-      ends[member][lane] = @ends[group + member]
-    }
+    for lane in 0..row_size { ends[member][lane] = @ends[group + member] }
   }
 
-  for member in 0..group_size {
-    invariant every m in group..group + member { @lengths[m] <= longest }
-
-    longest = max(longest, @lengths[group + member])
-  }
+  for member in 0..group_size { longest = max(longest, @lengths[group + member]) }
 
   // Every row is stored, and only those with suspects are kept, so that this has no branch.
   found[0] = RowSuspects { row: u32(group), lanes: @suspects(group, ends, longest, true) }
   proof no_suspect_is_missed(self, group, ends, longest, found[0])
   var count = Int(found[0].lanes != 0), row = group + row_size
   while row < size {
-    invariant 0 <= count <= found.size and group + row_size <= row
     invariant @are_suspects(group, row, found[..count])
     invariant count == 0 or found[count - 1].row + row_size <= row
 
     lanes = @suspects(row, ends, longest, false)
-    spec before = found[..count]
     found[count] = RowSuspects { row: u32(row), lanes }
     proof no_suspect_is_missed(self, group, ends, longest, found[count])
-    prove found[..count] == before, found[..count + 1] == before + [found[count]]
     count += Int(lanes != 0)
     row += row_size
   }
@@ -268,8 +232,6 @@ inline fn judge_row(
     invariant every k in 0..64 {
       has_bit(lanes, k) == (k >= next and has_bit(suspects.lanes, k))
     }
-
-    invariant is_done_up_to(block, conflicts, group, suspects.row + next, 0)
 
     other = suspects.row + masks.first_set_bit(lanes)
     if other >= block.size() { break }
@@ -320,7 +282,6 @@ inline fn judge_group(
   var members = dial.touching(group, other)
   spec var next = 0
   while members != 0 {
-    invariant 0 <= next <= group_size
     invariant every k in 0..64 {
       has_bit(members, k)
         == (next <= k < group_size and group + k < other and dial.touches(group + k, other))
@@ -329,14 +290,11 @@ inline fn judge_group(
     invariant is_done_up_to(block, conflicts, group, other, group + next)
 
     member = group + masks.first_set_bit(members)
-    prove every skipped in group + next..member { not has_bit(members, skipped - group) }
     prove is_done_up_to(block, conflicts, group, other, member)
     judge(block, u32(member), u32(other), edit conflicts)
     spec next = masks.first_set_bit(members) + 1
     members = masks.clear_first_set_bit(members)
   }
-
-  prove every skipped in group..group + group_size { not has_bit(members, skipped - group) }
 }
 
 inline fn judge(block: Block, a: u32, b: u32, edit conflicts: List<Conflict>) {
@@ -378,14 +336,12 @@ fn in_order(block: Block, conflicts: [Conflict]) -> List<Conflict> {
   var first = 0
   while first < keys.size {
     invariant 0 <= first <= keys.size, ordered.size == keys.size
-    invariant is_permutation(ordered, conflicts)
     invariant every at in 0..keys.size { is_led_at(block, ordered[at], keys[at] >> index_bits) }
     invariant ordered[..first].sorted((a, b) => comes_before(block, a, b))
     invariant if 0 < first < keys.size { keys[first - 1] >> index_bits < keys[first] >> index_bits }
 
     var end = first + 1
     while end < keys.size and keys[end] >> index_bits == keys[first] >> index_bits { end += 1 }
-    prove every at in first..end { keys[at] >> index_bits == keys[first] >> index_bits }
     prove every conflict in ordered[first..end] {
       is_led_at(block, conflict, keys[first] >> index_bits)
     }

@@ -135,8 +135,6 @@ pub inline fn PassageStore.add_packed(
   for at, lane in lanes {
     invariant @lanes.is_laid_out() and @added.size == @lanes.ends.size
     invariant every other, passages in @added { @lanes.holds(other, passages) }
-    invariant @added == with_packed(old @added, train, lanes, times, at)
-    invariant every done in lanes[..at] { done < @added.size }
 
     if lane >= @lanes.ends.size { return at }
 
@@ -145,7 +143,6 @@ pub inline fn PassageStore.add_packed(
 
     word = (trains_between << train_shift) | times[at]
     spec passage = unpacked(train, times[at])
-    prove word != kept_whole and is_packed(word, @lanes.ends[lane].last_train, passage)
     proof one_more_word(
       @lanes.words[lane],
       @lanes.contents[lane].whole,
@@ -170,20 +167,10 @@ inline fn Lanes.add_word(edit self, lane: u32, train: u32, word: u32) {
   }
 
   at = @ends[lane].next_word
-  prove @has_its_words(lane), @has_room(lane)
-  prove @owners.get(at / chunk_size) == Owner { lane, nth: @words[lane].size / chunk_size }
-  prove every other in 0..@ends.size {
-    every i in 0..@words[other].size { place_of(@contents[other].chunks, i) != at }
-  } by {
-    prove @has_its_words(other)
-  }
 
   @pool[at] = word
   @ends[lane] = LaneEnd { next_word: at + 1, last_train: train }
   @words = proof_only(@words.with_item_at(lane, @words[lane] + [word]))
-  prove every other in 0..@ends.size { @has_its_words(other) } by {
-    prove (old self).has_its_words(other)
-  }
 
   if (at + 1) % chunk_size == 0 { @add_chunk(lane) }
 }
@@ -206,9 +193,6 @@ fn Lanes.add_chunk(edit self, lane: u32) {
   @contents[lane].chunks.push(u32(@pool.size / chunk_size))
   @ends[lane].next_word = @pool.size
   @pool.grow_by(chunk_size, 0)
-  prove every other in 0..@ends.size { @has_its_words(other) } by {
-    prove (old self).has_its_words(other)
-  }
 }
 
 pub fn PassageStore.size_of(self, lane: u32) -> Size {
@@ -283,20 +267,13 @@ pub simd fn PassageStore.unpack(self, lane: u32, first_train: u32, edit out: Col
     words = pool.chunk(chunk, chunk_size)
     first = out.size
     count = min(left, chunk_size)
-    prove every i in 0..count { words[i] == all_words[done + i] } by {
-      prove place_of(contents.chunks, done + i) == chunk * chunk_size + i
-    }
+    prove every i in 0..count { words[i] == all_words[done + i] }
 
-    spec before = out
     edit trains = out.trains[first..first + chunk_size]
     edit enters = out.enters[first..first + chunk_size]
     edit stays = out.stays[first..first + chunk_size]
     for at, word in words { enters[at] = (word >> stay_bits) % (1 << enter_bits) }
     for at, word in words { stays[at] = word % (1 << stay_bits) }
-    prove every i in 0..count {
-      enters[i] == (words[i] >> stay_bits) % (1 << enter_bits)
-        and stays[i] == words[i] % (1 << stay_bits)
-    }
 
     if wholes_done == contents.whole.size {
       add_up_trains(words, train, edit trains)
@@ -310,12 +287,6 @@ pub simd fn PassageStore.unpack(self, lane: u32, first_train: u32, edit out: Col
           is_unpacked(trains[i], enters[i], stays[i], first_train, passages[done + i])
         }
 
-        invariant every i in at..count {
-          enters[i] == (words[i] >> stay_bits) % (1 << enter_bits)
-            and stays[i] == words[i] % (1 << stay_bits)
-        }
-
-        prove words[at] == all_words[done + at]
         if words[at] == kept_whole {
           whole = contents.whole[wholes_done]
           wholes_done += 1
@@ -331,23 +302,7 @@ pub simd fn PassageStore.unpack(self, lane: u32, first_train: u32, edit out: Col
       }
     }
 
-    prove every i in 0..count {
-      is_unpacked(trains[i], enters[i], stays[i], first_train, passages[done + i])
-    }
-
     train = trains[count - 1]
-    prove out.extends(before)
-    prove every i in done..done + count {
-      out.has_at(old out.size + i, first_train, passages[i])
-    } by {
-      prove is_unpacked(
-        out.trains[first + i - done],
-        out.enters[first + i - done],
-        out.stays[first + i - done],
-        first_train,
-        passages[i],
-      )
-    }
 
     out.size += count
     left -= count
@@ -364,10 +319,6 @@ inline fn add_up_trains(words: [u32], train_before: u32, edit trains: [u32]) {
 
   var earlier_rows = [train_before; row_size]
   for row in 0..chunk_size / row_size {
-    invariant every at in 0..row * row_size {
-      trains[at] == train_before + trains_passed(words, at + 1)
-    }
-
     invariant every k in 0..row_size {
       earlier_rows[k] == train_before + trains_passed(words, row * row_size)
     }
@@ -382,7 +333,6 @@ inline fn add_up_trains(words: [u32], train_before: u32, edit trains: [u32]) {
             - trains_passed(words, row * row_size + max(k + 1 - (1 << round), 0))
       }
 
-      prove step == 1 << round
       for k in 0..row_size {
         moved[k] = if k >= step { sums[k - step] } else { 0 }
       }

@@ -53,7 +53,11 @@ pub type Piece {
 }
 
 // The piece holds just what its text says.
-pub spec fn Piece.is_read(self) -> Bool { @model() == piece_model.of(lines_in(@text)) }
+pub spec fn Piece.is_read(self) -> Bool {
+  opaque
+
+  @model() == piece_model.of(lines_in(@text))
+}
 
 // It's ready for more text.
 pub spec fn Piece.is_open(self) -> Bool {
@@ -79,7 +83,7 @@ pub fn Piece.new(expected_bytes: Size) -> Piece {
 
 // Whether a piece can begin at this line.
 pub fn is_train_line(line: [u8]) -> Bool {
-  claim if result { of_line(line) is :train(_) | :mistake(_) } by { unfold of_line(line) }
+  claim if result { of_line(line) is :train(_) | :mistake(_) }
 
   line.words().first() == "train".bytes
 }
@@ -92,6 +96,7 @@ pub fn Piece.add_whole_lines(edit self, text: [u8]) -> Size {
 
   var batch = LineBatch(), at: Size = 0
   while not @has_mistake {
+    // The piece has read just the lines before `at`, in whichever way.
     invariant at <= text.size and @is_after(@heeded + text[..at])
 
     if at >= line_batch.end_bytes { at = @add_batches(text, at, edit batch) }
@@ -114,14 +119,11 @@ pub fn Piece.finish(edit self, rest: [u8]) {
   claim @is_read() and @text == old @text + rest
 
   spec unheeded = @text[@heeded.size..] + rest
-  prove @text + rest == @heeded + unheeded
   proof meaning.lines_join(@heeded, unheeded)
   proof if @has_mistake {
     piece_model.lines_after_a_mistake_are_ignored(lines_in(@heeded), lines_in(unheeded))
-    unfold @model().after(of_line(rest))
   } else {
     meaning.one_line(rest)
-    piece_model.one_more(lines_in(@heeded), of_line(rest))
   }
 
   if not rest.is_empty() { @add_line(rest) }
@@ -151,7 +153,6 @@ simd fn Piece.add_batches(edit self, text: [u8], from: Size, edit batch: LineBat
       invariant line <= batch.count
         and batch.starts[line] <= rest.size
         and @is_after(above + rest[..batch.starts[line]])
-      invariant cache.is_right(@lane_names)
 
       spec before = self
       prove every later in line..batch.count {
@@ -165,13 +166,11 @@ simd fn Piece.add_batches(edit self, text: [u8], from: Size, edit batch: LineBat
       line += count
       if line == batch.count { break }
 
-      prove batch.has_line(rest, line)
       proof one_more_from_batch(above, rest, batch, line)
       @add_from_batch(text[at..], batch, line)
       line += 1
     }
 
-    prove above + rest[..batch.starts[line]] == @heeded + text[..at + batch.starts[line]]
     at += batch.starts[line]
   }
 
@@ -211,12 +210,9 @@ fn Piece.add_from_batch(edit self, text: [u8], batch: LineBatch, number: Size) {
   claim @is_sound(), (old @lane_names).is_prefix_of(@lane_names)
   claim @model() == (old self).model().after(of_line(batch.line(text, number)))
 
-  proof unfold @model().after(of_line(batch.line(text, number)))
   onwards = text[batch.starts[number]..]
   line = onwards[..batch.sizes[number]]
-  prove line == batch.line(text, number)
   if line.is_empty() {
-    proof usual_lines.empty_line_is_blank()
     @line_count += 1
     return
   }
@@ -229,7 +225,6 @@ fn Piece.add_from_batch(edit self, text: [u8], batch: LineBatch, number: Size) {
     }
   } else if @journey is some(previous)
       and @lane_of(onwards, line.size - line_batch.times_size) is some(lane) {
-    prove onwards[..line.size - line_batch.times_size] == line[..line.size - line_batch.times_size]
     proof usual_lines.usual_passage(line, batch.enters[number], batch.leaves[number])
     proof lane_is_found(@lanes, @lane_names, lane)
     @line_count += 1
@@ -271,7 +266,6 @@ fn Piece.add_line(edit self, line: [u8]) {
   claim @is_sound(), (old @lane_names).is_prefix_of(@lane_names)
   claim @model() == (old self).model().after(of_line(line))
 
-  proof unfold @model().after(of_line(line))
   if @has_mistake { return }
 
   @line_count += 1
@@ -298,7 +292,6 @@ fn Piece.interpret(edit self, line: [u8]) fails Problem {
   claim if succeeds { @model() == expected }
   claim if fails problem { @model().with_mistake(problem) == expected }
 
-  proof if not is_utf8(line) { unfold of_line(line) }
   text = line.utf8() else fail :not_text
 
   // No kind of line has four words.

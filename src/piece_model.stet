@@ -111,8 +111,6 @@ pub spec fn Model.noting(self, about: Subject) -> Model {
 
 pub proof fn one_more(lines: [Line], line: Line) {
   claim of(lines + [line]) == of(lines).after(line)
-
-  prove (lines + [line])[..lines.size] == lines
 }
 
 pub proof fn lines_after_a_mistake_are_ignored(lines: [Line], more: [Line]) {
@@ -123,9 +121,6 @@ pub proof fn lines_after_a_mistake_are_ignored(lines: [Line], more: [Line]) {
 
   if more.last() is some(last) {
     lines_after_a_mistake_are_ignored(lines, more[..more.size - 1])
-    prove lines + more == lines + more[..more.size - 1] + [last]
-    one_more(lines + more[..more.size - 1], last)
-    unfold of(lines).after(last)
   }
 }
 
@@ -139,6 +134,4 @@ pub proof fn plain_passage(model: Model, lane: Int, stay: Stay) {
 
   claim model.after(:passage(model.lanes[lane], stay.enter, stay.leave))
     == Model { ..model, line_count: model.line_count + 1 }.with_visit(lane, stay)
-
-  unfold model.after(:passage(model.lanes[lane], stay.enter, stay.leave))
 }

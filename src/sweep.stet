@@ -47,6 +47,7 @@ simd fn sweep(block: Block, entries: Entries) -> List<Conflict> {
   var conflicts = List<Conflict>(), first: Size = 0
   conflicts.reserve(size / 4)
   while first < size {
+    // Every passage before `first` has had its followers listed.
     invariant is_swept(block, entries, conflicts, first, first + 1)
 
     // Most passages are clear before the next one enters, and before the period ends.
@@ -56,12 +57,8 @@ simd fn sweep(block: Block, entries: Entries) -> List<Conflict> {
     }))
 
     spec var next = first
-    prove every rank in first..first + stride {
-      if may_lead(block, entries, rank) { has_bit(leaders, rank - first) }
-    }
 
     while leaders != 0 {
-      invariant first <= next <= first + stride, is_swept(block, entries, conflicts, next, next + 1)
       invariant every k in 0..64 {
         if has_bit(leaders, k) { next - first <= k < stride }
       }
@@ -103,7 +100,6 @@ inline fn add_followers(
   leave = if layout.has_stays { layout.leave_of(keys[rank]) } else { block.leave(leader) }
   clear_at = leave + u64(block.headway)
   proof key_is_ranked(block, entries, rank)
-  prove clear_at == clear_time(block, entries, rank)
 
   spec var place = rank + 1
   for behind, key in keys[rank + 1..block.size()] {
@@ -132,7 +128,6 @@ fn come_round(block: Block, entries: Entries, rank: Size, edit conflicts: List<C
   proved require is_swept(block, entries, conflicts, rank, block.size())
   claim is_swept(block, entries, conflicts, rank + 1, rank + 2)
 
-  proof key_is_ranked(block, entries, rank)
   leader = entries.layout.position_of(entries.keys[rank])
   leading = block.passage(leader)
   spec var place = block.size()
@@ -178,7 +173,6 @@ fn drop_repeats(block: Block, edit conflicts: List<Conflict>) {
 
     prove conflict == found[done], is_candidate(block, conflict)
     may_repeat = comes_back(block, conflict.leader) or comes_back(block, conflict.follower)
-    prove may_repeat != is_between_single_passages(block, conflict)
     prove every first in kept {
       if same_trains(block, first, conflict) {
         may_repeat and not is_between_single_passages(block, first)
@@ -219,7 +213,6 @@ simd fn has_returning_train(trains: [u32]) -> Bool {
 fn comes_back(block: Block, at: Size) -> Bool {
   claim result != is_only_passage(block, at)
 
-  proof trains_are_in_order(block)
   trains = block.trains
   trains.get(at - 1) == trains[at] or trains.get(at + 1) == trains[at]
 }

@@ -60,7 +60,7 @@ spec fn two_digits(number: Int) -> [u8] {
 }
 
 pub inline fn add_text(edit out: List<u8>, time: u32, period: Period) {
-  claim out == old out + text_of(time, period) by { unfold text_of(time, period) }
+  claim out == old out + text_of(time, period)
 
   in_period = if time < period { time } else { time % u32(period) }
   if period > minutes_per_day {

@@ -40,14 +40,9 @@ proof fn reordering_keeps_the_keys(block: Block, layout: Layout, unsorted: [u64]
   claim every key in keys { is_key(block, layout, key) }
   claim every position in 0..block.size() {
     any key in keys { layout.position_of(key) == position }
-  } by {
-    prove keys.has(unsorted[position])
   }
 
   claim keys.all_distinct(key => layout.position_of(key))
-
-  permutation_has_same_items(keys, unsorted)
-  permutation_distinct(keys, unsorted, key => layout.position_of(key))
 }
 
 proof fn ascending_keys_are_in_order(block: Block, layout: Layout, unsorted: [u64], keys: [u64]) {
@@ -56,7 +51,6 @@ proof fn ascending_keys_are_in_order(block: Block, layout: Layout, unsorted: [u6
 
   claim are_in_order(block, layout, keys)
 
-  reordering_keeps_the_keys(block, layout, unsorted, keys)
   prove every j in 0..keys.size {
     every i in 0..j {
       enters_first(block, layout.position_of(keys[i]), layout.position_of(keys[j]))
@@ -73,10 +67,6 @@ proof fn spares_aside(keys: [u64], original: [u64], size: Int) {
   claim is_permutation(keys[..size], original[..size])
 
   prove keys[size..] == original[size..]
-  prove every key: u64 { keys[..size].count_of(key) == original[..size].count_of(key) } by {
-    permutation_count_of(keys, original, key)
-    prove keys == keys[..size] + keys[size..], original == original[..size] + original[size..]
-  }
 }
 
 // The sum of the first `count` counts.
@@ -85,21 +75,6 @@ spec fn total_of(counts: [u8], count: Int) -> Int {
   claim result >= 0
 
   if count <= 0 { 0 } else { total_of(counts, count - 1) + (counts.get(count - 1) else 0) }
-}
-
-proof fn totals_grow(counts: [u8], early: Int, late: Int) {
-  require early <= late
-  decreases late - early
-
-  claim total_of(counts, early) <= total_of(counts, late)
-
-  if early < late { totals_grow(counts, early, late - 1) }
-}
-
-proof fn totals_are_sums(counts: [u8], count: Int) {
-  require 0 <= count <= counts.size
-
-  claim total_of(counts, count) == counts[..count].sum()
 }
 
 // Each of the keys has a place in its slot that no other has.
@@ -136,23 +111,9 @@ spec fn dealt_to(keys: [u64], shift: Int, counts: [u8], places: [u8], at: Int) -
 proof fn no_place_is_shared(keys: [u64], shift: Int, counts: [u8], places: [u8], at: Int) {
   require 0 <= shift < 64, are_counted(keys, shift, counts, places), 0 <= at < keys.size
 
-  claim dealt_to(keys, shift, counts, places, at) < keys.size by {
-    totals_grow(counts, slot_of(keys[at], shift) + 1, counts.size)
-    totals_are_sums(counts, counts.size)
-  }
+  claim dealt_to(keys, shift, counts, places, at) < keys.size
 
   claim every i in 0..at {
     dealt_to(keys, shift, counts, places, i) != dealt_to(keys, shift, counts, places, at)
-  } by {
-    a = slot_of(keys[i], shift)
-    b = slot_of(keys[at], shift)
-    if a != b { totals_grow(counts, min(a, b) + 1, max(a, b)) }
   }
-}
-
-proof fn ascent_goes_on(keys: [u64], from: Int, to: Int) {
-  require 0 <= from < keys.size, 0 <= to < keys.size, is_ascending(keys[..from + 1])
-  require every i in from..to { keys[i] <= keys[i + 1] }
-
-  claim is_ascending(keys[..to + 1])
 }

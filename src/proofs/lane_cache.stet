@@ -22,12 +22,8 @@ pub proof fn key_keeps_its_label(text: [u8], at: Int, size: u64) {
   loaded_word_has_bytes(text, at + 8)
   flipping_is_bytewise(text.load_le64(at))
   flipping_is_bytewise(text.load_le64(at + 8))
-  prove every i in 0..longest_label {
-    key.byte(i) ^ '\n' == if i < size { text[at + i] } else { '\n' }
-  }
 
   label_is_read_back(key, text[at..at + size], 0)
-  unfold key.label()
 }
 
 proof fn label_is_read_back(key: Key, label: [u8], from: Int) {

@@ -47,16 +47,6 @@ proof fn take_line_feed(text: [u8], start: Int, next: Int, line_feeds: u64) {
   claim next <= line_feed, has_no_line_feed(text, next, line_feed)
   claim line_feeds == 0
     or text.get(end_bytes + line_feed) == '\n' and are_left(text, start, line_feed + 1, others)
-
-  clearing_takes_one_bit(line_feeds)
-  prove every at in end_bytes + next..end_bytes + line_feed {
-    not has_bit(line_feeds, at - end_bytes - start)
-  }
-}
-
-proof fn clearing_takes_one_bit(mask: u64) {
-  claim (mask == 0) == (mask.count_ones() == 0) by bits
-  claim mask == 0 or masks.clear_first_set_bit(mask).count_ones() == mask.count_ones() - 1 by bits
 }
 
 // All that `end_line` does.
@@ -96,8 +86,6 @@ proof fn one_more_line(
       and text.get(end_bytes + line_feed) == '\n' {
     after.has_scanned(text, count + 1, line_feed + 1)
   }
-
-  prove after.has_scanned(text, count, next)
 }
 
 spec fn LineBatch.are_decoded(self, count: Int, latest: Int) -> Bool {
@@ -148,10 +136,6 @@ proof fn moving_on_loads(text: [u8], at: Int, is_moved: Bool) {
 
   claim moved_on(text.load_le32(at), text.load_le32(at + 4), is_moved)
     == text.load_le32(at + 4 - Int(is_moved))
-
-  word_has_bytes(text, at)
-  word_has_bytes(text, at + 3)
-  word_has_bytes(text, at + 4)
 }
 
 proof fn words_have_the_times(text: [u8], at: Int, a: u32, b: u32, c: u32) {
@@ -172,12 +156,7 @@ proof fn words_have_the_times(text: [u8], at: Int, a: u32, b: u32, c: u32) {
     60 * (10 * digit(b, 3) + digit(c, 0)) + 10 * digit(c, 2) + digit(c, 3),
   )
 
-  prove excess(a, 0x00_09_09_00) == 0
-    and excess(b, 0x09_00_09_05) == 0
-    and excess(c, 0x09_05_00_09) == 0
-
   word_has_bytes(text, at)
-  word_has_bytes(text, at + 4)
   word_has_bytes(text, at + 8)
   digits_are_read(text.load_le32(at), 0x3a_30_30_20, 0x00_09_09_00)
   digits_are_read(text.load_le32(at + 4), 0x30_20_30_30, 0x09_00_09_05)
@@ -215,14 +194,6 @@ proof fn tail_is_the_end_of_the_line(
   require batch.has_found(text[from - end_bytes..], batch.count), batch.is_decoded(at, latest)
 
   claim batch.has_line(text[from..], at)
-
-  prove is_copied(batch.tails, at, text[from - end_bytes..], batch.starts[at + 1] - 1)
-  prove is_one_line(
-    text[from - end_bytes..],
-    end_bytes + batch.starts[at],
-    end_bytes + batch.starts[at + 1],
-  )
-  prove is_one_line(text[from..], batch.starts[at], batch.starts[at + 1])
 }
 
 spec fn LineBatch.have_keys(self, count: Int) -> Bool {
@@ -242,8 +213,6 @@ proof fn head_is_the_label(batch: LineBatch, text: [u8], from: Int, at: Int, lat
 
   claim Key { low: batch.key_lows[at], high: batch.key_highs[at] }.label()
     == batch.line(text[from..], at)[..batch.label_sizes[at]]
-
-  prove is_copied(batch.heads, at, text[from - end_bytes..], end_bytes + batch.starts[at])
 
   lane_cache.key_keeps_its_label(batch.heads, end_bytes * at, batch.label_sizes[at])
 }

@@ -5,13 +5,6 @@ proof fn is_in_both(block: Block, a: [Conflict], b: [Conflict], conflict: Confli
   require is_listing(block, a), is_listing(block, b), a.has(conflict)
 
   claim b.has(conflict)
-
-  prove is_covered(block, b, conflict)
-  prove every first in b {
-    if stands_for(block, first, conflict) { first == conflict }
-  } by {
-    prove is_covered(block, a, first)
-  }
 }
 
 // The listing of the pairs whose positions come before these.

@@ -23,14 +23,6 @@ spec fn text_between(contents: [u8], start: Int, limit: Int) -> [u8] {
 
 spec fn end_of(starts: [Size], at: Int) -> Int { starts.get(at + 1) else system.no_limit }
 
-proof fn one_piece_is_the_file(contents: [u8], text: [u8]) {
-  require text == meaning.without_mark(contents)
-
-  claim reader.verdict_on([text]) == meaning.of_file(contents)
-
-  unfold reader.verdict_on([text]) 2
-}
-
 proof fn cutting_changes_nothing(contents: [u8], starts: [Size], texts: [[u8]], count: Int) {
   require are_starts(contents, starts), texts.size == starts.size, 0 < count <= texts.size
   require contents.size <= system.no_limit
@@ -43,15 +35,9 @@ proof fn cutting_changes_nothing(contents: [u8], starts: [Size], texts: [[u8]], 
   spec end = min(end_of(starts, count - 1), contents.size)
   claim reader.verdict_on(texts[..count]) == meaning.of_file(contents[..end])
 
-  if count == 1 {
-    prove texts[..1] == [texts[0]]
-    one_piece_is_the_file(contents[..end], texts[0])
-  } else {
+  if count > 1 {
     start = starts[count - 1]
     cutting_changes_nothing(contents, starts, texts, count - 1)
-    prove is_cut(contents, start), count == starts.size or is_cut(contents, starts[count])
-    prove texts[..count][..count - 1] == texts[..count - 1],
-      texts[count - 1] == contents[start..end]
     piece_follows_on(contents, start, end)
   }
 }
@@ -69,13 +55,8 @@ proof fn piece_follows_on(contents: [u8], start: Int, end: Int) {
 
   above = meaning.without_mark(contents[..start])
   text = contents[start..end]
-  prove appears_at(contents[..end], byte_order_mark.bytes, 0)
-    == appears_at(contents[..start], byte_order_mark.bytes, 0)
   prove meaning.without_mark(contents[..end]) == above + text
   meaning.lines_join(above, text)
-  size = contents[start..].find('\n') else 0
-  prove text.find('\n') == size, text[..size] == contents[start..start + size]
-  prove lines_in(text).first() is some(:train(_) | :mistake(_))
   verdicts_join(meaning.at_the_top(), lines_in(above), lines_in(text))
 }
 
@@ -89,10 +70,5 @@ proof fn verdicts_join(start: Reading, first: [Line], second: [Line]) {
   }
 
   shorter = second[..second.size - 1]
-  prove (first + second)[..first.size + shorter.size] == first + shorter
-  if second.size > 1 {
-    verdicts_join(start, first, shorter)
-  } else {
-    prove first + shorter == first
-  }
+  if second.size > 1 { verdicts_join(start, first, shorter) }
 }

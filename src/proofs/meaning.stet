@@ -9,10 +9,7 @@ pub proof fn first_mistake_stands(start: Reading, lines: [Line], count: Int) {
     after_lines(start, lines) fails mistake
   }
 
-  if count < lines.size {
-    prove lines[..lines.size - 1][..count] == lines[..count]
-    first_mistake_stands(start, lines[..lines.size - 1], count)
-  }
+  if count < lines.size { first_mistake_stands(start, lines[..lines.size - 1], count) }
 }
 
 // The text stops at the end of a line.
@@ -24,11 +21,7 @@ pub proof fn lines_join(a: [u8], b: [u8]) {
 
   claim lines_in(a + b) == lines_in(a) + lines_in(b)
 
-  if a.find('\n') is some(end) {
-    prove (a + b).find('\n') == end
-    prove (a + b)[..end] == a[..end], (a + b)[end + 1..] == a[end + 1..] + b
-    lines_join(a[end + 1..], b)
-  }
+  if a.find('\n') is some(end) { lines_join(a[end + 1..], b) }
 }
 
 pub proof fn one_line(line: [u8]) {
@@ -36,9 +29,6 @@ pub proof fn one_line(line: [u8]) {
 
   claim lines_in(line + ['\n']) == [of_line(line)]
   claim line.is_empty() or lines_in(line) == [of_line(line)]
-
-  prove (line + ['\n']).find('\n') == line.size
-  prove (line + ['\n'])[..line.size] == line
 }
 
 pub spec fn Reading.has_days_in_order(self) -> Bool {

@@ -9,32 +9,6 @@ spec fn are_written(columns: Columns, visits: [Visit]) -> Bool {
   }
 }
 
-proof fn one_more_lane(
-  before: Columns,
-  after: Columns,
-  visits: [Visit],
-  passages: [Passage],
-  first_train: Int,
-) {
-  require are_written(before, visits),
-    after.extends(before),
-    after.size == before.size + passages.size
-  require every at, passage in passages { after.has_at(before.size + at, first_train, passage) }
-
-  claim are_written(after, visits + as_visits(passages, first_train))
-
-  prove every at in before.size..after.size {
-    after.has_at(at, first_train, passages[at - before.size])
-  }
-}
-
-proof fn day_is_found(days: [Day], at: Int, train: Int) {
-  require 0 <= at < days.size, days[at].first_train <= train
-  require every later in at + 1..days.size { train < days[later].first_train }
-
-  claim day_start_of(days, train) == days[at].start
-}
-
 proof fn visits_make_the_block(packing: Network, packed: PackedBlock, block: Block) {
   spec visits = visits_in(packing.parts, packed.lanes)
 
@@ -47,11 +21,4 @@ proof fn visits_make_the_block(packing: Network, packed: PackedBlock, block: Blo
   }
 
   claim packing.block_of(packed) == block
-
-  unfold meaning.block_of(
-    Declared { name: packed.name.bytes, headway: packed.headway },
-    visits,
-    packing.days(),
-    packing.period,
-  )
 }

@@ -19,36 +19,12 @@ proof fn ticks_keep_order(period: Period, early: Int, late: Int) {
   claim if early < period {
     tick_of(period, early + period) == tick_of(period, early) + 65_536
   }
-
-  unfold tick_of(period, early)
-  unfold tick_of(period, late)
-  unfold tick_of(period, early + period)
-}
-
-// How 32-bit arithmetic works out a tick.
-proof fn tick_wraps(period: Period, time: u32, minute: u32, shortfall: u32) {
-  require time < 2 * period, minute == u32.max_value() / period
-  require shortfall == (1 << 32) - minute * period
-
-  claim (time *% minute +% if time >= period { shortfall } else { 0 }) >> 16
-    == tick_of(period, time) % 65_536
-
-  unfold tick_of(period, time)
-  prove if time < period { time * minute < 1 << 32 }
-  prove if time >= period { (time - period) * minute < 1 << 32 }
-  prove time * minute == (time - period) * minute + minute * period
 }
 
 proof fn half_a_period_is_less_than_a_turn(period: Period, enter: Int, last: Int) {
   require 0 <= enter < period, enter <= last <= enter + period / 2
 
   claim tick_of(period, last) - tick_of(period, enter) < 65_536
-
-  unfold tick_of(period, enter)
-  unfold tick_of(period, last)
-  minute = u32.max_value() / period
-  prove (1 << 32) - period <= minute * period < 1 << 32
-  prove 2 * (last - enter) * minute <= period * minute
 }
 
 // The last minute in which an entry would conflict with this passage, or else its own entry's.
@@ -95,13 +71,6 @@ proof fn conflicting_arcs_touch(block: Block, dial: Dial, conflict: Conflict) {
 
   prove is_arc(block, a, dial.starts[a], dial.lengths[a])
   prove is_arc(block, b, dial.starts[b], dial.lengths[b])
-  prove dial.starts[b] -% dial.starts[a] <= dial.lengths[a] by {
-    if dial.lengths[a] != u16.max_value() {
-      ticks_keep_order(block.period, block.enters[b], block.enters[b])
-      ticks_keep_order(block.period, block.enters[a], block.next_entry(a, b))
-      ticks_keep_order(block.period, block.next_entry(a, b), last_minute(block, a))
-    }
-  }
 }
 
 // Pairs are taken by the group of their first passage, then by their second, and then by the first.
@@ -159,10 +128,6 @@ proof fn passages_that_miss_the_group_are_done(
     if is_real(block, conflict) {
       is_compared(conflict, group, from, 0) == is_compared(conflict, group, to, 0)
     }
-  } by {
-    conflicting_arcs_touch(block, dial, conflict)
-    second = max(conflict.leader, conflict.follower)
-    prove if from <= second < to { not dial.meets(group, second) }
   }
 }
 
@@ -222,7 +187,6 @@ proof fn keys_stand_for_conflicts(
 
   claim is_permutation(ordered, conflicts)
 
-  permutation_map(keys, unsorted, key => conflict_at(conflicts, key))
   prove ordered == keys.map(key => conflict_at(conflicts, key))
   prove conflicts == unsorted.map(key => conflict_at(conflicts, key))
 }

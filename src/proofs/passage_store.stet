@@ -76,8 +76,6 @@ proof fn one_more_word(
     if word == kept_whole { whole + [passage] } else { whole },
     passages + [passage],
   )
-
-  prove every at in 0..=words.size { (words + [word])[..at] == words[..at] }
 }
 
 // How many trains the first `count` words move on by.
@@ -120,12 +118,5 @@ proof fn none_is_whole(
 
   claim every i in 0..count {
     passages[done + i].train == last_train_before(passages, done) + trains_passed(chunk, i + 1)
-  }
-
-  prove words == words[..done] + words[done..]
-  prove words[done..].count_of(kept_whole) == 0
-  prove every i in done..words.size { words[i] != kept_whole }
-  prove every i in 0..count {
-    is_packed(chunk[i], last_train_before(passages, done + i), passages[done + i])
   }
 }

@@ -63,10 +63,8 @@ proof fn one_more_line(above: [u8], text: [u8], start: Int, end: Int) {
     == piece_model.of(lines_in(above + text[..start])).after(of_line(text[start..end - 1]))
 
   line = text[start..end - 1]
-  prove above + text[..end] == above + text[..start] + (line + ['\n'])
   meaning.lines_join(above + text[..start], line + ['\n'])
   meaning.one_line(line)
-  piece_model.one_more(lines_in(above + text[..start]), of_line(line))
 }
 
 proof fn one_more_from_batch(above: [u8], text: [u8], batch: LineBatch, at: Int) {
@@ -78,8 +76,6 @@ proof fn one_more_from_batch(above: [u8], text: [u8], batch: LineBatch, at: Int)
       .after(of_line(batch.line(text, at)))
 
   one_more_line(above, text, batch.starts[at], batch.starts[at + 1])
-  with_return = text[batch.starts[at]..batch.starts[at + 1] - 1]
-  prove with_return == batch.line(text, at) or with_return == batch.line(text, at) + ['\r']
   usual_lines.return_is_ignored(batch.line(text, at))
 }
 
@@ -89,8 +85,6 @@ proof fn one_more_visit(added: [[Passage]], lane: Int, passage: Passage) {
   spec visit = Visit { train: passage.train, enter: passage.enter, leave: passage.leave }
   claim visits_of(passage_store.with_passage(added, lane, passage))
     == visits_of(added).with_item_at(lane, visits_of(added)[lane] + [visit])
-
-  prove network.as_visits(added[lane] + [passage], 0) == network.as_visits(added[lane], 0) + [visit]
 }
 
 proof fn lane_is_found(lanes: Map<List<u8>, u32>, names: [[u8]], lane: Int) {
@@ -137,8 +131,6 @@ proof fn line_is_ready(
     == :passage(piece.lane_names[batch.lanes[at]], batch.enters[at], batch.leaves[at])
 
   prove batch.has_line(text, at), batch.is_ready(at, batch.line(text, at), cache, latest)
-  prove is_block_word(piece.lane_names[batch.lanes[at]])
-  prove batch.has_storable_times(at, latest)
 
   usual_lines.usual_passage(batch.line(text, at), batch.enters[at], batch.leaves[at])
 }
@@ -173,7 +165,6 @@ proof fn ready_lines_are_read(
   if count > 0 and piece.journey is some(journey) {
     last = first + count - 1
     ready_lines_are_read(piece, above, text, batch, cache, latest, first, count - 1)
-    prove batch.has_line(text, last)
     one_more_from_batch(above, text, batch, last)
     line_is_ready(piece, text, batch, cache, latest, last)
     if count > 1 { line_is_ready(piece, text, batch, cache, latest, last - 1) }
@@ -191,8 +182,6 @@ proof fn ready_lines_are_read(
       count - 1,
     )
     one_more_visit(added, lane, passage_store.unpacked(journey.train, batch.packed_times[last]))
-    prove piece.model_after_ready(batch, first, count)
-      == Model { ..before, line_count: before.line_count + 1 }.with_visit(lane, stay)
   }
 }
 
@@ -207,15 +196,6 @@ proof fn four_words_are_enough(line: [u8], taken: [[u8]]) {
 
   claim of_line(line) == meaning.of_words(taken)
   claim every word in taken { usual_lines.is_word(word) }
-
-  no_word_is_empty(line)
-  unfold of_line(line)
-  prove taken.is_prefix_of(meaning.before_comment(line.word_list()))
-  prove taken.size == 4 or taken == meaning.before_comment(line.word_list())
-}
-
-proof fn no_word_is_empty(line: [u8]) {
-  claim every word in line.word_list() { not word.is_empty() }
 }
 
 proof fn chars_are_printable(name: Str) {
@@ -224,6 +204,4 @@ proof fn chars_are_printable(name: Str) {
 
   chars = name.chars.remaining()
   prove name.char_list() == chars
-  prove chars.map(char => Int(u32(char))) == utf8_chars(name.bytes)
-  prove every char: Char { utf8_chars(name.bytes).has(Int(char)) == chars.has(char) }
 }

@@ -33,8 +33,6 @@ proof fn one_more_note(start: Reading, notes: [Note], note: Note) {
     settled(start, notes + [note]) fails mistake
       and mistake == Mistake { line_number: start.line_count + note.line_number, problem }
   }
-
-  prove (notes + [note])[..notes.size] == notes
 }
 
 proof fn first_unsettled_note_stands(start: Reading, notes: [Note], count: Int) {
@@ -44,7 +42,6 @@ proof fn first_unsettled_note_stands(start: Reading, notes: [Note], count: Int) 
   claim if settled(start, notes[..count]) fails mistake { settled(start, notes) fails mistake }
 
   if count < notes.size {
-    prove notes[..notes.size - 1][..count] == notes[..count]
     first_unsettled_note_stands(start, notes[..notes.size - 1], count)
   }
 }
@@ -130,8 +127,6 @@ proof fn pieces_are_read_in_turn(start: Reading, lines: [Line]) {
 
 proof fn notes_only_grow(model: Model, line: Line) {
   claim model.notes.is_prefix_of(model.after(line).notes)
-
-  unfold model.after(line)
 }
 
 proof fn line_agrees(start: Reading, model: Model, whole: Reading, line: Line) {
@@ -149,12 +144,7 @@ proof fn line_agrees(start: Reading, model: Model, whole: Reading, line: Line) {
     if lane == model.lanes.size { new_lane_agrees(start, model, whole, block) }
     if whole.has_block(block) {
       times_agree(start, laned, whole, block, lane, previous, enter, leave)
-    } else {
-      prove laned.notes.is_prefix_of(model.with_line(line).notes)
-      first_unsettled_note_stands(start, model.with_line(line).notes, laned.notes.size)
     }
-  } else if model.with_line(line).notes.last() is some(note) {
-    one_more_note(start, model.notes, note)
   }
 }
 
@@ -168,22 +158,6 @@ proof fn new_lane_agrees(start: Reading, model: Model, whole: Reading, block: [u
   } else {
     stops_at(start, laned, start.line_count + model.line_count, :unknown_block)
   }
-
-  one_more_note(start, model.notes, Note {
-    line_number: model.line_count,
-    about: :first_uses(block, model.lanes.size),
-  })
-
-  prove every other: List<u8> {
-    other == block or laned.lanes.find(other) == model.lanes.find(other)
-  }
-
-  prove laned.lanes.find(block) == model.lanes.size
-  prove every other: List<u8> {
-    visits_to(laned, other, start.trains.size) == visits_to(model, other, start.trains.size)
-  }
-
-  prove every other: List<u8> { lanes_noted(laned.notes, other) == lane_of(laned, other) }
 }
 
 proof fn times_agree(
@@ -204,9 +178,7 @@ proof fn times_agree(
     stops_at(start, timed, start.line_count + model.line_count, problem)
   }
 
-  if timed.notes.last() is some(note) { one_more_note(start, model.notes, note) }
   if whole.after(:passage(block, enter, leave)) succeeds {
-    next = whole.after(:passage(block, enter, leave))
     stay = meaning.stay_after(previous, enter, leave)
     reached = if stay.leave <= model.safe_until {
       model
@@ -214,9 +186,7 @@ proof fn times_agree(
       Model { ..model.noting(:reaches(stay.leave)), safe_until: stay.leave }
     }
 
-    prove agrees(start, reached, whole)
     visit_agrees(start, reached, whole, block, lane, stay)
-    prove timed == reached.with_visit(lane, stay), next == whole.with_visit(block, stay)
   }
 }
 
@@ -233,10 +203,6 @@ proof fn visit_agrees(
   claim agrees(start, model.with_visit(lane, stay), whole.with_visit(block, stay))
 
   added = [Visit { train: whole.trains.size - 1, enter: stay.enter, leave: stay.leave }]
-  prove every other: List<u8> {
-    whole.with_visit(block, stay).visits_to(other)
-      == whole.visits_to(other) + if other == block { added } else { [] }
-  }
 
   prove every other: List<u8> {
     visits_to(model.with_visit(lane, stay), other, start.trains.size)
@@ -283,8 +249,5 @@ proof fn first_rejected_piece_stands(texts: [[u8]], count: Int) {
   claim verdict_on(texts[..count]) is :accepted(_)
     or verdict_on(texts) == verdict_on(texts[..count])
 
-  if count < texts.size {
-    prove texts[..texts.size - 1][..count] == texts[..count]
-    first_rejected_piece_stands(texts[..texts.size - 1], count)
-  }
+  if count < texts.size { first_rejected_piece_stands(texts[..texts.size - 1], count) }
 }

@@ -114,16 +114,6 @@ proof fn one_more_follower(
   ranks_give_the_order(block, entries, next.leader, next.follower)
   prove every earlier in conflicts { comes_before(block, earlier, next) } by {
     ranks_give_the_order(block, entries, earlier.leader, next.leader)
-    ranks_give_the_order(block, entries, earlier.leader, earlier.follower)
-    ranks_give_the_order(block, entries, earlier.follower, next.follower)
-  }
-
-  prove every other: Conflict {
-    if is_inside(block, other)
-        and rank_of(block, entries, other.leader) == rank
-        and place_of(block, entries, other) == place {
-      other == next
-    }
   }
 }
 
@@ -163,13 +153,6 @@ proof fn the_rest_are_clear(
       is_reached(block, entries, other, rank, place)
         == is_reached(block, entries, other, rank + 1, rank + 2)
     }
-  } by {
-    ranks_give_the_order(block, entries, other.leader, other.follower)
-    if place < block.size() + rank {
-      first_clear = if place < block.size() { place } else { place - block.size() }
-      key_is_ranked(block, entries, first_clear)
-      ranks_give_the_order(block, entries, passage_at(entries, first_clear), other.follower)
-    }
   }
 }
 
@@ -196,9 +179,6 @@ proof fn others_lead_nothing(
   claim is_swept(block, entries, conflicts, to, to + 1)
 
   if from < min(to, block.size()) {
-    prove not may_lead(block, entries, from)
-    key_is_ranked(block, entries, from)
-    if from + 1 < block.size() { key_is_ranked(block, entries, from + 1) }
     the_rest_are_clear(block, entries, conflicts, from, from + 1)
     others_lead_nothing(block, entries, conflicts, from + 1, to)
   }
@@ -231,17 +211,6 @@ proof fn candidates_stand_for_all(block: Block, kept: [Conflict], found: [Confli
   require are_candidates(block, found), are_firsts(block, kept, found)
 
   claim is_listing(block, kept)
-
-  prove every conflict: Conflict {
-    if is_real(block, conflict) { is_covered(block, kept, conflict) }
-  } by {
-    if is_candidate(block, conflict) {
-      prove found.has(conflict)
-    } else {
-      prove found.has(reversed(conflict))
-      prove is_covered(block, kept, reversed(conflict))
-    }
-  }
 }
 
 proof fn without_returning_trains_all_are_firsts(block: Block, found: [Conflict]) {
@@ -251,9 +220,4 @@ proof fn without_returning_trains_all_are_firsts(block: Block, found: [Conflict]
   claim are_firsts(block, found, found)
 
   trains_are_in_order(block)
-  prove every j in 0..block.size() {
-    every i in 0..j { block.trains[i] < block.trains[j] }
-  }
-
-  prove every conflict in found { is_candidate(block, conflict) }
 }
