@@ -13,3 +13,23 @@ for source in timetable -; do
   grep -q '^47,022 conflicts among 60,000 trains. Both methods agree' err
   test "$(cksum < out)" = '2582831696 4039007'
 done
+
+# The proofs stop short of the message, and leave out repeated names. So a mistake is put in the
+# last of the file's pieces, and has to be named with its line.
+expect_rejected() {
+  awk -v text="$1" 'NR > 1200000 && $1 == "train" && !done {
+    print; print (text == "again" ? $0 : text); print NR + 1 > "line"; done = 1; next
+  } { print }' timetable > damaged
+
+  for source in damaged -; do
+    code=0
+    cat damaged | "$PROGRAM" check "$source" > out 2> err || code=$?
+    test "$code" = 2
+    test ! -s out
+    test "$(cat err)" = "headway: line $(cat line): $2"
+  done
+}
+
+expect_rejected '  A-00 10:05 10:04' 'the train leaves this block before entering it'
+expect_rejected 'A-00 9:05 9:04 # unusual' 'the train leaves this block before entering it'
+expect_rejected again 'a train with this name already starts on this day'
