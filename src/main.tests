@@ -1,5 +1,6 @@
 // These tests run the real main on a simulated machine, where the finders take no time.
-import server/scenarios { CommandResult, run_command }
+import sim
+import server/scenarios { CommandResult, run_command, write_file }
 import ./samples { expected_conflicts }
 
 const night: [u8] = embed "../examples/night.txt"
@@ -70,6 +71,34 @@ test "an empty timetable is clear, and a missing one isn't" with scenarios {
       == CommandResult { stderr: summary("0 conflicts among 0 trains") }
     expect run_command("check x")
       == CommandResult { exit_code: 2, stderr: "headway: \"x\": no such file or folder\n" }
+  })
+}
+
+// The two trains conflict whatever the hour, and are too far apart in the text for one read.
+fn conflict_at(hour: Int) -> Text {
+  filler = "# {"-".repeat(997)}\n".repeat(200)
+  "block A 3\ntrain a\nA {hour}:00 {hour}:05\n{filler}train b\nA {hour}:01 {hour}:06\n"
+}
+
+test "a file that's saved while it's being read isn't mixed with the new one" with scenarios {
+  operation = each(1..=16)
+  with_tool(() => {
+    reports = [10, 12].map(hour => run_command("check -", input: conflict_at(hour)))
+    refusal = CommandResult {
+      exit_code: 2,
+      stderr: "headway: \"draft.txt\": it changed while it was being read\n",
+    }
+
+    write_file("draft.txt", conflict_at(10))
+    (run, save) = sim.pause_at_file_operation(
+      operation,
+      1m,
+      () => run_command("check draft.txt"),
+      _ => write_file("draft.txt", conflict_at(12)),
+    )
+
+    if operation == 16 { expect save is none }  // So no operation was left out.
+    expect reports.has(run) or save is not none and run == refusal
   })
 }
 
