@@ -81,20 +81,21 @@ fn conflict_at(hour: Int) -> Text {
 }
 
 test "a file that's saved while it's being read isn't mixed with the new one" with scenarios {
+  (old_hour, new_hour) = each((10, 12), (9, 12), (12, 9))
   operation = each(1..=16)
   with_tool(() => {
-    reports = [10, 12].map(hour => run_command("check -", input: conflict_at(hour)))
+    reports = [old_hour, new_hour].map(hour => run_command("check -", input: conflict_at(hour)))
     refusal = CommandResult {
       exit_code: 2,
-      stderr: "headway: \"draft.txt\": it changed while it was being read\n",
+      stderr: "headway: \"draft.txt\": it has changed since it was read\n",
     }
 
-    write_file("draft.txt", conflict_at(10))
+    write_file("draft.txt", conflict_at(old_hour))
     (run, save) = sim.pause_at_file_operation(
       operation,
       1m,
       () => run_command("check draft.txt"),
-      _ => write_file("draft.txt", conflict_at(12)),
+      _ => write_file("draft.txt", conflict_at(new_hour)),
     )
 
     if operation == 16 { expect save is none }  // So no operation was left out.
