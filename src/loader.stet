@@ -55,7 +55,19 @@ pub fn load(path: Path?) -> Network {
 
   stat = file.stat()
   size = if stat.kind is :file { stat.size } else { 0 }
-  load_in_pieces(file, size, min(size / least_piece_bytes, cores.count()), usual_buffer_bytes)
+  piece_count = min(size / least_piece_bytes, cores.count())
+  loaded = load_in_pieces(file, size, piece_count, usual_buffer_bytes) catch failure {
+    fail_if_changed(file, stat)
+    fail failure
+  }
+
+  fail_if_changed(file, stat)
+  loaded
+}
+
+// Parts of two versions of a file can hide a conflict, or show a mistake that's in neither.
+fn fail_if_changed(file: io.File, before: io.Stat) {
+  if before.kind is :file and file.stat() != before { fail file.error(:changed) }
 }
 
 fn load_whole(take input: io.Reader, expected_bytes: Size, buffer_bytes: Size) -> Network {
