@@ -74,6 +74,14 @@ test "an empty timetable is clear, and a missing one isn't" with scenarios {
   })
 }
 
+test "a timetable whose lines end in CR alone isn't taken for one long comment" with scenarios {
+  input = night.utf8_lossy().replace("\n", "\r")
+  stderr = "headway: line 1: a comment runs on past a line break, which has to be LF or CR LF\n"
+  with_tool(() => {
+    expect run_command("check -", input: input) == CommandResult { exit_code: 2, stderr }
+  })
+}
+
 // The two trains conflict whatever the hour, and are too far apart in the text for one read.
 fn conflict_at(hour: Int) -> Text {
   filler = "# {"-".repeat(997)}\n".repeat(200)
