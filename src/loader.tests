@@ -36,6 +36,21 @@ test "a timetable is read, or rejected, as by the plain reader, however it's cut
   expect outcome_of(input, piece_count, buffer_bytes) == plain_outcome_of(input)
 }
 
+// These are all that Unicode counts as ending a line, apart from LF and CR LF.
+test "no line is lost behind another kind of line break" (size: u8) {
+  line_break = sim.one_of(["\r", "\u{b}", "\u{c}", "\u{85}", "\u{2028}", "\u{2029}"])
+  input = any_timetable(size / 8)
+  :accepted(meant) = outcome_of(input, 1, usual_buffer_bytes) else return
+  for at, byte in input {
+    if byte != '\n' { continue }
+
+    changed = concat([input[..at], line_break, input[at + 1..]])
+    outcome = outcome_of(changed, 1, usual_buffer_bytes)
+    expect outcome is :rejected(_) or outcome == :accepted(meant)
+    expect outcome == plain_outcome_of(changed)
+  }
+}
+
 test "the first mistake is found, though it depends on an earlier piece" {
   endings = [
     "block A 4",
