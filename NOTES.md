@@ -21,6 +21,7 @@
 - A time from 24:00 on is never carried. It's the way to write a stay or a wait of 12 hours or more that crosses midnight.
 - A train's first time is on its own day, so one that starts after that day's midnight is written as `24:10`, or under the next `day`.
 - Names are single words, and case matters. A block is declared once, above its first use, and can't be named `block`, `day` or `train`. A train's name is used once on each day.
+- Lines end in LF or CR LF. A comment that runs on past another kind of line break, such as CR alone, is rejected, since an editor would show the rest as lines of the timetable.
 - Only a file's first mistake is reported.
 - A file that changes while it's being read is refused with exit code 2, and isn't read again.
 - Times and headways go up to 1,000,000,000 minutes, and `bench` up to 10,000,000 trains, so that the sweep's times fit in 32 bits.

@@ -44,7 +44,28 @@ pub spec fn lines_in(text: [u8]) -> [Line] {
 pub spec fn of_line(line: [u8]) -> Line {
   opaque
 
-  if is_utf8(line) { of_words(before_comment(line.word_list())) } else { :mistake(:not_text) }
+  if not is_utf8(line) { return :mistake(:not_text) }
+  if hides_a_line(line) { return :mistake(:hidden_line) }
+  of_words(before_comment(line.word_list()))
+}
+
+// The line has a comment, and after its # there's a line break that isn't just trailing space.
+pub spec fn hides_a_line(line: [u8]) -> Bool {
+  opaque
+
+  (any word in line.word_list() { word.first() == '#' }) and any at in 0..line.size {
+    line[..at].has('#')
+      and has_break_at(line, at)
+      and any later in at..line.size { not line[later].is_space() }
+  }
+}
+
+// An editor may end a line at any of these, as well as at a line feed.
+pub spec fn has_break_at(line: [u8], at: Int) -> Bool {
+  line.get(at) is some('\r' | 0x0b | 0x0c)
+    or appears_at(line, "\u{85}".bytes, at)
+    or appears_at(line, "\u{2028}".bytes, at)
+    or appears_at(line, "\u{2029}".bytes, at)
 }
 
 pub spec fn before_comment(words: [[u8]]) -> [[u8]] {

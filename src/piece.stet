@@ -293,6 +293,7 @@ fn Piece.interpret(edit self, line: [u8]) fails Problem {
   claim if fails problem { @model().with_mistake(problem) == expected }
 
   text = line.utf8() else fail :not_text
+  if hides_a_line(line) { fail :hidden_line }
 
   // No kind of line has four words.
   var words: [Str; 4] = [""; 4], count: Size = 0
@@ -322,6 +323,23 @@ fn Piece.interpret(edit self, line: [u8]) fails Problem {
     [block, enter, leave] => @read_passage(block, enter, leave)
     else => fail :bad_passage
   }
+}
+
+// If a file's lines ended in CR alone, its first comment would hide all the trains below.
+fn hides_a_line(line: [u8]) -> Bool {
+  claim result == meaning.hides_a_line(line) by { unfold meaning.hides_a_line(line) }
+
+  mark = line.find('#') else return false
+  for at in mark + 1..line.trim_end().size {
+    if starts_with_break(line[at..]) { return line.words().any(word => word.starts_with("#")) }
+  }
+
+  false
+}
+
+// The longer ones are U+0085, U+2028 and U+2029.
+fn starts_with_break(text: [u8]) -> Bool {
+  text is ['\r' | 0x0b | 0x0c, ..] | [0xc2, 0x85, ..] | [0xe2, 0x80, 0xa8 | 0xa9, ..]
 }
 
 // Names end up in the report, where a control character could hide a line.

@@ -31,6 +31,13 @@ type Journey { train: u32, enter: Minutes = 0, leave: Minutes = 0 }
 fn Draft.add_line(edit self, line: [u8]) fails Problem {
   text = line.utf8() else fail :not_text
   words = words_before_comment(text)
+  if words.size < text.words().count() {
+    after_mark = text.trim_end().cut('#').1 else panic("a comment has a #")
+    if after_mark.chars.any(char => Int(char) is 11..=13 | 0x85 | 0x2028 | 0x2029) {
+      fail :hidden_line
+    }
+  }
+
   match words {
     [] => {}
     ["block", name, headway] => @add_block(name, headway)

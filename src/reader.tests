@@ -27,6 +27,7 @@ test "comments, blank lines, tabs, CR LF and a byte-order mark are passed over" 
   text = "\u{feff}# Monday\r\nblock A#1 3 # minutes\r\n\r\ntrain up\r\n\tA#1\t0:01 0:02"
   expect passages_of(text) == [[(0, 1, 2)]]
   expect passages_of("") == []
+  expect passages_of("\u{c}# a new page\u{c}\r\r\nblock A 3") == [[]]
 }
 
 test "a train's times carry into the next day" {
@@ -75,6 +76,7 @@ fn problem_with(lines: [u8]) -> Problem? {
 test "each other mistake is named" {
   expect problem_with([0xff]) == :not_text
   expect problem_with(each("train a\u{1b}b", "block a\u{1b}b 3")) == :not_text
+  expect problem_with(each("# x\rA 7:00 7:05", "A 7:00 7:05 #\u{2028}train down")) == :hidden_line
   expect problem_with(each("block B", "block B 3 4")) == :bad_block
   expect problem_with(each("block B -1", "block B 2.5", "block B 1000000001")) == :bad_headway
   expect problem_with("block train 3") == :reserved_name

@@ -2,6 +2,7 @@
 
 pub table Problem     | message: Str {
   not_text            | "the line isn't printable UTF-8 text"
+  hidden_line         | "a comment runs on past a line break, which has to be LF or CR LF"
   bad_block           | "expected `block NAME HEADWAY`"
   bad_headway         | "a headway is a whole number of minutes, from 0 to 1,000,000,000"
   reserved_name       | "a block can't be named `block`, `day` or `train`"

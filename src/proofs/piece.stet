@@ -188,6 +188,7 @@ proof fn ready_lines_are_read(
 // A line's first four words decide what it means.
 proof fn four_words_are_enough(line: [u8], taken: [[u8]]) {
   require is_utf8(line),
+    not meaning.hides_a_line(line),
     taken.is_prefix_of(line.word_list()),
     every word in taken { word.first() != '#' }
   require taken.size == 4
