@@ -141,3 +141,11 @@ test "bench scales a planner's timetable" with scenarios {
       and empty.stderr == "headway: the timetable has no trains to scale\n"
   })
 }
+
+test "bench keeps a train in one piece over midnight" with scenarios {
+  input = "block A 3\ntrain shuttle\nA 23:57 23:59\nA 00:00 00:02\n"
+  with_tool(() => {
+    expect run_command("check -", input: input).exit_code == 0
+    expect sizes_and_counts(run_command("bench - -n 30", input: input).stdout) == ["30 0"]
+  })
+}
