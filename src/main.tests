@@ -1,6 +1,8 @@
 // These tests run the real main on a simulated machine, where the finders take no time.
+import random
 import sim
 import server/scenarios { CommandResult, run_command, write_file }
+import ./plain_reader
 import ./samples { expected_conflicts }
 
 const night: [u8] = embed "../examples/night.txt"
@@ -147,5 +149,50 @@ test "bench keeps a train in one piece over midnight" with scenarios {
   with_tool(() => {
     expect run_command("check -", input: input).exit_code == 0
     expect sizes_and_counts(run_command("bench - -n 30", input: input).stdout) == ["30 0"]
+  })
+}
+
+// A train's day, and its passages. They're all within a few minutes of the midnight that ends it.
+type Journey { day: Int, passages: Text }
+
+fn any_journey(day_count: Int, edit rng: random.Rng) -> Journey {
+  var passages = "", time = 1430 + rng.below(15)
+  for _ in 0..rng.between(1, 3) {
+    leave = time + rng.below(4)
+    passages.add("{["A", "B"][rng.below(2)]} {clock(time)} {clock(leave)}\n")
+    time = leave + rng.below(4)
+  }
+
+  Journey { day: rng.between(1, day_count), passages }
+}
+
+fn clock(time: Int) -> Text { "{time / 60}:{(time % 60).zero_pad(2)}" }
+
+// The journeys again and again on the following days, as a planner would write them out.
+fn written_out(journeys: [Journey], day_count: Int, train_count: Int) -> Text {
+  var text = "block A 3\nblock B 1\n"
+  for train in 0..train_count {
+    journey = journeys[train % journeys.size]
+    text.add("day {train / journeys.size * day_count + journey.day}\n")
+    text.add("train T{train}\n{journey.passages}")
+  }
+
+  text + "day {train_count.ceil_div(journeys.size) * day_count}\n"
+}
+
+test "bench counts the conflicts of the timetable as if it were written out" with scenarios {
+  var rng = random.new(each(u64(1), 2, 3))
+  with_tool(() => {
+    for size in 1..=20 {
+      day_count = rng.between(1, 2)
+      journeys = List.filled_by(rng.between(1, 4), _ => any_journey(day_count, edit rng))
+      blocks = plain_reader.parse(written_out(journeys, day_count, size)).blocks catch _ {
+        panic("the test's timetable is valid")
+      }
+
+      expected = "{size} {blocks.sum(block => expected_conflicts(block).size)}"
+      input = written_out(journeys, day_count, journeys.size)
+      expect sizes_and_counts(run_command("bench - -n {size}", input: input).stdout) == [expected]
+    }
   })
 }
