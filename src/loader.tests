@@ -3,7 +3,7 @@ import system { FakeDisk }
 import ./names { Names }
 import ./plain_reader
 import ./rejection { Rejected }
-import ./texts { any_timetable }
+import ./texts { any_timetable, unpack_all }
 import ./timetable { Timetable }
 
 with Fs, Disk, FileInfo, FileControl = FakeDisk.new()
@@ -21,7 +21,7 @@ fn outcome_of(input: [u8], piece_count: Int, buffer_bytes: Size) -> Outcome {
     return :rejected(rejected)
   }
 
-  :accepted(loaded.unpack_all())
+  :accepted(unpack_all(loaded))
 }
 
 fn plain_outcome_of(input: [u8]) -> Outcome {

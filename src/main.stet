@@ -10,7 +10,7 @@ import ./reader
 import ./rejection
 import ./report
 import ./scale
-import ./timetable { Timetable }
+import ./timetable { Plan }
 
 // Finds trains that follow each other through a block by less than its headway.
 type Command =
@@ -56,7 +56,7 @@ fn run(command: Command) -> u8 {
   match command {
     :check(file) => check(file.path())
     :bench(file, options) => {
-      bench(if file is some(named) { load(named.path()).unpack_all() } else { none }, options)
+      bench(if file is some(named) { load(named.path()).to_plan() } else { none }, options)
       0
     }
   }
@@ -102,11 +102,11 @@ fn check(path: Path?) -> u8 {
 }
 
 // Prints each row as soon as it's measured, since the last ones take a while.
-fn bench(original: Timetable?, options: Bench) {
+fn bench(original: Plan?, options: Bench) {
   print_now(report.bench_heading())
   for size in if options.trains.is_empty() { default_sizes } else { options.trains } {
     scaled = match original {
-      some(loaded) => scale.repeated(loaded, size)
+      some(plan) => scale.repeated(plan, size)
       none => scale.generated(size, options.seed)
     }
 

@@ -5,7 +5,7 @@ part proofs/network
 import ./meaning { Day, Declared, Reading, Visit, day_start_of }
 import ./names { Names }
 import ./passage_store { Columns, PassageStore }
-import ./timetable { Block, Minutes, Passage, Period, Time, Timetable }
+import ./timetable { Block, Minutes, Passage, Period, Plan, PlannedBlock, Time }
 
 // Consecutive trains. Their passages number them from 0, and count time from each train's own day.
 pub data Part { first_train: u32, names: Names, passages: PassageStore }
@@ -117,18 +117,7 @@ pub simd fn Network.unpack(self, packed: PackedBlock) -> Block {
     visits_make_the_block(self, packed, result)
   }
 
-  var columns = Columns(@passage_count(packed))
-  for at, lane in packed.lanes {
-    invariant are_written(columns, visits_in(@parts, packed.lanes[..at]))
-
-    part = @parts[lane.part]
-    part.passages.unpack(lane.number, part.first_train, edit columns)
-  }
-
-  columns.trains.truncate(columns.size)
-  columns.enters.truncate(columns.size)
-  columns.stays.truncate(columns.size)
-
+  var columns = @columns_of(packed)
   spec visits = visits_in(@parts, packed.lanes)
 
   // Block's `where` sees to it that the trains are in order.
@@ -159,10 +148,28 @@ pub simd fn Network.unpack(self, packed: PackedBlock) -> Block {
   }
 }
 
+// The block's passages, whose times still count from each train's own day.
+inline fn Network.columns_of(self, packed: PackedBlock) -> Columns {
+  var columns = Columns(@passage_count(packed))
+  for at, lane in packed.lanes {
+    invariant are_written(columns, visits_in(@parts, packed.lanes[..at]))
+
+    part = @parts[lane.part]
+    part.passages.unpack(lane.number, part.first_train, edit columns)
+  }
+
+  columns.trains.truncate(columns.size)
+  columns.enters.truncate(columns.size)
+  columns.stays.truncate(columns.size)
+
+  columns
+}
+
 // The start of the first train's day, and how many of these trains are in its section.
 fn Network.first_section_of(self, trains: [u32]) -> (Minutes, Size) {
   require not trains.is_empty()
   claim result.1 <= trains.size
+  claim if are_in_order(@sections) { result.0 == day_start_of(@days(), trains[0]) }
   claim if are_in_order(@sections) and trains.is_sorted() {
     every train in trains[..result.1] { day_start_of(@days(), train) == result.0 }
   }
@@ -193,11 +200,46 @@ inline fn move_to_day(edit enters: [Time], day_start: Minutes, period: Period) {
   }
 }
 
-pub fn Network.unpack_all(self) -> Timetable {
-  claim if @is_valid() { result.blocks.map(block => some(block)) == @to_blocks() }
-
-  Timetable {
-    trains: List.filled_by(@train_count(), train => @train_name(u32(train)).utf8_lossy()),
-    blocks: @blocks.map(packed => @unpack(packed)),
+pub fn Network.to_plan(self) -> Plan {
+  claim result.period == @period and result.blocks.size == @blocks.size
+  claim every at, packed in @blocks {
+    result.blocks[at].name == packed.name and result.blocks[at].headway == packed.headway
   }
+
+  claim if @is_valid() {
+    every at, packed in @blocks {
+      are_on_their_days(result.blocks[at].passages, visits_in(@parts, packed.lanes), @days())
+    }
+  }
+
+  Plan {
+    trains: List.filled_by(@train_count(), train => @train_name(u32(train)).utf8_lossy()),
+    period: @period,
+    blocks: @blocks.map(packed => PlannedBlock {
+      name: packed.name,
+      headway: packed.headway,
+      passages: @planned_passages(packed),
+    }),
+  }
+}
+
+spec fn are_on_their_days(passages: [Passage], visits: [Visit], days: [Day]) -> Bool {
+  passages.size == visits.size and every at, visit in visits {
+    passages[at].train == visit.train
+      and passages[at].enter == day_start_of(days, visit.train) + visit.enter
+      and passages[at].leave == day_start_of(days, visit.train) + visit.leave
+  }
+}
+
+fn Network.planned_passages(self, packed: PackedBlock) -> List<Passage> {
+  claim if @is_valid() {
+    are_on_their_days(result, visits_in(@parts, packed.lanes), @days())
+  }
+
+  columns = @columns_of(packed)
+  List.filled_by(columns.size, at => {
+    (day_start, _) = @first_section_of(columns.trains[at..at + 1])
+    enter = day_start + columns.enters[at]
+    Passage(columns.trains[at], enter, enter + columns.stays[at])
+  })
 }

@@ -1,6 +1,7 @@
 import io
 import system { FakeDisk }
 import ./loader
+import ./texts { unpack_all }
 
 with Fs, Disk, FileInfo, FileControl = FakeDisk.new()
 
@@ -11,14 +12,14 @@ fn parse(input: [u8]) -> Network fails Rejected {
 
 // Each block's passages, as the train and its times.
 fn passages_of(text: Str) -> List<List<(u32, Int, Int)>> {
-  parse(text).unpack_all().blocks.map(block => {
+  unpack_all(parse(text)).blocks.map(block => {
     block.passages().map(passage => (passage.train, Int(passage.enter), Int(passage.leave)))
   })
 }
 
 test "blocks, trains and passages are read in order" {
   text = "block A 3\nblock B 0\ntrain up\n  B 6:00 6:02\n  A 6:02 6:02\ntrain down\n  A 7:00 7:05\n"
-  expect parse(text).unpack_all().trains == ["up", "down"]
+  expect unpack_all(parse(text)).trains == ["up", "down"]
   expect parse(text).blocks.map(block => "{block.name} {block.headway}") == ["A 3", "B 0"]
   expect passages_of(text) == [[(0, 362, 362), (1, 420, 425)], [(0, 360, 362)]]
 }
@@ -49,7 +50,7 @@ test "a train may be in two blocks at once, even at midnight" {
 test "days come in any order, may reuse a train's name, and set the period" {
   text = "block A 3\nday 3\ntrain up\nA 0:01 0:02\nday 1\ntrain up\nA 0:01 0:02"
   expect passages_of(text) == [[(0, 2881, 2882), (1, 1, 2)]]
-  expect parse(text).unpack_all().blocks[0].period == 3 * 1440
+  expect unpack_all(parse(text)).blocks[0].period == 3 * 1440
 }
 
 test "a train that leaves before entering is rejected, with its line number" {

@@ -1,7 +1,7 @@
 // Makes timetables of a given size for the benchmark. They grow by running for more days, so the
 // traffic stays as dense, and the number of conflicts grows in step with the number of trains.
 import random
-import ./timetable { Block, Minutes, Passage, Period, Timetable, minutes_per_day }
+import ./timetable { Block, Minutes, Passage, Period, Plan, Timetable, minutes_per_day }
 
 // The largest generated timetable's times are well within `Minutes`.
 pub type TrainCount = Int where 1 <= it <= 10_000_000
@@ -48,32 +48,27 @@ pub table CantRepeat | message: Str {
 }
 
 // Runs a planner's timetable again and again, and keeps the first `train_count` trains of that.
-pub fn repeated(original: Timetable, train_count: TrainCount) -> Timetable fails CantRepeat {
-  run_size = original.trains.size
+pub fn repeated(plan: Plan, train_count: TrainCount) -> Timetable fails CantRepeat {
+  run_size = plan.trains.size
   if run_size == 0 { fail :no_trains }
 
-  Timetable {
-    trains: List.filled_by(train_count, train => original.trains[train % run_size]),
-    blocks: original.blocks.map(block => repeated_block(block, run_size, train_count)),
-  }
-}
-
-fn repeated_block(block: Block, run_size: Size, train_count: TrainCount) -> Block fails CantRepeat {
-  require run_size > 0
-
   runs = train_count.ceil_div(run_size)
-  period = Period.of(runs * block.period) else fail :too_long
-  one_run = block.passages()
-  var passages = List<Passage>()
-  for run in 0..runs {
-    shift = run * block.period
-    for passage in one_run {
-      train = run * run_size + passage.train
-      if train >= train_count { break }
-      leave = Minutes.of(passage.leave + shift) else fail :too_long
-      passages.push(Passage(u32(train), passage.enter + shift, leave))
+  period = Period.of(runs * plan.period) else fail :too_long
+  var blocks = List<Block>()
+  for block in plan.blocks {
+    var passages = List<Passage>()
+    for run in 0..runs {
+      shift = run * plan.period
+      for passage in block.passages {
+        train = run * run_size + passage.train
+        if train >= train_count { break }
+        leave = Minutes.of(passage.leave + shift) else fail :too_long
+        passages.push(Passage(u32(train), passage.enter + shift, leave).within(period))
+      }
     }
+
+    blocks.push(Block(block.name, block.headway, period, passages))
   }
 
-  Block(block.name, block.headway, period, passages)
+  Timetable { trains: List.filled_by(train_count, train => plan.trains[train % run_size]), blocks }
 }

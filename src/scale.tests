@@ -1,4 +1,5 @@
 import ./samples { daily_block, expected_conflicts }
+import ./timetable { PlannedBlock }
 
 type Few = Int where 1 <= it <= 200
 
@@ -22,8 +23,16 @@ test "a generated timetable has conflicts, exact gaps and trains that run over m
   })
 }
 
-fn two_trains_at_midnight() -> Timetable {
-  Timetable { trains: ["early", "late"], blocks: [daily_block(3, [(0, 1, 5), (1, 1430, 1439)])] }
+fn plan_of(trains: [Text], blocks: [Block]) -> Plan {
+  planned = blocks.map(block => {
+    PlannedBlock { name: block.name, headway: block.headway, passages: block.passages() }
+  })
+
+  Plan { trains, period: blocks[0].period, blocks: planned }
+}
+
+fn two_trains_at_midnight() -> Plan {
+  plan_of(["early", "late"], [daily_block(3, [(0, 1, 5), (1, 1430, 1439)])])
 }
 
 test "a repeated timetable runs on the following days, and stops at the size that was asked for" {
@@ -39,13 +48,13 @@ test "a repeated timetable runs on the following days, and stops at the size tha
 test "each run of a repeated timetable has the original's conflicts" {
   original = generated(40, 3)
   runs = each(1, 2, 5)
-  for at, block in repeated(original, 40 * runs).blocks {
+  for at, block in repeated(plan_of(original.trains, original.blocks), 40 * runs).blocks {
     expect expected_conflicts(block).size == runs * expected_conflicts(original.blocks[at]).size
   }
 }
 
 test "a timetable that's empty, or would run for too long, can't be repeated" {
-  expect repeated(Timetable { trains: [], blocks: [] }, 10) fails :no_trains
+  expect repeated(plan_of([], [daily_block(3, [])]), 10) fails :no_trains
   long = Block { ..daily_block(3, []), period: 600_000_000 }
-  expect repeated(Timetable { trains: ["only"], blocks: [long] }, 2) fails :too_long
+  expect repeated(plan_of(["only"], [long]), 2) fails :too_long
 }

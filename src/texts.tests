@@ -1,5 +1,15 @@
 // Timetables as text, for the tests of the reader.
 import sim
+import ./network { Network }
+import ./timetable { Timetable }
+
+// Every block at once, as the finders would get it.
+pub fn unpack_all(loaded: Network) -> Timetable {
+  Timetable {
+    trains: loaded.to_plan().trains,
+    blocks: loaded.blocks.map(packed => loaded.unpack(packed)),
+  }
+}
 
 // Names of many lengths, some of which differ only at one end or in the middle.
 const block_names: List<Text> = [

@@ -82,6 +82,11 @@ pub fn Block.passages(self) -> List<Passage> { List.filled_by(@size(), at => @pa
 
 pub data Timetable { trains: List<Text>, blocks: List<Block> }
 
+// A timetable as its planner wrote it. A passage here may begin after the period, so each train's
+// are still those of one run.
+pub data Plan { trains: List<Text>, period: Period, blocks: List<PlannedBlock> }
+pub data PlannedBlock { name: Text, headway: Minutes, passages: List<Passage> }
+
 // Two positions in a block's passages, of which the follower enters too soon after the leader.
 pub data Conflict { leader: u32, follower: u32 }
 
