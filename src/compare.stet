@@ -26,6 +26,9 @@ pub fn find_twice_if_few(block: Block, most_conflicts: Int) -> Agreed? fails Dis
   claim if succeeds and result is some(agreed) { agreed.conflicts == pairwise.find(block) }
   claim if succeeds and result is some(agreed) { agreed.conflicts == sweep.find(block) }
 
+  // The claims above would still hold without the comparison, which the spec asks for.
+  claim if succeeds and result is not none { require_same(_, _, _) returned _ }
+
   start = FineClock.nanos()
   by_sweep = sweep.find(block)
   middle = FineClock.nanos()

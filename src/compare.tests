@@ -9,3 +9,9 @@ test "a missing, reversed or misplaced pair is a disagreement" {
   expect require_same(block, [a], [Conflict { leader: 1, follower: 0 }]) fails Disagreement { .. }
   expect require_same(block, [a, b], [b, a]) fails Disagreement { .. }
 }
+
+test "each finder is given its own time" {
+  for nanos in [0, 10, 110] { FineClock.nanos.answer_next(nanos) }
+  agreed = find_twice(daily_block(3, []))
+  expect agreed.sweep_ns == 10 and agreed.pairwise_ns == 100
+}

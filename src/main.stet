@@ -33,6 +33,10 @@ const exit_bad_input: u8 = 2
 const exit_disagreement: u8 = 3
 
 fn main() -> u8 {
+  // A command's code is the program's, and no failure looks like a finished check.
+  claim every run(_) returned code { result == code }
+  claim if run(_) called and run(_) never returned _ { result > exit_conflicts }
+
   command = cli.read<Command>("headway") catch e { return cli.report(e) }
   run(command) catch e {
     match e {
@@ -53,6 +57,10 @@ fn complain(exit_code: u8, message: Str) -> u8 {
 }
 
 fn run(command: Command) -> u8 {
+  claim if succeeds and command is :check(_) {
+    any check(_) returned code { result == code }
+  }
+
   match command {
     :check(file) => check(file.path())
     :bench(file, options) => {
@@ -76,6 +84,13 @@ fn check(path: Path?) -> u8 {
         and any checker.check(_) returned output {
           output.printed == report.of(reading.trains, reading.to_blocks())
         }
+    }
+  }
+
+  // The summary has the report's count, and each finder's own time.
+  claim before report.summary(conflicts, _, pairwise_ns, sweep_ns) {
+    any checker.check(_) returned output {
+      output.totals == checker.Totals { conflicts, pairwise_ns, sweep_ns }
     }
   }
 
