@@ -47,6 +47,17 @@ test "a train may be in two blocks at once, even at midnight" {
   expect passages_of(text) == [[(0, 1435, 1441)], [(0, 1439, 1444)]]
 }
 
+// NOTES.md asks the owner about these.
+test "after midnight, a time 12 hours or more ahead is on the day before, unless it names its day" {
+  evening = "block A 3\nblock B 3\nday 2\nday 1\ntrain up\nA 20:00 00:05\n"
+  expect passages_of(evening + "B 00:05 12:04")[1] == [(0, 1445, 2164)]
+  expect parse(evening + "B 00:05 12:05") fails Rejected { problem: :leaves_before_entry, .. }
+  expect passages_of(evening + "B 00:05 36:05")[1] == [(0, 1445, 2165)]
+  expect parse(evening + "B 13:00 13:05") fails Rejected { problem: :out_of_sequence, .. }
+  expect passages_of(evening + "B 20:30 20:35")[1] == [(0, 1230, 1235)]
+  expect passages_of(evening + "B 44:30 44:35")[1] == [(0, 2670, 2675)]
+}
+
 test "days come in any order, may reuse a train's name, and set the period" {
   text = "block A 3\nday 3\ntrain up\nA 0:01 0:02\nday 1\ntrain up\nA 0:01 0:02"
   expect passages_of(text) == [[(0, 2881, 2882), (1, 1, 2)]]
