@@ -59,7 +59,6 @@ inline fn draw_arcs(block: Block, edit starts: [u16], edit ends: [u16], edit len
     // A long arc could come round to its own start, so it's drawn as the whole dial.
     length = if later_minutes > period / 2 { u16.max_value() } else { end -% start }
     prove is_arc(block, at, start, length) by {
-      ticks_keep_order(block.period, enter, enter)
       if later_minutes <= period / 2 {
         half_a_period_is_less_than_a_turn(block.period, enter, last)
       }

@@ -150,6 +150,7 @@ simd fn Piece.add_batches(edit self, text: [u8], from: Size, edit batch: LineBat
     // A `day` line may make the batch's times too late.
     var line: Size = 0
     while line < batch.count and not @has_mistake and @safe_until >= latest {
+      // The piece has read just the batch's lines above this one.
       invariant line <= batch.count
         and batch.starts[line] <= rest.size
         and @is_after(above + rest[..batch.starts[line]])
@@ -327,7 +328,7 @@ fn Piece.interpret(edit self, line: [u8]) fails Problem {
 
 // If a file's lines ended in CR alone, its first comment would hide all the trains below.
 fn hides_a_line(line: [u8]) -> Bool {
-  claim result == meaning.hides_a_line(line) by { unfold meaning.hides_a_line(line) }
+  claim result == meaning.hides_a_line(line)
 
   mark = line.find('#') else return false
   for at in mark + 1..line.trim_end().size {

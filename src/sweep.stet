@@ -109,7 +109,6 @@ inline fn add_followers(
     if enter_of(key) >= clear_at { break }
 
     conflict = Conflict { leader, follower: layout.position_of(key) }
-    proof ranks_give_the_order(block, entries, leader, conflict.follower)
     proof one_more_follower(block, entries, conflicts, rank, place, conflict)
     conflicts.push(conflict)
     spec place += 1
@@ -134,7 +133,6 @@ fn come_round(block: Block, entries: Entries, rank: Size, edit conflicts: List<C
   for at, key in entries.keys[..rank] {
     invariant place == block.size() + at, is_swept(block, entries, conflicts, rank, place)
 
-    proof key_is_ranked(block, entries, at)
     follower = entries.layout.position_of(key)
     following = block.passage(follower)
     if following.enter + block.period >= leading.leave + block.headway { break }
@@ -179,6 +177,8 @@ fn drop_repeats(block: Block, edit conflicts: List<Conflict>) {
       }
     } by {
       prove is_candidate(block, first), comes_before(block, first, conflict)
+
+      // Two trains that each pass once can only meet once, which is why they skip the set.
       if not may_repeat { single_passages_meet_once(block, conflict, first) }
       if is_between_single_passages(block, first) {
         single_passages_meet_once(block, first, conflict)

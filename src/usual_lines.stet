@@ -50,9 +50,7 @@ pub proof fn usual_train(line: [u8], name: [u8]) {
 
   prove line == "train".bytes + [' '] + name
 
-  utf8_ascii(line)
   visible_ascii_is_printable(name)
-  prove meaning.before_comment(line.word_list()) == ["train".bytes, name]
 }
 
 proof fn visible_ascii_is_printable(name: [u8]) {

@@ -157,7 +157,6 @@ proof fn words_have_the_times(text: [u8], at: Int, a: u32, b: u32, c: u32) {
   )
 
   word_has_bytes(text, at)
-  word_has_bytes(text, at + 8)
   digits_are_read(text.load_le32(at), 0x3a_30_30_20, 0x00_09_09_00)
   digits_are_read(text.load_le32(at + 4), 0x30_20_30_30, 0x09_00_09_05)
   digits_are_read(text.load_le32(at + 8), 0x30_30_3a_30, 0x09_05_00_09)

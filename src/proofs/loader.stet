@@ -55,7 +55,6 @@ proof fn piece_follows_on(contents: [u8], start: Int, end: Int) {
 
   above = meaning.without_mark(contents[..start])
   text = contents[start..end]
-  prove meaning.without_mark(contents[..end]) == above + text
   meaning.lines_join(above, text)
   verdicts_join(meaning.at_the_top(), lines_in(above), lines_in(text))
 }

@@ -11,16 +11,6 @@ spec fn tick_of(period: Int, time: Int) -> Int {
   if time < period { time * minute / 65_536 } else { (time - period) * minute / 65_536 + 65_536 }
 }
 
-proof fn ticks_keep_order(period: Period, early: Int, late: Int) {
-  require 0 <= early <= late < 2 * period
-
-  claim 0 <= tick_of(period, early) <= tick_of(period, late)
-  claim if early < period { tick_of(period, early) < 65_536 }
-  claim if early < period {
-    tick_of(period, early + period) == tick_of(period, early) + 65_536
-  }
-}
-
 proof fn half_a_period_is_less_than_a_turn(period: Period, enter: Int, last: Int) {
   require 0 <= enter < period, enter <= last <= enter + period / 2
 
