@@ -105,6 +105,8 @@ test "a usual line is carried past midnight, or rejected, like any other" {
     "  A 23:58 00:03\n  A 00:03 00:04\n  A 00:04 00:05",
     "  A 23:58 24:03\n  A 00:03 00:04\n  A 13:00 13:05",
     "  A 09:50 09:55\n  A 09:51 09:56\n  A 09:50 09:57",
+    "  A 09:50 09:55\n  A 09:51 09:55\n  A 09:52 09:54",
+    "  A 20:00 07:00\n  A 20:30 20:35",
     "  A 09:55 09:54",
     "  A 10:00 14:15\n  A 14:15 18:31\n  A 68:15 68:16\n  A 68:16 99:59",
     "day 2\n  A 10:00 10:01",

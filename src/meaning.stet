@@ -207,6 +207,7 @@ pub spec fn stay_after(previous: Stay, written_enter: Minutes?, written_leave: M
   leave = time_after(enter, written_leave)
   if leave < enter { fail :leaves_before_entry }
   if enter < previous.enter { fail :out_of_sequence }
+  if leave < previous.leave { fail :leaves_too_soon }
   Stay { enter, leave }
 }
 
@@ -291,4 +292,45 @@ pub proof fn leaving_before_entering_is_rejected(
       and previous.leave <= max_minutes - minutes_per_day {
     after_lines(at_the_top(), lines) fails mistake and mistake.problem is :leaves_before_entry
   }
+}
+
+// A line on which a train leaves before it has left its previous block is rejected with its own
+// number, unless one above it is. The times are as they've been carried.
+pub proof fn leaving_too_soon_is_rejected(
+  lines: [Line],
+  at: Size,
+  block: [u8],
+  written_enter: Minutes,
+  written_leave: Minutes,
+) {
+  require at < lines.size, lines[at] == :passage(block, written_enter, written_leave)
+
+  claim if after_lines(at_the_top(), lines[..at]) returns above
+      and above.latest is some(previous)
+      and time_after(previous.leave, written_enter) returns enter
+      and time_after(enter, written_leave) returns leave
+      and leave < previous.leave {
+    after_lines(at_the_top(), lines) fails mistake
+      and mistake.line_number == at + 1
+      and (mistake.problem is :leaves_too_soon)
+        == (above.has_block(block) and previous.enter <= enter <= leave)
+  }
+}
+
+// What a planner needs of times of day, whatever the rule for carrying them: if a train leaves a
+// block within 24 hours of leaving the previous one, it's never put there on another day.
+pub proof fn times_of_day_are_not_misread(previous: Stay, real: Stay) {
+  require previous.enter <= real.enter <= real.leave, previous.leave - real.enter <= 12 * 60
+  require previous.leave <= real.leave < previous.leave + minutes_per_day
+
+  spec enter = real.enter % minutes_per_day
+  spec leave = real.leave % minutes_per_day
+  claim if stay_after(previous, enter, leave) returns stay { stay == real }
+
+  // Only a stay or a wait of 12 hours or more may be refused, and it can be written from 24:00 on.
+  claim if real.enter - previous.leave < 12 * 60 and real.leave - real.enter < 12 * 60 {
+    stay_after(previous, enter, leave) succeeds
+  }
+
+  claim stay_after(previous, real.enter, real.leave) returns stay and stay == real
 }

@@ -102,6 +102,7 @@ fn Draft.add_passage(edit self, block_name: Str, enter_text: Str, leave_text: St
 
   // A train may enter before it has left the previous block, since its tail is still there.
   if enter < previous.enter { fail :out_of_sequence }
+  if leave < previous.leave { fail :leaves_too_soon }
 
   end = Minutes.of(@day_start + leave) else fail :too_late
   block.passages.push(Passage(previous.train, @day_start + enter, end))

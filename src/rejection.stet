@@ -17,6 +17,7 @@ pub table Problem     | message: Str {
   too_late            | "the time is more than 1,000,000,000 minutes into the timetable"
   leaves_before_entry | "the train leaves this block before entering it"
   out_of_sequence     | "the train enters this block before the one on its previous line"
+  leaves_too_soon     | "the train leaves this block before leaving the previous one"
 }
 
 pub data Rejected { line_number: Int, problem: Problem }
