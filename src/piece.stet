@@ -426,6 +426,9 @@ fn Piece.add_passage(
   // A train may enter before it has left the previous block, since its tail is still there.
   if enter < previous.enter { fail :out_of_sequence }
 
+  // A long wait after midnight reads as a step back, which would put the passage a day too early.
+  if leave < previous.leave { fail :leaves_too_soon }
+
   if leave > @safe_until {
     if @knows_day { fail :too_late }
     @note(:reaches(leave))

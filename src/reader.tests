@@ -54,7 +54,7 @@ test "after midnight, a time 12 hours or more ahead is on the day before, unless
   expect parse(evening + "B 00:05 12:05") fails Rejected { problem: :leaves_before_entry, .. }
   expect passages_of(evening + "B 00:05 36:05")[1] == [(0, 1445, 2165)]
   expect parse(evening + "B 13:00 13:05") fails Rejected { problem: :out_of_sequence, .. }
-  expect passages_of(evening + "B 20:30 20:35")[1] == [(0, 1230, 1235)]
+  expect parse(evening + "B 20:30 20:35") fails Rejected { problem: :leaves_too_soon, .. }
   expect passages_of(evening + "B 44:30 44:35")[1] == [(0, 2670, 2675)]
 }
 
@@ -103,6 +103,8 @@ test "each other mistake is named" {
   expect problem_with("day 694444\ntrain late\nA 0:00 48:00") == :too_late
   expect problem_with("A 16666666:40 12:00") == :too_late
   expect problem_with("A 5:59 6:10") == :out_of_sequence
+  expect problem_with(each("A 6:00 6:04", "day 9\ntrain up\nA 6:00 30:05\nA 6:00 30:04"))
+    == :leaves_too_soon
 }
 
 test "damaged input is read or rejected, and never panics" (position: u16, new_byte: u8?) {

@@ -18,7 +18,8 @@ done
 # last of the file's pieces, and has to be named with its line.
 expect_rejected() {
   awk -v text="$1" 'NR > 1200000 && $1 == "train" && !done {
-    print; print (text == "again" ? $0 : text); print NR + 1 > "line"; done = 1; next
+    print; print (text == "again" ? $0 : text)
+    print NR + split(text, added, "\n") > "line"; done = 1; next
   } { print }' timetable > damaged
 
   for source in damaged -; do
@@ -32,4 +33,6 @@ expect_rejected() {
 
 expect_rejected '  A-00 10:05 10:04' 'the train leaves this block before entering it'
 expect_rejected 'A-00 9:05 9:04 # unusual' 'the train leaves this block before entering it'
+expect_rejected '  A-00 20:00 07:00\n  A-01 20:30 20:35' \
+  'the train leaves this block before leaving the previous one'
 expect_rejected again 'a train with this name already starts on this day'
