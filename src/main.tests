@@ -143,10 +143,32 @@ test "a line that leaves too soon and has another mistake is rejected for that o
   })
 }
 
-test "an empty timetable is clear, and a missing one isn't" with scenarios {
+test "a timetable with no trains is refused, whatever else it has" with scenarios {
+  input = each("", "# exported\nblock A 3\nblock B 3\nday 2\n", "\u{feff}\r\n# train F\r\n")
+  source = each("-", "t.txt")
   with_tool(() => {
-    expect run_command("check -", input: "")
-      == CommandResult { stderr: summary("0 conflicts among 0 trains") }
+    write_file("t.txt", input)
+    expect run_command("check {source}", input: input)
+      == CommandResult { exit_code: 2, stderr: "headway: the timetable has no trains\n" }
+  })
+}
+
+test "a train with no blocks is still a train" with scenarios {
+  input = each("block A 3\nblock B 3\ntrain F\n", "train F")
+  with_tool(() => {
+    write_file("t.txt", input)
+    expect run_command("check t.txt")
+      == CommandResult { stderr: summary("0 conflicts among 1 train") }
+  })
+}
+
+test "a mistake or a missing file is reported in place of the lack of trains" with scenarios {
+  with_tool(() => {
+    expect run_command("check -", input: "block A 3\nblock A 4\n") == CommandResult {
+      exit_code: 2,
+      stderr: "headway: line 2: this block already has a headway\n",
+    }
+
     expect run_command("check x")
       == CommandResult { exit_code: 2, stderr: "headway: \"x\": no such file or folder\n" }
   })
