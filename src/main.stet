@@ -87,6 +87,13 @@ fn check(path: Path?) -> u8 {
     }
   }
 
+  // An export that has lost its trains never passes for a timetable that's been checked.
+  claim every contents: List<u8> {
+    if succeeds and input_holds(path, contents) {
+      meaning.of_file(contents) is :accepted(reading) and not reading.trains.is_empty()
+    }
+  }
+
   // The summary has the report's count, and each finder's own time.
   claim before report.summary(conflicts, _, pairwise_ns, sweep_ns) {
     any checker.check(_) returned output {
