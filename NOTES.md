@@ -5,7 +5,6 @@
 - **Midnight or a mistake?** Both 23:58 to 00:03 and 10:05 to 10:00 go backwards, and the spec carries one and rejects the other. Here a step back of more than 12 hours crosses midnight, and a smaller one doesn't.
 - **Is a stop of 12 hours or more likely after midnight?** Once a train has passed midnight, a time that's 12 hours or more ahead is read as a step back to the day before. So `00:03 12:30` is rejected there as leaving before entering, like `00:03 23:58`, though both are accepted on a train's first line. `36:30` says what's meant. Carrying every such time would accept swapped times.
 - **Can a train conflict with its own next run?** Here it can't, since the spec speaks of pairs. So a daily train that holds a block from 00:00 to 23:59 is called clear whatever the headway, though it's reported if it's written under two days. The alternative is to list it against itself.
-- **Is a timetable with no trains clear?** Here it is, with exit code 0, so a script can't tell it from an export that came out empty. The alternative is to refuse it, as `bench` does.
 - **Does a rejected train reject the file?** Here it does, since a report without that train could call an unsafe timetable clear.
 
 ## Rules that must always hold
@@ -16,6 +15,7 @@
 5. Midnight neither hides a conflict nor makes one up.
 6. A train that leaves a block before entering it is rejected, with its line number.
 7. A train that leaves a block before leaving its previous one is rejected, with its line number.
+8. A timetable with no trains is never called clear.
 
 ## Other rules
 - Any two trains in a block can conflict, not only neighbours, and trains that overlap conflict even if the headway is 0.
@@ -28,5 +28,6 @@
 - Names are single words, and case matters. A block is declared once, above its first use, and can't be named `block`, `day` or `train`. A train's name is used once on each day.
 - Lines end in LF or CR LF. A comment that runs on past another kind of line break, such as CR alone, is rejected, since an editor would show the rest as lines of the timetable.
 - Only a file's first mistake is reported. A line that leaves its block before the previous one, and has another mistake too, is rejected for the other.
+- A mistake on a line is reported in place of the lack of trains.
 - A file that changes while it's being read is refused with exit code 2, and isn't read again.
 - Times and headways go up to 1,000,000,000 minutes, and `bench` up to 10,000,000 trains, so that the sweep's times fit in 32 bits.

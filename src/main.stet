@@ -28,6 +28,8 @@ const default_sizes: List<scale.TrainCount> = [30, 100, 300, 1000, 3000, 10_000,
 Command is cli.Cli
 Bench is cli.Cli { trains as "-n --trains N", seed as "--seed N" }
 
+type NoTrains {}
+
 const exit_conflicts: u8 = 1
 const exit_bad_input: u8 = 2
 const exit_disagreement: u8 = 3
@@ -44,6 +46,7 @@ fn main() -> u8 {
       rejection.Rejected(rejected) => {
         complain(exit_bad_input, "line {rejected.line_number}: {rejected.problem.message}")
       }
+      NoTrains(_) => complain(exit_bad_input, "the timetable has no trains")
       scale.CantRepeat(reason) => complain(exit_bad_input, reason.message)
       compare.Disagreement(disagreement) => {
         complain(exit_disagreement, "bug: the two methods disagree in block {disagreement.block}")
@@ -94,6 +97,14 @@ fn check(path: Path?) -> u8 {
     }
   }
 
+  // Only a timetable with no trains and no mistake is refused for that, and nothing is printed.
+  claim if fails NoTrains(_) { checker.check never called }
+  claim every contents: List<u8> {
+    if fails NoTrains(_) and input_holds(path, contents) {
+      meaning.of_file(contents) is :accepted(reading) and reading.trains.is_empty()
+    }
+  }
+
   // The summary has the report's count, and each finder's own time.
   claim before report.summary(conflicts, _, pairwise_ns, sweep_ns) {
     any checker.check(_) returned output {
@@ -110,6 +121,8 @@ fn check(path: Path?) -> u8 {
   }
 
   loaded = load(path)
+  if loaded.train_count() == 0 { fail NoTrains {} }
+
   prove every contents: List<u8> {
     if meaning.of_file(contents) is :accepted(reading) and loaded.holds(reading) {
       loaded.to_blocks() == reading.to_blocks()
