@@ -16,6 +16,7 @@
 6. A train that leaves a block before entering it is rejected, with its line number.
 7. A train that leaves a block before leaving its previous one is rejected, with its line number.
 8. A timetable with no trains is never called clear.
+9. Each time that `bench` shows is for finding every pair in every block of the timetable.
 
 ## Other rules
 - Any two trains in a block can conflict, not only neighbours, and trains that overlap conflict even if the headway is 0.

@@ -54,6 +54,21 @@ const slow_call_ns = 100_000_000
 pub fn measure(subject: Timetable) -> Measured fails Disagreement {
   claim succeeds and result.conflict_count == subject.blocks.sum(block => listing.of(block).size)
 
+  // A finder is only ever timed on the whole timetable.
+  claim before pairwise_in_all(blocks) { blocks == subject.blocks }
+  claim before sweep_in_all(blocks) { blocks == subject.blocks }
+  claim never uses pairwise.find except [find_twice, pairwise_in_all]
+  claim never uses sweep.find except [find_twice, sweep_in_all]
+
+  // The times that are given are those that were taken in that way.
+  claim if succeeds {
+    any timing.run(_, _) returned timed {
+      timed.cases is [by_pairs, by_sweep]
+        and identical(result.pairwise_ns, by_pairs.median())
+        and identical(result.sweep_ns, by_sweep.median())
+    }
+  }
+
   var conflict_count = 0, first_call_ns = 0
   for block in subject.blocks {
     agreed = find_twice(block)
@@ -63,11 +78,38 @@ pub fn measure(subject: Timetable) -> Measured fails Disagreement {
 
   rounds = if first_call_ns > slow_call_ns { 3 } else { 25 }
   inputs = timing.inputs([subject.blocks])
+
+  // No timed call skips its work, or drops a list, which would let the compiler skip finding it.
   results = timing.run(timing.Options { time_per_case: 250ms, rounds }, (edit bench) => {
-    bench.time("pairwise", inputs, blocks => blocks.map(block => pairwise.find(block)))
-    bench.time("sweep", inputs, blocks => blocks.map(block => sweep.find(block)))
+    bench.time("pairwise", inputs, blocks => {
+      claim any pairwise_in_all(_) returned lists { result == lists }
+
+      pairwise_in_all(blocks)
+    })
+
+    bench.time("sweep", inputs, blocks => {
+      claim any sweep_in_all(_) returned lists { result == lists }
+
+      sweep_in_all(blocks)
+    })
   })
 
   [by_pairs, by_sweep] = results.cases else panic("two cases were timed")
   Measured { conflict_count, pairwise_ns: by_pairs.median(), sweep_ns: by_sweep.median() }
+}
+
+// The work that's timed. Both finders give the same lists, so it takes a claim on the calls to say
+// which one ran, and that it ran even on a block with no conflicts.
+fn pairwise_in_all(blocks: [Block]) -> List<List<Conflict>> {
+  claim every block in blocks { pairwise.find(block) called }
+  claim result == blocks.map(block => listing.of(block))
+
+  blocks.map(block => pairwise.find(block))
+}
+
+fn sweep_in_all(blocks: [Block]) -> List<List<Conflict>> {
+  claim every block in blocks { sweep.find(block) called }
+  claim result == blocks.map(block => listing.of(block))
+
+  blocks.map(block => sweep.find(block))
 }
