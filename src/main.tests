@@ -59,6 +59,16 @@ test "trains meet only on their own days, and the last day runs into the first" 
   })
 }
 
+test "a train doesn't conflict with its own next run, unless that's written out" with scenarios {
+  train = "train a\nA 00:00 23:59\n"
+  with_tool(() => {
+    expect run_command("check -", input: "block A 3\n{train}")
+      == CommandResult { stderr: summary("0 conflicts among 1 train") }
+    expect run_command("check -", input: "block A 3\n{train}day 2\n{train}").stdout
+      == "A: a leaves day 1 23:59, a enters day 2 00:00, gap 1 min, headway 3 min\n"
+  })
+}
+
 test "a train that leaves before entering stops the run, with its line number" with scenarios {
   input = "block A 3\ntrain a\nA 10:00 10:05\ntrain b\nA 10:01 10:06\ntrain c\nA 10:05 10:00\n"
   stderr = "headway: line 7: the train leaves this block before entering it\n"

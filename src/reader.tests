@@ -47,7 +47,6 @@ test "a train may be in two blocks at once, even at midnight" {
   expect passages_of(text) == [[(0, 1435, 1441)], [(0, 1439, 1444)]]
 }
 
-// NOTES.md asks the owner about these.
 test "after midnight, a time 12 hours or more ahead is on the day before, unless it names its day" {
   evening = "block A 3\nblock B 3\nday 2\nday 1\ntrain up\nA 20:00 00:05\n"
   expect passages_of(evening + "B 00:05 12:04")[1] == [(0, 1445, 2164)]
@@ -55,6 +54,7 @@ test "after midnight, a time 12 hours or more ahead is on the day before, unless
   expect passages_of(evening + "B 00:05 36:05")[1] == [(0, 1445, 2165)]
   expect parse(evening + "B 13:00 13:05") fails Rejected { problem: :out_of_sequence, .. }
   expect parse(evening + "B 20:30 20:35") fails Rejected { problem: :leaves_too_soon, .. }
+  expect passages_of(evening + "B 20:30 00:05")[1] == [(0, 1230, 1445)]
   expect passages_of(evening + "B 44:30 44:35")[1] == [(0, 2670, 2675)]
 }
 
