@@ -17,6 +17,10 @@ There are none.
 11. A step back of more than 12 hours is midnight. After midnight, a stay or a wait of 12 hours or more has to be written from 24:00 on.
 12. A train doesn't conflict with its own next run.
 13. One rejected train rejects the file.
+14. Retiming never makes a conflict: in the mended timetable, a train that moved conflicts with nothing.
+15. A train only moves whole, by `--within` minutes at most, and never if it's kept or had no conflict.
+16. `check` accepts the mended timetable, and finds in conflict just the trains that are listed as still so. Retiming it again, with the same options, moves nothing.
+17. `retime` prints nothing until both methods agree on the old timetable and on the new one, and never changes its file.
 
 ## Other rules
 - Any two trains in a block can conflict, not only neighbours, and trains that overlap conflict even if the headway is 0.
@@ -32,4 +36,7 @@ There are none.
 - Only a file's first mistake is reported. A line that leaves its block before the previous one, and has another mistake too, is rejected for the other.
 - A mistake on a line is reported in place of the lack of trains.
 - A file that changes while it's being read is refused with exit code 2, and isn't read again.
+- A move is ruled out if it takes a time past 1,000,000,000 minutes, or if `check` would read a new time as the next day's. That happens to an entry that comes back to before 24:00, if it's more than 12 hours before the train leaves its previous block.
+- `retime` names a train's day whenever a `day` line goes above 1, even if that day has no trains.
+- The word after `--keep` is always a train's name, even if it begins with a dash.
 - Times and headways go up to 1,000,000,000 minutes, and `bench` up to 10,000,000 trains, so that the sweep's times fit in 32 bits.
