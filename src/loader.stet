@@ -50,8 +50,7 @@ pub fn load(path: Path?) -> Network {
     }
   }
 
-  opened = if path is some(named) { io.open(named) } else { io.open_stdin() }
-  file = opened else return load_whole(io.stdin(), 0, usual_buffer_bytes)
+  file = open(path) else return load_whole(io.stdin(), 0, usual_buffer_bytes)
 
   stat = file.stat()
   size = if stat.kind is :file { stat.size } else { 0 }
@@ -63,6 +62,33 @@ pub fn load(path: Path?) -> Network {
 
   fail_if_changed(file, stat)
   loaded
+}
+
+// The whole text, for a command that needs more than its meaning. It's refused as by `load`.
+pub fn read_text(path: Path?) -> List<u8> {
+  file = open(path) else return io.stdin().read_all()
+
+  stat = file.stat()
+  text = file.reader().read_all() catch failure {
+    fail_if_changed(file, stat)
+    fail failure
+  }
+
+  fail_if_changed(file, stat)
+  text
+}
+
+pub fn parse(text: [u8]) -> Network fails Rejected {
+  lines = text.strip_prefix(byte_order_mark) else text
+  var whole = Piece(lines.size)
+  end = whole.add_whole_lines(lines)
+  whole.finish(lines[end..])
+  reader.join([whole])
+}
+
+// It's none if standard input isn't a file, and so has to be read in order.
+fn open(path: Path?) -> io.File? {
+  if path is some(named) { io.open(named) } else { io.open_stdin() }
 }
 
 // Parts of two versions of a file can hide a conflict, or show a mistake that's in neither.

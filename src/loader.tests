@@ -36,6 +36,18 @@ test "a timetable is read, or rejected, as by the plain reader, however it's cut
   expect outcome_of(input, piece_count, buffer_bytes) == plain_outcome_of(input)
 }
 
+test "a text that's in memory is read, or rejected, as by the plain reader" (size: u8) {
+  input = any_timetable(3 * Int(size))
+  outcome = Outcome.accepted(unpack_all(parse(input))) catch rejected { :rejected(rejected) }
+  expect outcome == plain_outcome_of(input)
+}
+
+test "a file's text is read byte for byte" (size: u8) {
+  input = any_timetable(size)
+  Fs.files["timetable"] = input
+  expect read_text("timetable") == input
+}
+
 // These are all that Unicode counts as ending a line, apart from LF and CR LF.
 test "no line is lost behind another kind of line break" (size: u8) {
   line_break = sim.one_of(["\r", "\u{b}", "\u{c}", "\u{85}", "\u{2028}", "\u{2029}"])
