@@ -108,6 +108,9 @@ inline fn Network.part_of(self, train: u32) -> read Part {
   @parts[@parts.partition_point(part => part.first_train <= train) - 1]
 }
 
+// The midnight that starts the day that the train is written under.
+pub fn Network.day_start(self, train: u32) -> Minutes { @first_section_of([train]).0 }
+
 pub fn Network.passage_count(self, packed: PackedBlock) -> Int {
   packed.lanes.sum(lane => @parts[lane.part].passages.size_of(lane.number))
 }

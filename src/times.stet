@@ -42,6 +42,15 @@ pub fn carry(written: Minutes, previous: Minutes) -> Int {
   written + (earliest - written).round_up(minutes_per_day)
 }
 
+// Writes a time from its train's own midnight, such as 09:05 or 24:03.
+pub fn in_full(time: Minutes) -> Text { "{(time / 60).zero_pad(2)}:{(time % 60).zero_pad(2)}" }
+
+// The earliest that this time can be made, along with the one before it, and still be read as it's
+// written. A step back of more than 12 hours is only left alone from 24:00 on.
+pub fn earliest_readable(time: Minutes, previous: Minutes) -> Minutes {
+  if time < previous - half_a_day { minutes_per_day } else { 0 }
+}
+
 // The time of day, after the day's number if the timetable has more than one.
 pub spec fn text_of(time: Int, period: Period) -> [u8] {
   opaque

@@ -29,6 +29,17 @@ test "a time from 24:00 on is never carried" {
   expect carry(at("25:00"), at("47:00")) == at("25:00")
 }
 
+test in_full {
+  0             => "00:00"
+  545           => "09:05"
+  1443          => "24:03"
+  1_000_000_000 => "16666666:40"
+}
+
+test "a time that's written in full reads back" (time: Minutes) {
+  expect parse(in_full(time)) == time
+}
+
 fn text(time: Minutes, period: Period) -> Text {
   var out = List<u8>()
   add_text(edit out, u32(time), period)
