@@ -1,0 +1,101 @@
+// Chooses each train's move, by the rule in README.md.
+import ./journey { Journey, Leeway, Within }
+import ./traffic { Obstacle, Traffic }
+
+// No move makes a conflict, so a train that's once clear is settled for good. One that's stuck
+// stays so until a train in its way moves. Only then is it given another turn, since a turn for
+// every train in every round would take too long if each round freed just one more.
+type State = due | stuck | settled
+
+// Turns are taken by round, and within a round from the last train to the first.
+data Turn { round: Int, train: Size }
+
+fn comes_first(a: Turn, b: Turn) -> Bool { (a.round, b.train) < (b.round, a.train) }
+
+// The minutes by which each train is made later, or if they're negative, earlier.
+pub fn choose(
+  take traffic: Traffic,
+  journeys: [Journey],
+  within: Within,
+  may_move: [Bool],
+) -> List<Int> {
+  require may_move.size == journeys.size
+
+  var moves = List.filled(journeys.size, 0)
+  var states = may_move.map(is_free => if is_free { State.due } else { State.settled })
+  var held_up_by = List.filled(journeys.size, List<u32>())
+  var turns = Heap<Turn>()
+  for train, is_free in may_move {
+    if is_free { turns.push(Turn { round: 1, train }, comes_first) }
+  }
+
+  while turns.pop(comes_first) is some(Turn { round, train }) {
+    match smallest_move(traffic, u32(train), journeys[train], within) {
+      :blocked_by(others) => {
+        states[train] = :stuck
+        for other in others {
+          if states[other] is not :settled { held_up_by[other].push(u32(train)) }
+        }
+      }
+      :clear_after(0) => states[train] = :settled
+      :clear_after(move) => {
+        states[train] = :settled
+        moves[train] = move
+        traffic.move(u32(train), journeys[train], move)
+        for other in replace(edit held_up_by[train], []) {
+          if states[other] is not :stuck { continue }
+
+          states[other] = :due
+          next_round = if other < train { round } else { round + 1 }
+          turns.push(Turn { round: next_round, train: other }, comes_first)
+        }
+      }
+    }
+  }
+
+  moves
+}
+
+// The trains that block one are enough, between them, to rule out all of its moves.
+type Search = clear_after(Int) | blocked_by(List<u32>)
+
+// Works outwards from no move at all, and skips the moves that each obstacle rules out.
+fn smallest_move(traffic: Traffic, train: u32, journey: Journey, within: Within) -> Search {
+  leeway = journey.leeway(within)
+  var earlier = 0, later = 0, others = List<u32>(), leg: Size = 0
+  while next_to_try(earlier, later, leeway) is some(move) {
+    obstacle =
+      first_obstacle(traffic, train, journey, move, edit leg) else return :clear_after(move)
+    others.push(obstacle.train)
+    if move <= 0 { earlier = obstacle.from }
+    if move >= 0 { later = obstacle.until }
+  }
+
+  :blocked_by(others)
+}
+
+// The smaller of the two moves that's allowed. Later wins a tie.
+fn next_to_try(earlier: Int, later: Int, leeway: Leeway) -> Int? {
+  if later > leeway.latest {
+    return if earlier >= leeway.earliest { earlier } else { none }
+  }
+
+  if earlier >= leeway.earliest and -earlier < later { earlier } else { later }
+}
+
+// It begins with the leg that had the last obstacle, which is the likeliest to have the next.
+fn first_obstacle(
+  traffic: Traffic,
+  train: u32,
+  journey: Journey,
+  move: Int,
+  edit leg: Size,
+) -> Obstacle? {
+  for _ in journey.legs {
+    obstacle = traffic.obstacle(train, journey.day_start, journey.legs[leg], move)
+    if obstacle is not none { return obstacle }
+    leg = (leg + 1) % journey.legs.size
+  }
+
+  none
+}
