@@ -19,7 +19,7 @@ const least_piece_bytes = 256 * 1024
 // How far to look for a `train` line to cut at.
 const search_bytes = 8 * 1024
 
-const byte_order_mark = "\u{feff}"
+pub const byte_order_mark = "\u{feff}"
 
 // All that has been read from the file, or else from standard input, agrees with these contents.
 pub spec fn input_holds(path: Path?, contents: [u8]) -> Bool {
