@@ -4,19 +4,29 @@ import io
 import system
 import ./checker
 import ./compare
+import ./journey { Within }
 import ./loader { input_holds, load }
 import ./meaning
+import ./network { Network }
 import ./reader
 import ./rejection
 import ./report
+import ./retimer
 import ./scale
 import ./timetable { Plan }
 
 // Finds trains that follow each other through a block by less than its headway.
 type Command =
-  | check(file: cli.FileOrDash)  // list a timetable's conflicts, found by both methods
+  | check(file: cli.FileOrDash)           // list a timetable's conflicts, found by both methods
+  | retime(file: cli.FileOrDash, Retime)  // move trains to clear their conflicts
   // time both methods as FILE, or a generated timetable, grows
   | bench(file: cli.FileOrDash?, Bench)
+
+data Retime {
+  within: Within = 10,      // move a train by N minutes at most, from 0 to 720
+  keep: List<cli.AnyText>,  // hold every train of this name still
+  timetable: Bool,          // print the mended timetable, and list the moves on standard error
+}
 
 data Bench {
   trains: List<scale.TrainCount>,  // a size to time, in place of the usual seven
@@ -26,9 +36,11 @@ data Bench {
 const default_sizes: List<scale.TrainCount> = [30, 100, 300, 1000, 3000, 10_000, 30_000]
 
 Command is cli.Cli
+Retime is cli.Cli { within as "--within N", keep as "--keep NAME" }
 Bench is cli.Cli { trains as "-n --trains N", seed as "--seed N" }
 
 type NoTrains {}
+type UnknownTrain { name: Text }
 
 const exit_conflicts: u8 = 1
 const exit_bad_input: u8 = 2
@@ -47,6 +59,7 @@ fn main() -> u8 {
         complain(exit_bad_input, "line {rejected.line_number}: {rejected.problem.message}")
       }
       NoTrains(_) => complain(exit_bad_input, "the timetable has no trains")
+      UnknownTrain(unknown) => complain(exit_bad_input, "no train is named {unknown.name}")
       scale.CantRepeat(reason) => complain(exit_bad_input, reason.message)
       compare.Disagreement(disagreement) => {
         complain(exit_disagreement, "bug: the two methods disagree in block {disagreement.block}")
@@ -66,6 +79,7 @@ fn run(command: Command) -> u8 {
 
   match command {
     :check(file) => check(file.path())
+    :retime(file, options) => retime(file.path(), options)
     :bench(file, options) => {
       bench(if file is some(named) { load(named.path()).to_plan() } else { none }, options)
       0
@@ -134,6 +148,39 @@ fn check(path: Path?) -> u8 {
     report.summary(totals.conflicts, loaded.train_count(), totals.pairwise_ns, totals.sweep_ns)
   )
   if totals.conflicts == 0 { 0 } else { exit_conflicts }
+}
+
+// Prints the moves, or the mended timetable, and returns the exit code.
+fn retime(path: Path?, options: Retime) -> u8 {
+  text = loader.read_text(path)
+  draft = loader.parse(text)
+  if draft.train_count() == 0 { fail NoTrains {} }
+
+  is_kept = trains_named(draft, options.keep.map(name => name.text()))
+  retimed = retimer.retime(text, draft, options.within, is_kept)
+  list = report.retimed_trains(draft, retimed)
+  io.with_stdout(add => add(if options.timetable { retimed.text[..] } else { list.bytes }))
+
+  summary = report.retime_summary(retimed)
+  io.print_error(if options.timetable { list + summary } else { summary })
+  if retimed.after.count == 0 { 0 } else { exit_conflicts }
+}
+
+// Whether each train has one of the names. It fails at the first name that no train has.
+fn trains_named(network: Network, names: [Text]) -> List<Bool> fails UnknownTrain {
+  var wanted = Set<List<u8>>(), found = Set<List<u8>>(), is_named = List<Bool>()
+  for name in names { wanted.add(name.bytes) }
+  for train in 0..network.train_count() {
+    name = network.train_name(u32(train))
+    is_named.push(wanted.has(name))
+    if wanted.has(name) { found.add(name) }
+  }
+
+  for name in names {
+    if not found.has(name.bytes) { fail UnknownTrain { name } }
+  }
+
+  is_named
 }
 
 // Prints each row as soon as it's measured, since the last ones take a while.

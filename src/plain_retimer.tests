@@ -14,7 +14,9 @@ pub fn Draft.text(self) -> Text {
   for at, headway in @headways { text.add("block B{at} {headway}\n") }
   for train in @trains {
     text.add("day {train.day}\ntrain {train.name}\n")
-    for call in train.calls { text.add("  B{call.block} {clock(call.enter)} {clock(call.leave)}\n") }
+    for call in train.calls {
+      text.add("  B{call.block} {clock(call.enter)} {clock(call.leave)}\n")
+    }
   }
 
   text + "day {@last_day}\n"
@@ -97,10 +99,12 @@ pub fn Draft.retimed(self, within: Int, kept: [Text]) -> (Draft, List<Int>) {
 }
 
 // A valid draft, whose trains are crowded round one time of day. Some pass a block twice, stand in
-// one for longer than the timetable runs, or end at the latest time. Days share their trains' names.
+// one for longer than the timetable runs, or end at the latest time. Days share their trains'
+// names.
 pub fn any_draft(train_count: Int) -> Draft {
   last_day = sim.one_of([1, 1, 2, 3, 694_444])
-  headways: List<Minutes> = List.filled_by(1 + Sim.below(4), _ => sim.one_of([0, 1, 2, 2, 3, 3, 3, 40]))
+  headways: List<Minutes> =
+    List.filled_by(1 + Sim.below(4), _ => sim.one_of([0, 1, 2, 2, 3, 3, 3, 40]))
   starts = sim.one_of([[0, 1425], [600, 600], [1435, 1440], [2060, 2060]])
   spread = sim.one_of([5, 15, 30, 60])
   long_stays = sim.one_of([0, 0, 0, 3])
@@ -108,7 +112,12 @@ pub fn any_draft(train_count: Int) -> Draft {
   for _ in 0..train_count {
     var calls = List<Call>(), enter = sim.one_of(starts) + Sim.below(spread), leave = 0
     for _ in 0..sim.one_of([0, 1, 1, 1, 2, 2, 2, 3]) {
-      stay = if Sim.below(16) < long_stays { sim.one_of([718, 725, 1438, 3000]) } else { Sim.below(4) }
+      stay = if Sim.below(16) < long_stays {
+        sim.one_of([718, 725, 1438, 3000])
+      } else {
+        Sim.below(4)
+      }
+
       leave = max(leave, enter + stay)
       calls.push(Call { block: Sim.below(headways.size), enter, leave })
       enter = sim.one_of([leave, leave, leave + 2, enter + 1])

@@ -2,8 +2,9 @@
 import ./compare { Measured }
 import ./listing
 import ./network { Network, names_in }
+import ./retimer { Retimed }
 import ./times
-import ./timetable { Block, Conflict }
+import ./timetable { Block, Conflict, minutes_per_day }
 
 // All that `check` prints on standard output: each block's listing, once, in the blocks' order.
 pub spec fn of(trains: [[u8]], blocks: [Block?]) -> [u8] {
@@ -94,6 +95,35 @@ pub fn summary(conflict_count: Int, train_count: Int, pairwise_ns: Int, sweep_ns
 
 expect summary(1, 2, 3000, 4000)
   == "1 conflict among 2 trains. Both methods agree: pairwise 3.0 us, sweep 4.0 us."
+
+// A line for each train that has moved or is left in conflict, such as
+// `1N12 on day 2: 3 min later`.
+pub fn retimed_trains(draft: Network, retimed: Retimed) -> Text {
+  var lines = ""
+  for train, move in retimed.moves {
+    if move == 0 and not retimed.after.is_in_conflict[train] { continue }
+
+    lines.add(draft.train_name(u32(train)).utf8_lossy())
+    if draft.period > minutes_per_day {
+      lines.add(" on day {draft.day_start(u32(train)) / minutes_per_day + 1}")
+    }
+
+    lines.add(": {outcome(move)}\n")
+  }
+
+  lines
+}
+
+fn outcome(move: Int) -> Text {
+  if move == 0 { return "still in conflict" }
+  if move > 0 { "{move} min later" } else { "{-move} min earlier" }
+}
+
+pub fn retime_summary(retimed: Retimed) -> Text {
+  moved = retimed.moves.count(move => move != 0).with_commas()
+  (before, after) = (retimed.before.count.with_commas(), retimed.after.count.with_commas())
+  "Trains moved: {moved}. Conflicts: {before} before, {after} after."
+}
 
 pub fn bench_heading() -> Text {
   columns(["trains", "conflicts", "pairwise", "sweep", "speedup"])
