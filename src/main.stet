@@ -23,7 +23,7 @@ type Command =
   | bench(file: cli.FileOrDash?, Bench)
 
 data Retime {
-  within: Within = 10,      // move a train by N minutes at most, from 0 to 720
+  within: Within = 10,      // move a train by N minutes at most
   keep: List<cli.AnyText>,  // hold every train of this name still
   timetable: Bool,          // print the mended timetable, and list the moves on standard error
 }

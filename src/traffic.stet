@@ -12,7 +12,16 @@ Occupant is Ordered
 
 // A search has to look back as far as the longest stay. So a block's occupants are grouped by the
 // lengths of their stays, or one long stay would slow every search. Each group is sorted.
-type Group { occupants: List<Occupant> = [], longest_stay: Time = 0 }
+type Group {
+  occupants: List<Occupant> = [],
+  longest_stay: Time = 0,
+
+  // The period is cut into slots of 2^slot_bits minutes, with about one occupant in each. This has
+  // the position of each slot's first, which spares most of a binary search's trips to memory.
+  slot_starts: List<u32> = [],
+  slot_bits: Size = 0,
+}
+
 type Track { headway: Minutes, groups: List<Group> = [] }
 
 fn group_of(stay: Time) -> Size { stay.bit_width() / 4 }
@@ -34,11 +43,21 @@ pub fn Traffic.new(period: Period, headways: [Minutes], journeys: [Journey]) -> 
   }
 
   for edit track in tracks {
-    for edit group in track.groups { group.occupants.sort() }
+    for edit group in track.groups { group.index(period) }
   }
 
   Traffic { period, tracks }
 }
+
+fn Group.index(edit self, period: Period) {
+  @occupants.sort()
+  @slot_bits = (period / (@occupants.size + 1)).bit_width()
+  @slot_starts = List.filled((period >> @slot_bits) + 2, u32(0))
+  for occupant in @occupants { @slot_starts[@slot_of(occupant.enter) + 1] += 1 }
+  for slot in 1..@slot_starts.size { @slot_starts[slot] += @slot_starts[slot - 1] }
+}
+
+fn Group.slot_of(self, time: Int) -> Int { time >> @slot_bits }
 
 fn occupant_of(train: u32, leg: Leg, offset: Int, period: Period) -> Occupant {
   Occupant {
@@ -85,8 +104,11 @@ pub fn Traffic.obstacle(self, train: u32, day_start: Minutes, leg: Leg, move: In
 // Counts the entries from time 0, as the timetable repeats. It's negative for those before that.
 fn Group.count_before(self, time: Int, period: Period) -> Int {
   in_period = time.floor_mod(period)
-  in_last_run = @occupants.partition_point(occupant => occupant.enter < in_period)
-  time.floor_div(period) * @occupants.size + in_last_run
+  slot = @slot_of(in_period)
+  start = @slot_starts[slot]
+  in_slot =
+    @occupants[start..@slot_starts[slot + 1]].partition_point(each => each.enter < in_period)
+  time.floor_div(period) * @occupants.size + start + in_slot
 }
 
 // The train has to be where its journey says, so it can only be moved once.
@@ -102,6 +124,10 @@ pub fn Traffic.move(edit self, train: u32, journey: Journey, move: Int) {
 fn Group.replace(edit self, was: Occupant, now: Occupant) {
   var at = @occupants.partition_point(occupant => occupant < was)
   if @occupants[at] != was { panic("a train is where its journey says") }
+
+  (old_slot, new_slot) = (@slot_of(was.enter), @slot_of(now.enter))
+  for slot in old_slot..new_slot { @slot_starts[slot + 1] -= 1 }
+  for slot in new_slot..old_slot { @slot_starts[slot + 1] += 1 }
 
   @occupants[at] = now
   while at > 0 and now < @occupants[at - 1] {
