@@ -8,7 +8,7 @@ pub type Within = Int where 0 <= it <= 720
 
 // A train's passage through a block, which is a position in the timetable's list of blocks. Its
 // times count from the train's own midnight.
-pub data Leg { block: u32, enter: Time, leave: Time }
+pub data Leg { block: u32, enter: Time, leave: Time } where enter <= leave
 
 // The legs are in the order of their times.
 pub data Journey { day_start: Minutes, legs: List<Leg> }
@@ -38,6 +38,12 @@ pub data Leeway { earliest: Int, latest: Int }
 
 // The moves after which the train starts on its own day, and its times are read as they're written.
 pub fn Journey.leeway(self, within: Within) -> Leeway {
+  claim -within <= result.earliest and result.latest <= within
+  claim every move in -within..=within {
+    (result.earliest <= move <= result.latest)
+      == every at in 0..@legs.size { @is_read_as_moved(at, move) }
+  }
+
   var earliest = -within, latest: Int = within, previous: Minutes = 0
   for leg in @legs {
     earliest = max(earliest, times.earliest_readable(leg.enter, previous) - leg.enter)
@@ -46,4 +52,17 @@ pub fn Journey.leeway(self, within: Within) -> Leeway {
   }
 
   Leeway { earliest, latest }
+}
+
+// The leg's new times are in range, and reading them carries neither past a midnight.
+spec fn Journey.is_read_as_moved(self, at: Int, move: Int) -> Bool {
+  require 0 <= at < @legs.size
+
+  previous = if at == 0 { 0 } else { @legs[at - 1].leave + move }
+  enter = @legs[at].enter + move
+  leave = @legs[at].leave + move
+  0 <= previous <= max_minutes
+    and 0 <= enter <= leave <= max_minutes - @day_start
+    and times.carry(enter, previous) == enter
+    and times.carry(leave, enter) == leave
 }

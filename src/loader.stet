@@ -66,6 +66,8 @@ pub fn load(path: Path?) -> Network {
 
 // The whole text, for a command that needs more than its meaning. It's refused as by `load`.
 pub fn read_text(path: Path?) -> List<u8> {
+  claim never uses files except [files.read]
+
   file = open(path) else return io.stdin().read_all()
 
   stat = file.stat()
@@ -79,6 +81,9 @@ pub fn read_text(path: Path?) -> List<u8> {
 }
 
 pub fn parse(text: [u8]) -> Network fails Rejected {
+  claim if succeeds { is_accepted_as(meaning.of_file(text), result) }
+  claim if fails rejected { is_rejected_as(meaning.of_file(text), rejected) }
+
   lines = text.strip_prefix(byte_order_mark) else text
   var whole = Piece(lines.size)
   end = whole.add_whole_lines(lines)

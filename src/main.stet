@@ -7,7 +7,7 @@ import ./compare
 import ./journey { Within }
 import ./loader { input_holds, load }
 import ./meaning
-import ./network { Network }
+import ./network { Network, names_in }
 import ./reader
 import ./rejection
 import ./report
@@ -75,6 +75,10 @@ fn complain(exit_code: u8, message: Str) -> u8 {
 fn run(command: Command) -> u8 {
   claim if succeeds and command is :check(_) {
     any check(_) returned code { result == code }
+  }
+
+  claim if succeeds and command is :retime(_, options) {
+    any retime(_, given) returned code { given == options and result == code }
   }
 
   match command {
@@ -152,11 +156,36 @@ fn check(path: Path?) -> u8 {
 
 // Prints the moves, or the mended timetable, and returns the exit code.
 fn retime(path: Path?, options: Retime) -> u8 {
+  claim never uses files except [files.read]
+  claim loader.read_text.calls.size <= 1 and retimer.retime.calls.size <= 1
+
+  // The timetable that's printed, and the exit code, are those of the text that was read, mended.
+  claim if succeeds {
+    any loader.read_text(_) returned text {
+      meaning.of_file(text) is :accepted(draft)
+        and not draft.trains.is_empty()
+        and any retimer.retime(_, _, _, _) returned retimed {
+          retimed.mends(draft, options.within, are_named(draft.trains, options.keep))
+            and result == (if retimed.after.count == 0 { 0 } else { exit_conflicts })
+            and (not options.timetable or io.printed() == retimed.text)
+        }
+    }
+  }
+
+  // Nothing is printed until both methods have agreed.
+  claim before io.with_stdout(_) { retimer.retime(_, _, _, _) returned _ }
+  claim never uses Stdout except [io.with_stdout]
+
+  // A timetable is rejected for its first mistake, as by `check`.
+  claim if fails rejection.Rejected(rejected) {
+    any loader.read_text(_) returned text { reader.is_rejected_as(meaning.of_file(text), rejected) }
+  }
+
   text = loader.read_text(path)
   draft = loader.parse(text)
   if draft.train_count() == 0 { fail NoTrains {} }
 
-  is_kept = trains_named(draft, options.keep.map(name => name.text()))
+  is_kept = trains_named(draft, options.keep)
   retimed = retimer.retime(text, draft, options.within, is_kept)
   list = report.retimed_trains(draft, retimed)
   io.with_stdout(add => add(if options.timetable { retimed.text[..] } else { list.bytes }))
@@ -167,20 +196,39 @@ fn retime(path: Path?, options: Retime) -> u8 {
 }
 
 // Whether each train has one of the names. It fails at the first name that no train has.
-fn trains_named(network: Network, names: [Text]) -> List<Bool> fails UnknownTrain {
+fn trains_named(network: Network, names: [cli.AnyText]) -> List<Bool> fails UnknownTrain {
+  proved require network.is_valid()
+  claim if succeeds { result == are_named(names_in(network.parts), names) }
+
   var wanted = Set<List<u8>>(), found = Set<List<u8>>(), is_named = List<Bool>()
-  for name in names { wanted.add(name.bytes) }
+  for at, name in names {
+    invariant every train: List<u8> { wanted.has(train) == is_one_of(train, names[..at]) }
+
+    wanted.add(name.text().bytes)
+  }
+
   for train in 0..network.train_count() {
+    invariant is_named.size == train
+    invariant every at in 0..train { is_named[at] == wanted.has(names_in(network.parts)[at]) }
+
     name = network.train_name(u32(train))
     is_named.push(wanted.has(name))
     if wanted.has(name) { found.add(name) }
   }
 
   for name in names {
-    if not found.has(name.bytes) { fail UnknownTrain { name } }
+    if not found.has(name.text().bytes) { fail UnknownTrain { name: name.text() } }
   }
 
   is_named
+}
+
+spec fn are_named(trains: [[u8]], names: [cli.AnyText]) -> [Bool] {
+  trains.map(train => is_one_of(train, names))
+}
+
+spec fn is_one_of(train: [u8], names: [cli.AnyText]) -> Bool {
+  any name in names { name.text().bytes == train }
 }
 
 // Prints each row as soon as it's measured, since the last ones take a while.

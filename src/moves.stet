@@ -20,16 +20,24 @@ pub fn choose(
   may_move: [Bool],
 ) -> List<Int> {
   require may_move.size == journeys.size
+  claim result.size == journeys.size
+  claim every train, move in result { -within <= move <= within and (move == 0 or may_move[train]) }
 
   var moves = List.filled(journeys.size, 0)
   var states = may_move.map(is_free => if is_free { State.due } else { State.settled })
   var held_up_by = List.filled(journeys.size, List<u32>())
   var turns = Heap<Turn>()
   for train, is_free in may_move {
+    invariant every turn in turns.items() { may_move.get(turn.train) == true }
+
     if is_free { turns.push(Turn { round: 1, train }, comes_first) }
   }
 
   while turns.pop(comes_first) is some(Turn { round, train }) {
+    invariant every at, move in moves { -within <= move <= within and (move == 0 or may_move[at]) }
+    invariant every at, state in states { state is :settled or may_move[at] }
+    invariant every turn in turns.items() { may_move.get(turn.train) == true }
+
     match smallest_move(traffic, u32(train), journeys[train], within) {
       :blocked_by(others) => {
         states[train] = :stuck
@@ -43,6 +51,9 @@ pub fn choose(
         moves[train] = move
         traffic.move(u32(train), journeys[train], move)
         for other in replace(edit held_up_by[train], []) {
+          invariant every at, state in states { state is :settled or may_move[at] }
+          invariant every turn in turns.items() { may_move.get(turn.train) == true }
+
           if states[other] is not :stuck { continue }
 
           states[other] = :due
@@ -61,6 +72,8 @@ type Search = clear_after(Int) | blocked_by(List<u32>)
 
 // Works outwards from no move at all, and skips the moves that each obstacle rules out.
 fn smallest_move(traffic: Traffic, train: u32, journey: Journey, within: Within) -> Search {
+  claim if result is :clear_after(move) { -within <= move <= within }
+
   leeway = journey.leeway(within)
   var earlier = 0, later = 0, others = List<u32>(), leg: Size = 0
   while next_to_try(earlier, later, leeway) is some(move) {

@@ -226,7 +226,7 @@ pub fn Network.to_plan(self) -> Plan {
   }
 }
 
-spec fn are_on_their_days(passages: [Passage], visits: [Visit], days: [Day]) -> Bool {
+pub spec fn are_on_their_days(passages: [Passage], visits: [Visit], days: [Day]) -> Bool {
   passages.size == visits.size and every at, visit in visits {
     passages[at].train == visit.train
       and passages[at].enter == day_start_of(days, visit.train) + visit.enter
