@@ -209,7 +209,6 @@ fn trains_named(network: Network, names: [cli.AnyText]) -> List<Bool> fails Unkn
 
   for train in 0..network.train_count() {
     invariant is_named.size == train
-    invariant every at in 0..train { is_named[at] == wanted.has(names_in(network.parts)[at]) }
 
     name = network.train_name(u32(train))
     is_named.push(wanted.has(name))

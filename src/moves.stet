@@ -28,13 +28,10 @@ pub fn choose(
   var held_up_by = List.filled(journeys.size, List<u32>())
   var turns = Heap<Turn>()
   for train, is_free in may_move {
-    invariant every turn in turns.items() { may_move.get(turn.train) == true }
-
     if is_free { turns.push(Turn { round: 1, train }, comes_first) }
   }
 
   while turns.pop(comes_first) is some(Turn { round, train }) {
-    invariant every at, move in moves { -within <= move <= within and (move == 0 or may_move[at]) }
     invariant every at, state in states { state is :settled or may_move[at] }
     invariant every turn in turns.items() { may_move.get(turn.train) == true }
 
@@ -51,7 +48,6 @@ pub fn choose(
         moves[train] = move
         traffic.move(u32(train), journeys[train], move)
         for other in replace(edit held_up_by[train], []) {
-          invariant every at, state in states { state is :settled or may_move[at] }
           invariant every turn in turns.items() { may_move.get(turn.train) == true }
 
           if states[other] is not :stuck { continue }

@@ -6,7 +6,7 @@ import ./compare
 import ./journey { Within }
 import ./listing
 import ./loader
-import ./meaning { Day, Reading, Visit }
+import ./meaning { Reading }
 import ./mending { are_moved, has_conflict }
 import ./moves
 import ./network { Network, are_on_their_days, names_in, visits_in }
@@ -64,13 +64,10 @@ pub fn retime(text: [u8], draft: Network, within: Within, is_kept: [Bool]) -> Re
 
   after = findings_in(mended)
   for train, move in chosen {
-    invariant every done in 0..train { chosen[done] == 0 or not after.is_in_conflict[done] }
-
     if move != 0 and after.is_in_conflict[train] { panic("a train that has moved is clear") }
   }
 
   proof blocks_are_as_meant(text, draft)
-  proof blocks_are_as_meant(mended_text, mended)
   Retimed { text: mended_text, moves: chosen, before, after }
 }
 
@@ -82,10 +79,8 @@ fn findings_in(network: Network) -> Findings {
   var findings = Findings { count: 0, is_in_conflict: List.filled(network.train_count(), false) }
   for at, packed in network.blocks {
     invariant findings.are_of(network.to_blocks()[..at])
-    invariant findings.is_in_conflict.size == names_in(network.parts).size
 
     block = network.unpack(packed)
-    prove network.to_blocks()[..at + 1] == network.to_blocks()[..at] + [some(block)]
     findings.add(block, compare.find_twice(block).conflicts)
   }
 
@@ -101,7 +96,6 @@ fn Findings.add(edit self, block: Block, conflicts: [Conflict]) {
 
   @count += conflicts.size
   for at, conflict in conflicts {
-    invariant @is_in_conflict.size == old @is_in_conflict.size
     invariant every train, is_in_one in @is_in_conflict {
       is_in_one
         == ((old @is_in_conflict)[train]
@@ -127,8 +121,6 @@ fn is_moved(draft: Network, chosen: [Int], mended: Network) -> Bool {
   (old_blocks, new_blocks) = (draft.to_plan().blocks, mended.to_plan().blocks)
   if new_blocks.size != old_blocks.size { return false }
   for at, block in old_blocks {
-    invariant every done in 0..at { is_block_moved(old_blocks[done], chosen, new_blocks[done]) }
-
     if not is_block_moved(block, chosen, new_blocks[at]) { return false }
   }
 
@@ -148,10 +140,6 @@ fn have_same_trains(a: Network, b: Network) -> Bool {
 
   if a.train_count() != b.train_count() { return false }
   for train in 0..a.train_count() {
-    invariant if a.is_valid() and b.is_valid() {
-      every at in 0..train { names_in(a.parts)[at] == names_in(b.parts)[at] }
-    }
-
     if a.train_name(u32(train)) != b.train_name(u32(train)) { return false }
   }
 

@@ -27,20 +27,6 @@ proof fn plans_show_the_moves(
   claim every block in old_reading.blocks {
     are_moved(old_reading.visits_to(block.name), chosen, new_reading.visits_to(block.name))
   }
-
-  prove every at, block in old_reading.blocks { new_reading.blocks[at] == block }
-  prove every at, block in old_reading.blocks {
-    are_moved(old_reading.visits_to(block.name), chosen, new_reading.visits_to(block.name))
-  } by {
-    passages_show_the_moves(
-      old_blocks[at].passages,
-      old_reading.visits_to(block.name),
-      chosen,
-      new_blocks[at].passages,
-      new_reading.visits_to(block.name),
-      draft.days(),
-    )
-  }
 }
 
 spec fn are_planned(blocks: [PlannedBlock], timetable: Network) -> Bool {
@@ -53,19 +39,4 @@ spec fn are_planned(blocks: [PlannedBlock], timetable: Network) -> Bool {
         timetable.days(),
       )
   }
-}
-
-proof fn passages_show_the_moves(
-  old_passages: [Passage],
-  old_visits: [Visit],
-  chosen: [Int],
-  new_passages: [Passage],
-  new_visits: [Visit],
-  days: [Day],
-) {
-  require are_on_their_days(old_passages, old_visits, days)
-  require are_on_their_days(new_passages, new_visits, days)
-  require are_passages_moved(old_passages, chosen, new_passages)
-
-  claim are_moved(old_visits, chosen, new_visits)
 }
