@@ -1,7 +1,7 @@
 # Notes
 
 ## Open questions about the spec
-There are none.
+1. What should `--spare` do where the spare minutes would take a train into a conflict? Its ticket stops them only at `--within` and at times that can't be written, but rule 14 says that a moved train conflicts with nothing. The rule is kept: such a train gets the most spare minutes that leave it clear, which may be none, and the list doesn't mark it. So it can end up at exactly the headway from another train. It could instead share out the room on its two sides, or look for a wider gap.
 
 ## Rules that must always hold
 1. Two trains that are closer in a block than its headway are always reported.
@@ -18,9 +18,11 @@ There are none.
 12. A train doesn't conflict with its own next run.
 13. One rejected train rejects the file.
 14. Retiming never makes a conflict: in the mended timetable, a train that moved conflicts with nothing.
-15. A train only moves whole, by `--within` minutes at most, and never if it's kept or had no conflict.
+15. A train only moves whole, by `--within` minutes at most, spare minutes included, and never if it's kept or had no conflict.
 16. `check` accepts the mended timetable, and finds in conflict just the trains that are listed as still so. Retiming it again, with the same options, moves nothing.
 17. `retime` prints nothing until both methods agree on the old timetable and on the new one, and never changes its file.
+18. Without `--spare`, or with `--spare 0`, a train that moves gets just the smallest move that clears it.
+19. The list gives each train's whole move, spare minutes included, just as the mended timetable has it.
 
 ## Other rules
 - Any two trains in a block can conflict, not only neighbours, and trains that overlap conflict even if the headway is 0.
@@ -37,6 +39,8 @@ There are none.
 - A mistake on a line is reported in place of the lack of trains.
 - A file that changes while it's being read is refused with exit code 2, and isn't read again.
 - A move is ruled out if it takes a time past 1,000,000,000 minutes, or if `check` would read a new time as the next day's. That happens to an entry that comes back to before 24:00, if it's more than 12 hours before the train leaves its previous block.
+- Spare minutes stop short of a move that's ruled out in that way.
+- Only the place where a train ends up has to be clear, so its spare minutes can take it past another train.
 - `retime` names a train's day whenever a `day` line goes above 1, even if that day has no trains.
 - The word after `--keep` is always a train's name, even if it begins with a dash.
 - Times and headways go up to 1,000,000,000 minutes, and `bench` up to 10,000,000 trains, so that the sweep's times fit in 32 bits.
