@@ -2,6 +2,9 @@
 import ./journey { Journey, Leeway, Within }
 import ./traffic { Obstacle, Traffic }
 
+// The minutes by which a train is taken past the smallest move that clears it.
+pub type Spare = Int where 0 <= it <= 60
+
 // No move makes a conflict, so a train that's once clear is settled for good. One that's stuck
 // stays so until a train in its way moves. Only then is it given another turn, since a turn for
 // every train in every round would take too long if each round freed just one more.
@@ -17,6 +20,7 @@ pub fn choose(
   take traffic: Traffic,
   journeys: [Journey],
   within: Within,
+  spare: Spare,
   may_move: [Bool],
 ) -> List<Int> {
   require may_move.size == journeys.size
@@ -43,7 +47,8 @@ pub fn choose(
         }
       }
       :clear_after(0) => states[train] = :settled
-      :clear_after(move) => {
+      :clear_after(smallest) => {
+        move = with_spare(traffic, u32(train), journeys[train], within, smallest, spare)
         states[train] = :settled
         moves[train] = move
         traffic.move(u32(train), journeys[train], move)
@@ -90,6 +95,29 @@ fn next_to_try(earlier: Int, later: Int, leeway: Leeway) -> Int? {
   }
 
   if earlier >= leeway.earliest and -earlier < later { earlier } else { later }
+}
+
+// Takes a move further the same way, by the most spare minutes that are allowed and leave the train
+// clear. It may pass another train, so the search works back from the farthest.
+fn with_spare(
+  traffic: Traffic,
+  train: u32,
+  journey: Journey,
+  within: Within,
+  smallest: Int,
+  spare: Spare,
+) -> Int {
+  leeway = journey.leeway(within)
+  var leg: Size = 0
+  for minutes in reverse 1..=spare {
+    move = if smallest > 0 { smallest + minutes } else { smallest - minutes }
+    if leeway.earliest <= move <= leeway.latest
+        and first_obstacle(traffic, train, journey, move, edit leg) is none {
+      return move
+    }
+  }
+
+  smallest
 }
 
 // It begins with the leg that had the last obstacle, which is the likeliest to have the next.

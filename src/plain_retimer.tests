@@ -80,15 +80,31 @@ fn Draft.smallest_move(self, train: Size, within: Int) -> Int? {
   none
 }
 
+// The spare minutes stop at the first that's not allowed. Any that would leave the train in
+// conflict are then given back.
+fn Draft.with_spare(self, train: Size, smallest: Int, within: Int, spare: Int) -> Int {
+  step = smallest.sign()
+  var move = smallest
+  for _ in 0..spare {
+    further = @with_move(train, move + step)
+    if move.abs() == within or further.blocks() is none or not further.is_read_as_meant() { break }
+    move += step
+  }
+
+  while @with_move(train, move).has_conflict(train) { move -= step }
+  move
+}
+
 // The mended draft, and each train's move.
-pub fn Draft.retimed(self, within: Int, kept: [Text]) -> (Draft, List<Int>) {
+pub fn Draft.retimed(self, within: Int, spare: Int, kept: [Text]) -> (Draft, List<Int>) {
   var draft = copy self, moves = List.filled(@trains.size, 0), has_moved = true
   while has_moved {
     has_moved = false
     for train in reverse 0..@trains.size {
       if kept.has(@trains[train].name) or not draft.has_conflict(train) { continue }
 
-      move = draft.smallest_move(train, within) else continue
+      smallest = draft.smallest_move(train, within) else continue
+      move = draft.with_spare(train, smallest, within, spare)
       draft = draft.with_move(train, move)
       moves[train] += move
       has_moved = true

@@ -56,7 +56,7 @@ pub fn retime(text: [u8], draft: Network, within: Within, is_kept: [Bool]) -> Re
   may_move = List.filled_by(is_kept.size, at => before.is_in_conflict[at] and not is_kept[at])
   journeys = journey.all_in(draft)
   traffic = Traffic(draft.period, draft.blocks.map(block => block.headway), journeys)
-  chosen = moves.choose(traffic, journeys, within, may_move)
+  chosen = moves.choose(traffic, journeys, within, 0, may_move)
 
   mended_text = rewrite.with_moves(text, chosen)
   mended = loader.parse(mended_text) catch _ { panic("a mended timetable is accepted") }

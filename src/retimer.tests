@@ -14,7 +14,7 @@ test "the text and the findings are the plain retimer's, and a second run moves 
   is_kept = draft.trains.map(train => kept.has(train.name))
   trace(draft.text())
 
-  (mended, chosen) = draft.retimed(within, kept)
+  (mended, chosen) = draft.retimed(within, 0, kept)
   [before, after] = [draft, mended].map(each => Findings {
     count: each.conflicts().size,
     is_in_conflict: List.filled_by(each.trains.size, train => each.has_conflict(train)),
