@@ -7,6 +7,7 @@ import ./compare
 import ./journey { Within }
 import ./loader { input_holds, load }
 import ./meaning
+import ./moves { Spare }
 import ./network { Network, names_in }
 import ./reader
 import ./rejection
@@ -24,6 +25,7 @@ type Command =
 
 data Retime {
   within: Within = 10,      // move a train by N minutes at most
+  spare: Spare = 0,         // take a moved train up to N minutes further, if it's clear there
   keep: List<cli.AnyText>,  // hold every train of this name still
   timetable: Bool,          // print the mended timetable, and list the moves on standard error
 }
@@ -36,7 +38,11 @@ data Bench {
 const default_sizes: List<scale.TrainCount> = [30, 100, 300, 1000, 3000, 10_000, 30_000]
 
 Command is cli.Cli
-Retime is cli.Cli { within as "--within N", keep as "--keep NAME" }
+
+Retime is cli.Cli {
+  within as "--within N", spare as "--spare N", keep as "--keep NAME"
+}
+
 Bench is cli.Cli { trains as "-n --trains N", seed as "--seed N" }
 
 type NoTrains {}
@@ -164,7 +170,7 @@ fn retime(path: Path?, options: Retime) -> u8 {
     any loader.read_text(_) returned text {
       meaning.of_file(text) is :accepted(draft)
         and not draft.trains.is_empty()
-        and any retimer.retime(_, _, _, _) returned retimed {
+        and any retimer.retime(_, _, _, _, _) returned retimed {
           retimed.mends(draft, options.within, are_named(draft.trains, options.keep))
             and result == (if retimed.after.count == 0 { 0 } else { exit_conflicts })
             and (not options.timetable or io.printed() == retimed.text)
@@ -173,7 +179,7 @@ fn retime(path: Path?, options: Retime) -> u8 {
   }
 
   // Nothing is printed until both methods have agreed.
-  claim before io.with_stdout(_) { retimer.retime(_, _, _, _) returned _ }
+  claim before io.with_stdout(_) { retimer.retime(_, _, _, _, _) returned _ }
   claim never uses Stdout except [io.with_stdout]
 
   // A timetable is rejected for its first mistake, as by `check`.
@@ -186,7 +192,7 @@ fn retime(path: Path?, options: Retime) -> u8 {
   if draft.train_count() == 0 { fail NoTrains {} }
 
   is_kept = trains_named(draft, options.keep)
-  retimed = retimer.retime(text, draft, options.within, is_kept)
+  retimed = retimer.retime(text, draft, options.within, options.spare, is_kept)
   list = report.retimed_trains(draft, retimed)
   io.with_stdout(add => add(if options.timetable { retimed.text[..] } else { list.bytes }))
 

@@ -8,7 +8,7 @@ import ./listing
 import ./loader
 import ./meaning { Reading }
 import ./mending { are_moved, has_conflict }
-import ./moves
+import ./moves { Spare }
 import ./network { Network, are_on_their_days, names_in, visits_in }
 import ./reader
 import ./report
@@ -45,7 +45,13 @@ pub spec fn Retimed.mends(self, draft: Reading, within: Int, is_kept: [Bool]) ->
 }
 
 // The draft is what the text was read as.
-pub fn retime(text: [u8], draft: Network, within: Within, is_kept: [Bool]) -> Retimed {
+pub fn retime(
+  text: [u8],
+  draft: Network,
+  within: Within,
+  spare: Spare,
+  is_kept: [Bool],
+) -> Retimed {
   require is_kept.size == draft.train_count()
   proved require reader.is_accepted_as(meaning.of_file(text), draft)
   claim if succeeds {
@@ -56,7 +62,7 @@ pub fn retime(text: [u8], draft: Network, within: Within, is_kept: [Bool]) -> Re
   may_move = List.filled_by(is_kept.size, at => before.is_in_conflict[at] and not is_kept[at])
   journeys = journey.all_in(draft)
   traffic = Traffic(draft.period, draft.blocks.map(block => block.headway), journeys)
-  chosen = moves.choose(traffic, journeys, within, 0, may_move)
+  chosen = moves.choose(traffic, journeys, within, spare, may_move)
 
   mended_text = rewrite.with_moves(text, chosen)
   mended = loader.parse(mended_text) catch _ { panic("a mended timetable is accepted") }
