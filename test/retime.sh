@@ -7,10 +7,10 @@ run() { timeout 60 "$PROGRAM" "$@"; }
 leaves_conflicts() { code=0; run "$@" || code=$?; test "$code" = 1; }
 
 awk -f "$(dirname "$0")/fortnight.awk" > draft
-for within in 10 720; do
-  leaves_conflicts retime draft --within "$within" > list 2> summary
+for options in '--within 10' '--within 720' '--within 720 --spare 60'; do
+  leaves_conflicts retime draft $options > list 2> summary
   cat summary
-  cat draft | leaves_conflicts retime - --within "$within" --timetable > mended 2> err
+  cat draft | leaves_conflicts retime - $options --timetable > mended 2> err
   cat list summary | cmp - err
 
   # check has the same count, and names just the trains that are listed as still in conflict.
@@ -21,7 +21,7 @@ for within in 10 720; do
   awk '{ print $2; print $7 }' conflicts | sort -u > named
   awk '/still in conflict$/ { print $1 }' list | sort | cmp - named
 
-  leaves_conflicts retime mended --within "$within" --timetable > again 2> err
+  leaves_conflicts retime mended $options --timetable > again 2> err
   cmp again mended
   test "$(tail -n 1 err)" = "Trains moved: 0. Conflicts: $after before, $after after."
 done
