@@ -107,6 +107,17 @@ fn with_spare(
   smallest: Int,
   spare: Spare,
 ) -> Int {
+  claim if smallest > 0 { smallest <= result <= smallest + spare }
+  claim if smallest < 0 { smallest - spare <= result <= smallest }
+
+  // No spare minute is taken where there's no room, and none is given up where there is.
+  claim result == smallest or has_room(traffic, train, journey, within, result)
+  claim every move in smallest - spare..=smallest + spare {
+    if 0 < smallest <= result < move or move < result <= smallest < 0 {
+      not has_room(traffic, train, journey, within, move)
+    }
+  }
+
   leeway = journey.leeway(within)
   var leg: Size = 0
   for minutes in reverse 1..=spare {
@@ -120,6 +131,23 @@ fn with_spare(
   smallest
 }
 
+spec fn has_room(
+  traffic: Traffic,
+  train: u32,
+  journey: Journey,
+  within: Within,
+  move: Int,
+) -> Bool {
+  leeway = journey.leeway(within)
+  leeway.earliest <= move <= leeway.latest and is_unobstructed(traffic, train, journey, move)
+}
+
+spec fn is_unobstructed(traffic: Traffic, train: u32, journey: Journey, move: Int) -> Bool {
+  every leg in journey.legs {
+    traffic.obstacle(train, journey.day_start, leg, move) is none
+  }
+}
+
 // It begins with the leg that had the last obstacle, which is the likeliest to have the next.
 fn first_obstacle(
   traffic: Traffic,
@@ -128,7 +156,18 @@ fn first_obstacle(
   move: Int,
   edit leg: Size,
 ) -> Obstacle? {
-  for _ in journey.legs {
+  claim (result is none) == is_unobstructed(traffic, train, journey, move)
+
+  spec first = leg
+  for tried, _ in journey.legs {
+    invariant leg == first + tried or tried > 0 and leg == first + tried - journey.legs.size
+    invariant tried == 0 or first < journey.legs.size and leg < journey.legs.size
+    invariant every at, each in journey.legs {
+      if first <= at < first + tried or tried > 0 and at < first + tried - journey.legs.size {
+        traffic.obstacle(train, journey.day_start, each, move) is none
+      }
+    }
+
     obstacle = traffic.obstacle(train, journey.day_start, journey.legs[leg], move)
     if obstacle is not none { return obstacle }
     leg = (leg + 1) % journey.legs.size
