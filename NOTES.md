@@ -1,7 +1,7 @@
 # Notes
 
 ## Open questions about the spec
-1. What should `--spare` do where the spare minutes would take a train into a conflict? Its ticket stops them only at `--within` and at times that can't be written, but rule 14 says that a moved train conflicts with nothing. The rule is kept: such a train gets the most spare minutes that leave it clear, which may be none, and the list doesn't mark it. So it can end up at exactly the headway from another train. It could instead share out the room on its two sides, or look for a wider gap.
+There are none.
 
 ## Rules that must always hold
 1. Two trains that are closer in a block than its headway are always reported.
@@ -40,7 +40,7 @@
 - A file that changes while it's being read is refused with exit code 2, and isn't read again.
 - A move is ruled out if it takes a time past 1,000,000,000 minutes, or if `check` would read a new time as the next day's. That happens to an entry that comes back to before 24:00, if it's more than 12 hours before the train leaves its previous block.
 - Spare minutes stop short of a move that's ruled out in that way.
-- Only the place where a train ends up has to be clear, so its spare minutes can take it past another train.
+- A train gets the most spare minutes that leave it clear, which may be none, and the list doesn't mark one that got fewer than `--spare`. Only the place where it ends up has to be clear, so they can take it past another train.
 - `retime` names a train's day whenever a `day` line goes above 1, even if that day has no trains.
 - The word after `--keep` is always a train's name, even if it begins with a dash.
 - Times and headways go up to 1,000,000,000 minutes, and `bench` up to 10,000,000 trains, so that the sweep's times fit in 32 bits.
