@@ -1,8 +1,10 @@
 // These tests run the real main on a simulated machine, where the finders take no time.
 import random
 import sim
+import tasks
 import server/scenarios { CommandResult, read_file, run_command, write_file }
 import ./plain_reader
+import ./redirection { FileInput, FileOffset, Offset, Source, header }
 import ./samples { expected_conflicts }
 
 const night: [u8] = embed "../examples/night.txt"
@@ -195,7 +197,7 @@ test "a timetable whose lines end in CR alone isn't taken for one long comment" 
 // The two trains conflict whatever the hour, and are too far apart in the text for one read.
 fn conflict_at(hour: Int) -> Text {
   filler = "# {"-".repeat(997)}\n".repeat(200)
-  "block A 3\ntrain a\nA {hour}:00 {hour}:05\n{filler}train b\nA {hour}:01 {hour}:06\n"
+  "{header}block A 3\ntrain a\nA {hour}:00 {hour}:05\n{filler}train b\nA {hour}:01 {hour}:06\n"
 }
 
 test "a file that's saved while it's being read isn't mixed with the new one" with scenarios {
@@ -219,6 +221,84 @@ test "a file that's saved while it's being read isn't mixed with the new one" wi
 
     if operation == 16 { expect save is none }  // So no operation was left out.
     expect reports.has(run) or save is not none and run == refusal
+  })
+}
+
+// A scene in which `run_on_draft` can be called.
+fn with_draft(scene: fn()) {
+  scenarios.run(main_with_redirection, autostart: false, () => {
+    scenarios.main_host().run_function(() => {
+      redirection.link_standard_input() catch e { panic("{e}") }
+    })
+
+    scene()
+  })
+}
+
+fn main_with_redirection() -> u8 {
+  name = Env.get("SOURCE") else return main()
+  source = Source.from_name(name) else panic("there's no such source")
+  if source is :named { return main() }
+
+  file = io.open("draft.txt") catch e { panic("{e}") }
+  with Offset = FileOffset { at: source.start }, Stdin = FileInput { file } { main() }
+}
+
+table Reading | command: Str {
+  check       | "check"
+  retime      | "retime --timetable"
+  bench       | "bench -n 2"
+}
+
+fn run_on_draft(reading: Reading, source: Source) -> CommandResult {
+  run_command("SOURCE={source.name} {reading.command} {source.operand}")
+}
+
+// What the command says of a draft that can't change, since it comes through a pipe.
+fn answer_for(reading: Reading, source: Source, draft: Str) -> CommandResult {
+  run_command("{reading.command} -", input: draft.bytes[source.start..])
+}
+
+// These are in milliseconds.
+type Delay = Int where 20 <= it <= 300  // from the start of the run to that of the save
+type Pause = Int where 0 <= it <= 300
+
+// A save in place, whose bytes arrive in three parts, with a pause before each.
+type Save { truncates: Bool, pause: Pause }
+
+fn Save.carry_out(self, before: Str, after: Str) {
+  write_file("draft.txt", if @truncates { "" } else { before })
+  for part in 1..=3 {
+    _ = tasks.sleep(@pause * 1ms)
+    end = after.size * part / 3
+    write_file("draft.txt", concat([
+      after.bytes[..end],
+      if @truncates { [] } else { before.bytes[end..] },
+    ]))
+  }
+}
+
+test "a run that overlaps a save gives one version's answer, or is refused" (
+  reading: Reading,
+  source: Source,
+  save: Save,
+  delay: Delay,
+) with scenarios {
+  (before, after) = (conflict_at(10), conflict_at(12))
+  with_draft(() => {
+    answers = [before, after].map(draft => answer_for(reading, source, draft))
+    stderr = "headway: \"{source.shown_as}\": it has changed since it was read\n"
+    write_file("draft.txt", before)
+    scenarios.wait(1m)
+    (run, _) = tasks.all(
+      () => run_on_draft(reading, source),
+      () => {
+        _ = tasks.sleep(delay * 1ms)
+        save.carry_out(before, after)
+      },
+    )
+
+    expect answers.has(run) or run == CommandResult { exit_code: 2, stderr }
   })
 }
 
