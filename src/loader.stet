@@ -50,17 +50,21 @@ pub fn load(path: Path?) -> Network {
     }
   }
 
-  file = open(path) else return load_whole(io.stdin(), 0, usual_buffer_bytes)
-
-  stat = file.stat()
-  size = if stat.kind is :file { stat.size } else { 0 }
-  piece_count = min(size / least_piece_bytes, cores.count())
-  loaded = load_in_pieces(file, size, piece_count, usual_buffer_bytes) catch failure {
-    fail_if_changed(file, stat)
+  file = open(path)
+  before = stat_of(file)
+  loaded = match file {
+    some(opened) => {
+      size = before?.size else 0
+      piece_count = min(size / least_piece_bytes, cores.count())
+      load_in_pieces(opened, size, piece_count, usual_buffer_bytes)
+    }
+    none => load_whole(io.stdin(), 0, usual_buffer_bytes)
+  } catch failure {
+    fail_if_changed(file, before)
     fail failure
   }
 
-  fail_if_changed(file, stat)
+  fail_if_changed(file, before)
   loaded
 }
 
@@ -68,15 +72,15 @@ pub fn load(path: Path?) -> Network {
 pub fn read_text(path: Path?) -> List<u8> {
   claim never uses files except [files.read]
 
-  file = open(path) else return io.stdin().read_all()
-
-  stat = file.stat()
-  text = file.reader().read_all() catch failure {
-    fail_if_changed(file, stat)
+  file = open(path)
+  before = stat_of(file)
+  input = if file is some(opened) { opened.reader() } else { io.stdin() }
+  text = input.read_all() catch failure {
+    fail_if_changed(file, before)
     fail failure
   }
 
-  fail_if_changed(file, stat)
+  fail_if_changed(file, before)
   text
 }
 
@@ -91,14 +95,29 @@ pub fn parse(text: [u8]) -> Network fails Rejected {
   reader.join([whole])
 }
 
-// It's none if standard input isn't a file, and so has to be read in order.
+// It's none if standard input has to be read in order. That's so of a pipe, and also of a file
+// that's partly read or is open for writing too.
 fn open(path: Path?) -> io.File? {
   if path is some(named) { io.open(named) } else { io.open_stdin() }
 }
 
+// Of what `open` returned, or else of what's behind standard input. It's none unless that's a
+// regular file, since nothing else can be watched.
+fn stat_of(file: io.File?) -> io.Stat? {
+  stat = if file is some(opened) { opened.stat() } else { try stat_of_stdin() }
+  if stat.kind is :file { stat } else { none }
+}
+
+// Standard input can still be read on a system that won't say what's behind it.
+fn stat_of_stdin() -> io.Stat? {
+  io.stat("/dev/stdin") catch io.Error { reason: :denied, .. } { none }
+}
+
 // Parts of two versions of a file can hide a conflict, or show a mistake that's in neither.
-fn fail_if_changed(file: io.File, before: io.Stat) {
-  if before.kind is :file and file.stat() != before { fail file.error(:changed) }
+fn fail_if_changed(file: io.File?, before: io.Stat?) {
+  if before is not none and stat_of(file) != before {
+    fail io.Error { path: file?.name else "standard input", reason: :changed }
+  }
 }
 
 fn load_whole(take input: io.Reader, expected_bytes: Size, buffer_bytes: Size) -> Network {

@@ -302,6 +302,16 @@ test "a run that overlaps a save gives one version's answer, or is refused" (
   })
 }
 
+test "standard input is still read if the file behind it can't be looked at" with scenarios {
+  reading = each(Reading.all)
+  with_draft(() => {
+    answer = answer_for(reading, :past_header, conflict_at(10))
+    write_file("draft.txt", conflict_at(10))
+    scenarios.main_host().edit_disk(disk => { disk.denied = ["/dev/stdin"] })
+    expect run_on_draft(reading, :past_header) == answer
+  })
+}
+
 // The first two columns of each row. The others are times.
 fn sizes_and_counts(table_text: Str) -> List<Text> {
   table_text.lines()[1..].map(line => line.words().list()[..2].join(" "))
