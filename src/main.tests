@@ -302,6 +302,28 @@ test "a run that overlaps a save gives one version's answer, or is refused" (
   })
 }
 
+// A write sets the file's time as it begins, and its bytes arrive afterwards.
+fn arrive(contents: [u8]) {
+  scenarios.main_host().edit_disk(disk => { disk.files["draft.txt"] = contents })
+}
+
+test "a file that one slow write is overwriting gets the new version's report" with scenarios {
+  (before, after) = (conflict_at(10), conflict_at(12))
+  with_draft(() => {
+    answer = answer_for(:check, :named, after)
+    write_file("draft.txt", concat([after.bytes[..1000], before.bytes[1000..]]))
+    (run, _) = tasks.all(
+      () => run_on_draft(:check, :named),
+      () => {
+        _ = tasks.sleep(200ms)
+        arrive(after)
+      },
+    )
+
+    expect run == answer
+  })
+}
+
 test "standard input is still read if the file behind it can't be looked at" with scenarios {
   reading = each(Reading.all)
   with_draft(() => {
