@@ -259,23 +259,32 @@ fn answer_for(reading: Reading, source: Source, draft: Str) -> CommandResult {
   run_command("{reading.command} -", input: draft.bytes[source.start..])
 }
 
-// These are in milliseconds.
-type Delay = Int where 20 <= it <= 300  // from the start of the run to that of the save
-type Pause = Int where 0 <= it <= 300
+// These are in milliseconds. A save takes three pauses, and so is over within a second.
+type Delay = Int where 0 <= it <= 1000
+type Pause = Int where 0 <= it <= 320
 
 // A save in place, whose bytes arrive in three parts, with a pause before each.
-type Save { truncates: Bool, pause: Pause }
+type Save { start: SaveStart, is_one_write: Bool, delay: Delay, pause: Pause }
+
+// ext4 empties a large file some time before it sets its time.
+type SaveStart = overwrite | truncate | slow_truncate
 
 fn Save.carry_out(self, before: Str, after: Str) {
-  write_file("draft.txt", if @truncates { "" } else { before })
+  _ = tasks.sleep(@delay * 1ms)
+  kept = if @start is :overwrite { before } else { "" }
+  if @start is :slow_truncate { arrive(kept) } else { write_file("draft.txt", kept) }
   for part in 1..=3 {
     _ = tasks.sleep(@pause * 1ms)
     end = after.size * part / 3
-    write_file("draft.txt", concat([
-      after.bytes[..end],
-      if @truncates { [] } else { before.bytes[end..] },
-    ]))
+    contents = concat([after.bytes[..end], kept.bytes[min(end, kept.size)..]])
+    has_begun = part > 1 or @start is :overwrite
+    if @is_one_write and has_begun { arrive(contents) } else { write_file("draft.txt", contents) }
   }
+}
+
+// Changes the draft but not its time, which a write sets only as it begins.
+fn arrive(contents: [u8]) {
+  scenarios.main_host().edit_disk(disk => { disk.files["draft.txt"] = contents })
 }
 
 test "a run that overlaps a save gives one version's answer, or is refused" (
@@ -291,20 +300,15 @@ test "a run that overlaps a save gives one version's answer, or is refused" (
     write_file("draft.txt", before)
     scenarios.wait(1m)
     (run, _) = tasks.all(
-      () => run_on_draft(reading, source),
       () => {
         _ = tasks.sleep(delay * 1ms)
-        save.carry_out(before, after)
+        run_on_draft(reading, source)
       },
+      () => save.carry_out(before, after),
     )
 
     expect answers.has(run) or run == CommandResult { exit_code: 2, stderr }
   })
-}
-
-// A write sets the file's time as it begins, and its bytes arrive afterwards.
-fn arrive(contents: [u8]) {
-  scenarios.main_host().edit_disk(disk => { disk.files["draft.txt"] = contents })
 }
 
 test "a file that one slow write is overwriting gets the new version's report" with scenarios {
