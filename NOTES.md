@@ -24,6 +24,7 @@ There are none.
 18. Without `--spare`, or with `--spare 0`, a train that moves gets just the smallest move that clears it.
 19. The list gives each train's whole move, spare minutes included, just as the mended timetable has it.
 20. A file that's seen to change while it's read, by name or on standard input, is refused with exit code 2, and nothing on standard output.
+21. A file at rest gets the same answer, however lately it was saved.
 
 ## Other rules
 - Any two trains in a block can conflict, not only neighbours, and trains that overlap conflict even if the headway is 0.
@@ -38,6 +39,7 @@ There are none.
 - Lines end in LF or CR LF. A comment that runs on past another kind of line break, such as CR alone, is rejected, since an editor would show the rest as lines of the timetable.
 - Only a file's first mistake is reported. A line that leaves its block before the previous one, and has another mistake too, is rejected for the other.
 - A mistake on a line is reported in place of the lack of trains.
+- A file that's empty, or whose time is within a second of the clock on either side, is watched for a second before it's read. That second is the limit: a save that stalls for longer, or has one write that takes longer, looks like a file at rest.
 - A file that's refused because it changed isn't read again.
 - A move is ruled out if it takes a time past 1,000,000,000 minutes, or if `check` would read a new time as the next day's. That happens to an entry that comes back to before 24:00, if it's more than 12 hours before the train leaves its previous block.
 - Spare minutes stop short of a move that's ruled out in that way.

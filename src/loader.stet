@@ -19,6 +19,9 @@ const least_piece_bytes = 256 * 1024
 // How far to look for a `train` line to cut at.
 const search_bytes = 8 * 1024
 
+// A save that stalls for longer than this looks like a file at rest. README.md gives this limit.
+const save_time = 1s
+
 pub const byte_order_mark = "\u{feff}"
 
 // All that has been read from the file, or else from standard input, agrees with these contents.
@@ -52,6 +55,7 @@ pub fn load(path: Path?) -> Network {
 
   file = open(path)
   before = stat_of(file)
+  let_save_finish(before)
   loaded = match file {
     some(opened) => {
       size = before?.size else 0
@@ -74,6 +78,7 @@ pub fn read_text(path: Path?) -> List<u8> {
 
   file = open(path)
   before = stat_of(file)
+  let_save_finish(before)
   input = if file is some(opened) { opened.reader() } else { io.stdin() }
   text = input.read_all() catch failure {
     fail_if_changed(file, before)
@@ -111,6 +116,15 @@ fn stat_of(file: io.File?) -> io.Stat? {
 // Standard input can still be read on a system that won't say what's behind it.
 fn stat_of_stdin() -> io.Stat? {
   io.stat("/dev/stdin") catch io.Error { reason: :denied, .. } { none }
+}
+
+// A write sets the file's time before its bytes arrive, and a large file is emptied before its time
+// is set. So a file that's new or empty may be in the middle of a save. After this wait, that save
+// has either finished, or changed the file in a way that `fail_if_changed` sees.
+fn let_save_finish(before: io.Stat?) {
+  stat = before else return
+  age = Clock.now() - stat.modified.moment()
+  if age.abs() < save_time or stat.size == 0 { _ = Timer.sleep(save_time) }
 }
 
 // Parts of two versions of a file can hide a conflict, or show a mistake that's in neither.

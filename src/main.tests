@@ -328,6 +328,21 @@ test "a file that one slow write is overwriting gets the new version's report" w
   })
 }
 
+// A file's time can be ahead of the clock, if it was set on another machine.
+test "a file at rest gets its answer, and is only waited for if it's new" with scenarios {
+  (age, wait) = each((0s, 1s), (900ms, 1s), (-500ms, 1s), (1100ms, 0s), (24h, 0s), (-1h, 0s))
+  reading = each(Reading.all)
+  source = each(Source.all)
+  with_draft(() => {
+    answer = answer_for(reading, source, conflict_at(10))
+    write_file("draft.txt", conflict_at(10))
+    scenarios.move_clock(age)
+    start = Clock.monotonic()
+    expect run_on_draft(reading, source) == answer
+    expect wait <= Clock.monotonic() - start < wait + 300ms
+  })
+}
+
 test "standard input is still read if the file behind it can't be looked at" with scenarios {
   reading = each(Reading.all)
   with_draft(() => {

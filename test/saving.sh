@@ -2,21 +2,22 @@
 # Runs the built program on a file that's being saved, with real redirections and a real clock.
 set -eu
 
-# Reading this takes long enough for a save to get further meanwhile.
-awk 'BEGIN {
-  print "# exported\nblock Z 3\ntrain X\n  Z 12:00 12:02"
-  for (t = 0; t < 1000000; t++) print "train T" t
-}' > top
+top='block Z 3
+train X
+  Z 12:00 12:02'
 
-# The save never gets as far as a train that conflicts with X. It gives up within a minute or so.
+# The save never gets as far as a train that conflicts with X. It gives up after about a minute.
 keep_saving() {
-  count=0
-  while test ! -e finished && test $((count += 1)) -lt 10000000; do printf '#' >> x.txt; done
+  for _ in $(seq 1200); do
+    test ! -e finished || return 0
+    echo '# more' >> x.txt
+    sleep 0.05
+  done
 }
 
 expect_refused() {
   rm -f finished
-  cp top x.txt
+  printf '# exported\n%s\n' "$top" > x.txt
   keep_saving &
   code=0
   sh -c "$1" > out 2> err || code=$?
@@ -28,12 +29,14 @@ expect_refused() {
   test "$(cat err)" = "headway: \"$2\": it has changed since it was read"
 }
 
+expect_refused '"$PROGRAM" check x.txt' x.txt
+expect_refused '"$PROGRAM" check - < x.txt' 'standard input'
 expect_refused '{ read -r header; "$PROGRAM" check -; } < x.txt' 'standard input'
 expect_refused '"$PROGRAM" check - <> x.txt' 'standard input'
 expect_refused '{ read -r header; "$PROGRAM" retime - --timetable; } < x.txt' 'standard input'
 
 # A file at rest is read from where it had got to, even if it no longer has a name.
-printf 'not a timetable\nblock Z 3\ntrain X\nZ 12:00 12:02\ntrain Y\nZ 12:03 12:03\n' > x.txt
+printf 'not a timetable\n%s\ntrain Y\n  Z 12:03 12:03\n' "$top" > x.txt
 code=0
 { read -r header; rm x.txt; "$PROGRAM" check -; } < x.txt > out || code=$?
 test "$code" = 1
