@@ -2,6 +2,7 @@
 import cli
 import io
 import system
+import unix { Stderr }
 import ./checker
 import ./compare
 import ./journey { Within }
@@ -175,6 +176,17 @@ fn retime(path: Path?, options: Retime) -> u8 {
             and result == (if retimed.after.count == 0 { 0 } else { exit_conflicts })
             and (not options.timetable or io.printed() == retimed.text)
         }
+    }
+  }
+
+  // It doesn't succeed unless its list has been written, whichever stream that goes to.
+  claim if succeeds {
+    any report.retimed_trains(_, _) returned list {
+      if options.timetable {
+        Stderr.write(list.bytes) returned :done
+      } else {
+        io.printed() == list.bytes
+      }
     }
   }
 
