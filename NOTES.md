@@ -25,6 +25,7 @@ There are none.
 19. The list gives each train's whole move, spare minutes included, just as the mended timetable has it.
 20. A file that's seen to change while it's read, by name or on standard input, is refused with exit code 2, and nothing on standard output.
 21. A file at rest gets the same answer, however lately it was saved.
+22. `retime` never exits with 0 or 1 if its list or its timetable couldn't be written.
 
 ## Other rules
 - Any two trains in a block can conflict, not only neighbours, and trains that overlap conflict even if the headway is 0.
@@ -45,5 +46,6 @@ There are none.
 - Spare minutes stop short of a move that's ruled out in that way.
 - A train gets the most spare minutes that leave it clear, which may be none, and the list doesn't mark one that got fewer than `--spare`. Only the place where it ends up has to be clear, so they can take it past another train.
 - `retime` names a train's day whenever a `day` line goes above 1, even if that day has no trains.
+- If the reader of standard error stops early, so that `retime --timetable` can't write its list, the exit code is 2 and not 141.
 - The word after `--keep` is always a train's name, even if it begins with a dash.
 - Times and headways go up to 1,000,000,000 minutes, and `bench` up to 10,000,000 trains, so that the sweep's times fit in 32 bits.

@@ -207,10 +207,17 @@ fn retime(path: Path?, options: Retime) -> u8 {
   retimed = retimer.retime(text, draft, options.within, options.spare, is_kept)
   list = report.retimed_trains(draft, retimed)
   io.with_stdout(add => add(if options.timetable { retimed.text[..] } else { list.bytes }))
+  if options.timetable { write_stderr(list) }
 
-  summary = report.retime_summary(retimed)
-  io.print_error(if options.timetable { list + summary } else { summary })
+  io.print_error(report.retime_summary(retimed))
   if retimed.after.count == 0 { 0 } else { exit_conflicts }
+}
+
+// Unlike `io.print_error`, it fails if the bytes can't be written.
+fn write_stderr(bytes: [u8]) {
+  claim if succeeds { Stderr.write(bytes) returned :done }
+
+  if Stderr.write(bytes) is :failed(reason) { fail io.Error { path: "standard error", reason } }
 }
 
 // Whether each train has one of the names. It fails at the first name that no train has.
