@@ -61,6 +61,51 @@ test "trains meet only on their own days, and the last day runs into the first" 
   })
 }
 
+const evening = "block Harbour 3\nblock Junction 2\n"
+  + "train 2N10\n  Harbour  23:40 23:44\n  Junction 23:44 23:50\n"
+  + "train 1N12\n  Harbour  23:47 23:49\n  Junction 23:49 23:52\n"
+  + "train 2N14\n  Harbour  23:55 23:59\n  Junction 23:59 00:04\n"
+
+// The example's last train, as it's written there and in README.md's two other ways.
+const at_0001 = "train 6F01\n  Harbour  00:01 00:06\n  Junction 00:06 00:12\n"
+const at_2401 = "train 6F01\n  Harbour  24:01 24:06\n  Junction 24:06 24:12\n"
+const on_day_2 = "day 2\n{at_0001}"
+
+const harbour_conflict =
+  "Harbour: 2N14 leaves day 1 23:59, 6F01 enters day 2 00:01, gap 2 min, headway 3 min\n"
+
+const junction_conflict = "Junction: 2N10 leaves day 1 23:50, 1N12 enters day 1 23:49, gap -1 min (overlap), headway 2 min\n"
+
+test "in a timetable that runs once, a train's first time is on its own day" with scenarios {
+  input = "{evening}{at_0001}day {each(2, 3)}\n"
+  with_tool(() => {
+    run = run_command("check -", input: input)
+    expect run.exit_code == 1 and run.stdout == junction_conflict
+    expect run_command("retime -", input: input) == retimed("1N12 on day 1: 3 min later\n", 1, 1, 0)
+  })
+}
+
+test "a train after the closing midnight is written as 24:01, or under the next day"
+    with scenarios {
+  (last_train, day) = each((at_2401, 1), (on_day_2, 2))
+  input = "{evening}{last_train}day {each(2, 3, 9999)}\n"
+  with_tool(() => {
+    run = run_command("check -", input: input)
+    expect run.exit_code == 1 and run.stdout == harbour_conflict + junction_conflict
+    expect run_command("retime -", input: input)
+      == retimed("1N12 on day 1: 3 min later\n6F01 on day {day}: 1 min later\n", 2, 2, 0)
+  })
+}
+
+test "a train that's written from 24:00 on is mended that way too" with scenarios {
+  mended = evening.replace("23:47 23:49", "23:50 23:52").replace("23:49 23:52", "23:52 23:55")
+    + "train 6F01\n  Harbour  24:02 24:07\n  Junction 24:07 24:13\nday 3\n"
+  with_tool(() => {
+    run = run_command("retime - --timetable", input: "{evening}{at_2401}day 3\n")
+    expect run.exit_code == 0 and run.stdout == mended and run.stderr.contains("6F01")
+  })
+}
+
 test "a train doesn't conflict with its own next run, unless that's written out" with scenarios {
   train = "train a\nA 00:00 23:59\n"
   with_tool(() => {
