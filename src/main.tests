@@ -106,6 +106,42 @@ test "a train that's written from 24:00 on is mended that way too" with scenario
   })
 }
 
+type Few = Int where 0 <= it <= 9
+
+// A train that's near the start or the end of day 1 or 2.
+type EdgeTrain { is_on_day_2: Bool, is_late: Bool, minute: Few, stay: Few }
+
+test "no later day changes the answers for README.md's closing day" (
+  trains: List<EdgeTrain>,
+  headway: Few,
+  has_long_headway: Bool,
+  within: Few,
+) with scenarios {
+  longest = headway + (if has_long_headway { 1440 } else { 0 })
+  var text = "block A {longest}\ntrain first\nA 00:00 00:00\n", latest = 0
+  for at, train in trains {
+    day = if train.is_on_day_2 { 2 } else { 1 }
+    enter = train.minute + (if train.is_late { 1425 } else { 0 })
+    text.add("day {day}\ntrain T{at}\nA {clock(enter)} {clock(enter + train.stay)}\n")
+    latest = max(latest, (day - 1) * 1440 + enter + train.stay)
+  }
+
+  with_tool(() => {
+    for is_retime in [false, true] {
+      command = if is_retime { "retime --within {within}" } else { "check" }
+      closing_day = (latest + longest + (if is_retime { within } else { 0 })) / 1440 + 1
+
+      // A timetable of one day doesn't name it.
+      answers = [closing_day, 99].map(day => {
+        run = run_command("{command} -", input: "{text}day {day}\n")
+        (run.exit_code, run.stdout.replace(" on day 1", "").replace(" day 1", ""))
+      })
+
+      expect answers[0] == answers[1]
+    }
+  })
+}
+
 test "a train doesn't conflict with its own next run, unless that's written out" with scenarios {
   train = "train a\nA 00:00 23:59\n"
   with_tool(() => {
@@ -426,6 +462,14 @@ test "bench scales a planner's timetable" with scenarios {
     empty = run_command("bench -", input: "block A 3")
     expect empty.exit_code == 2
       and empty.stderr == "headway: the timetable has no trains to scale\n"
+  })
+}
+
+test "a distant closing day makes a size too long for bench" with scenarios {
+  stderr = "headway: at that size, the timetable would run for more than 1,000,000,000 minutes\n"
+  with_tool(() => {
+    run = run_command("bench - -n 30000", input: "{evening}{at_2401}day 100\n")
+    expect run.exit_code == 2 and run.stderr == stderr
   })
 }
 
