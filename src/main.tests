@@ -744,6 +744,16 @@ test "spare minutes never make a conflict, in any block or on the next run" with
   })
 }
 
+test "a train gets the most spare minutes that leave it clear, even past another" with scenarios {
+  input =
+    "block A 3\ntrain P\n  A 10:00 10:02\ntrain R\n  A 10:12 10:14\ntrain Q\n  A 10:04 10:06\n"
+  with_tool(() => {
+    expect run_command("retime - --spare 5", input: input) == retimed("Q: 3 min later\n", 1, 1, 0)
+    expect run_command("retime - --within 20 --spare 12", input: input)
+      == retimed("Q: 13 min later\n", 1, 1, 0)
+  })
+}
+
 test "--spare goes from 0 to 60, as the help says" with scenarios {
   input = "block A 3\ntrain P\n  A 07:00 07:04\ntrain Q\n  A 07:05 07:09\n"
   with_tool(() => {
