@@ -4,28 +4,14 @@
 There are none.
 
 ## Rules that must always hold
-1. Two trains that are closer in a block than its headway are always reported.
-2. Trains that keep the headway are never reported, even if the gap is exactly the headway.
-3. A pair is reported once for each block, with the earlier train first.
-4. The sweep and the pairwise finder list the same pairs in the same order, and no pair or timing is shown unless they do.
-5. Midnight neither hides a conflict nor makes one up.
-6. A train that leaves a block before entering it is rejected, with its line number.
-7. A train that leaves a block before leaving its previous one is rejected, with its line number.
-8. A timetable with no trains is never called clear.
-9. Each time that `bench` shows is for finding every pair in every block of the timetable.
-10. A timetable repeats after its last day.
-11. A step back of more than 12 hours is midnight. After midnight, a stay or a wait of 12 hours or more has to be written from 24:00 on.
-12. A train doesn't conflict with its own next run.
-13. One rejected train rejects the file.
-14. Retiming never makes a conflict: in the mended timetable, a train that moved conflicts with nothing.
-15. A train only moves whole, by `--within` minutes at most, spare minutes included, and never if it's kept or had no conflict.
-16. `check` accepts the mended timetable, and finds in conflict just the trains that are listed as still so. Retiming it again, with the same options, moves nothing.
-17. `retime` prints nothing until both methods agree on the old timetable and on the new one, and never changes its file.
-18. Without `--spare`, or with `--spare 0`, a train that moves gets just the smallest move that clears it.
-19. The list gives each train's whole move, spare minutes included, just as the mended timetable has it.
-20. A file that's seen to change while it's read, by name or on standard input, is refused with exit code 2, and nothing on standard output.
-21. A file at rest gets the same answer, however lately it was saved.
-22. `retime` never exits with 0 or 1 if its list or its timetable couldn't be written.
+1. Two trains are reported if they're closer in a block than its headway, and never otherwise. A gap of exactly the headway is compliant, and midnight neither hides a conflict nor makes one up.
+2. Both finders list each pair once for each block, with the earlier train first, and in the same order. No command shows a pair, a timing or a move unless they agree, which for `retime` is on both the draft and the mended timetable.
+3. A train that leaves a block before entering it, or before leaving its previous one, rejects the whole file, with its line number.
+4. A timetable with no trains is never called clear.
+5. A file that's seen to change while it's read, by name or on standard input, is refused with exit code 2, and nothing on standard output.
+6. Each time that `bench` shows is for finding every pair in every block of the timetable.
+7. Retiming only mends, and never changes its file. A train moves whole, by `--within` minutes at most with its spare minutes, to where it conflicts with nothing, and never if it's kept or had no conflict. `check` accepts the mended timetable, the list gives just its moves and its trains that are still in conflict, and retiming it with the same options moves nothing.
+8. `retime` never exits with 0 or 1 if its list or its timetable couldn't be written.
 
 ## Other rules
 - Any two trains in a block can conflict, not only neighbours, and trains that overlap conflict even if the headway is 0.
