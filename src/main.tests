@@ -1,13 +1,13 @@
 // These tests run the real main on a simulated machine, where the finders take no time.
 import random
-import sim
-import tasks
 import server/scenarios { CommandResult, read_file, run_command, write_file }
 import ./plain_reader
-import ./redirection { FileInput, FileOffset, Offset, Source, header }
 import ./samples { expected_conflicts }
 
 const night: [u8] = embed "../examples/night.txt"
+
+// For a test that has to wrap main, which is private.
+pub fn run_main() -> u8 { main() }
 
 fn with_tool(scene: fn()) {
   text = night.utf8() else panic("the example is text")
@@ -272,165 +272,6 @@ test "a timetable whose lines end in CR alone isn't taken for one long comment" 
   stderr = "headway: line 1: a comment runs on past a line break, which has to be LF or CR LF\n"
   with_tool(() => {
     expect run_command("check -", input: input) == CommandResult { exit_code: 2, stderr }
-  })
-}
-
-// The two trains conflict whatever the hour, and are too far apart in the text for one read.
-fn conflict_at(hour: Int) -> Text {
-  filler = "# {"-".repeat(997)}\n".repeat(200)
-  "{header}block A 3\ntrain a\nA {hour}:00 {hour}:05\n{filler}train b\nA {hour}:01 {hour}:06\n"
-}
-
-test "a file that's saved while it's being read isn't mixed with the new one" with scenarios {
-  (old_hour, new_hour) = each((10, 12), (9, 12), (12, 9))
-  command = each("check", "retime --timetable")
-  operation = each(1..=16)
-  with_tool(() => {
-    reports = [old_hour, new_hour].map(hour => run_command("{command} -", input: conflict_at(hour)))
-    refusal = CommandResult {
-      exit_code: 2,
-      stderr: "headway: \"draft.txt\": it has changed since it was read\n",
-    }
-
-    write_file("draft.txt", conflict_at(old_hour))
-    (run, save) = sim.pause_at_file_operation(
-      operation,
-      1m,
-      () => run_command("{command} draft.txt"),
-      _ => write_file("draft.txt", conflict_at(new_hour)),
-    )
-
-    if operation == 16 { expect save is none }  // So no operation was left out.
-    expect reports.has(run) or save is not none and run == refusal
-  })
-}
-
-// A scene in which `run_on_draft` can be called.
-fn with_draft(scene: fn()) {
-  scenarios.run(main_with_redirection, autostart: false, () => {
-    scenarios.main_host().run_function(() => {
-      redirection.link_standard_input() catch e { panic("{e}") }
-    })
-
-    scene()
-  })
-}
-
-fn main_with_redirection() -> u8 {
-  name = Env.get("SOURCE") else return main()
-  source = Source.from_name(name) else panic("there's no such source")
-  if source is :named { return main() }
-
-  file = io.open("draft.txt") catch e { panic("{e}") }
-  with Offset = FileOffset { at: source.start }, Stdin = FileInput { file } { main() }
-}
-
-table Reading | command: Str {
-  check       | "check"
-  retime      | "retime --timetable"
-  bench       | "bench -n 2"
-}
-
-fn run_on_draft(reading: Reading, source: Source) -> CommandResult {
-  run_command("SOURCE={source.name} {reading.command} {source.operand}")
-}
-
-// What the command says of a draft that can't change, since it comes through a pipe.
-fn answer_for(reading: Reading, source: Source, draft: Str) -> CommandResult {
-  run_command("{reading.command} -", input: draft.bytes[source.start..])
-}
-
-// These are in milliseconds. A save takes three pauses, and so is over within a second.
-type Delay = Int where 0 <= it <= 1000
-type Pause = Int where 0 <= it <= 320
-
-// A save in place, whose bytes arrive in three parts, with a pause before each.
-type Save { start: SaveStart, is_one_write: Bool, delay: Delay, pause: Pause }
-
-// ext4 empties a large file some time before it sets its time.
-type SaveStart = overwrite | truncate | slow_truncate
-
-fn Save.carry_out(self, before: Str, after: Str) {
-  _ = tasks.sleep(@delay * 1ms)
-  kept = if @start is :overwrite { before } else { "" }
-  if @start is :slow_truncate { arrive(kept) } else { write_file("draft.txt", kept) }
-  for part in 1..=3 {
-    _ = tasks.sleep(@pause * 1ms)
-    end = after.size * part / 3
-    contents = concat([after.bytes[..end], kept.bytes[min(end, kept.size)..]])
-    has_begun = part > 1 or @start is :overwrite
-    if @is_one_write and has_begun { arrive(contents) } else { write_file("draft.txt", contents) }
-  }
-}
-
-// Changes the draft but not its time, which a write sets only as it begins.
-fn arrive(contents: [u8]) {
-  scenarios.main_host().edit_disk(disk => { disk.files["draft.txt"] = contents })
-}
-
-test "a run that overlaps a save gives one version's answer, or is refused" (
-  reading: Reading,
-  source: Source,
-  save: Save,
-  delay: Delay,
-) with scenarios {
-  (before, after) = (conflict_at(10), conflict_at(12))
-  with_draft(() => {
-    answers = [before, after].map(draft => answer_for(reading, source, draft))
-    stderr = "headway: \"{source.shown_as}\": it has changed since it was read\n"
-    write_file("draft.txt", before)
-    scenarios.wait(1m)
-    (run, _) = tasks.all(
-      () => {
-        _ = tasks.sleep(delay * 1ms)
-        run_on_draft(reading, source)
-      },
-      () => save.carry_out(before, after),
-    )
-
-    expect answers.has(run) or run == CommandResult { exit_code: 2, stderr }
-  })
-}
-
-test "a file that one slow write is overwriting gets the new version's report" with scenarios {
-  (before, after) = (conflict_at(10), conflict_at(12))
-  with_draft(() => {
-    answer = answer_for(:check, :named, after)
-    write_file("draft.txt", concat([after.bytes[..1000], before.bytes[1000..]]))
-    (run, _) = tasks.all(
-      () => run_on_draft(:check, :named),
-      () => {
-        _ = tasks.sleep(200ms)
-        arrive(after)
-      },
-    )
-
-    expect run == answer
-  })
-}
-
-// A file's time can be ahead of the clock, if it was set on another machine.
-test "a file at rest gets its answer, and is only waited for if it's new" with scenarios {
-  (age, wait) = each((0s, 1s), (900ms, 1s), (-500ms, 1s), (1100ms, 0s), (24h, 0s), (-1h, 0s))
-  reading = each(Reading.all)
-  source = each(Source.all)
-  with_draft(() => {
-    answer = answer_for(reading, source, conflict_at(10))
-    write_file("draft.txt", conflict_at(10))
-    scenarios.move_clock(age)
-    start = Clock.monotonic()
-    expect run_on_draft(reading, source) == answer
-    expect wait <= Clock.monotonic() - start < wait + 300ms
-  })
-}
-
-test "standard input is still read if the file behind it can't be looked at" with scenarios {
-  reading = each(Reading.all)
-  with_draft(() => {
-    answer = answer_for(reading, :past_header, conflict_at(10))
-    write_file("draft.txt", conflict_at(10))
-    scenarios.main_host().edit_disk(disk => { disk.denied = ["/dev/stdin"] })
-    expect run_on_draft(reading, :past_header) == answer
   })
 }
 
