@@ -4,19 +4,28 @@ import server/scenarios { CommandResult, read_file, run_command, write_file }
 import ./plain_reader
 import ./samples { expected_conflicts }
 
-const night: [u8] = embed "../examples/night.txt"
+pub const night: Str = embed "../examples/night.txt"
 
 // For a test that has to wrap main, which is private.
 pub fn run_main() -> u8 { main() }
 
-fn with_tool(scene: fn()) {
-  text = night.utf8() else panic("the example is text")
-  scenarios.run(main, autostart: false, files: [("night.txt", text)], scene)
+pub fn with_tool(scene: fn()) {
+  scenarios.run(main, autostart: false, files: [("night.txt", night)], scene)
 }
 
 fn summary(found: Str) -> Text {
   "{found}. Both methods agree: pairwise 0.0 us, sweep 0.0 us.\n"
 }
+
+pub fn retimed(stdout: Str, moved: Int, before: Int, after: Int) -> CommandResult {
+  CommandResult {
+    exit_code: if after == 0 { 0 } else { 1 },
+    stdout,
+    stderr: "Trains moved: {moved}. Conflicts: {before} before, {after} after.\n",
+  }
+}
+
+pub fn clock(time: Int) -> Text { "{time / 60}:{(time % 60).zero_pad(2)}" }
 
 test "check lists the example's conflicts" with scenarios {
   stdout = """
@@ -58,87 +67,6 @@ test "trains meet only on their own days, and the last day runs into the first" 
   with_tool(() => {
     expect run_command("check -", input: input).stdout == overnight + last
     expect run_command("check -", input: input + "\nday 3").stdout == overnight
-  })
-}
-
-const evening = "block Harbour 3\nblock Junction 2\n"
-  + "train 2N10\n  Harbour  23:40 23:44\n  Junction 23:44 23:50\n"
-  + "train 1N12\n  Harbour  23:47 23:49\n  Junction 23:49 23:52\n"
-  + "train 2N14\n  Harbour  23:55 23:59\n  Junction 23:59 00:04\n"
-
-// The example's last train, as it's written there and in README.md's two other ways.
-const at_0001 = "train 6F01\n  Harbour  00:01 00:06\n  Junction 00:06 00:12\n"
-const at_2401 = "train 6F01\n  Harbour  24:01 24:06\n  Junction 24:06 24:12\n"
-const on_day_2 = "day 2\n{at_0001}"
-
-const harbour_conflict =
-  "Harbour: 2N14 leaves day 1 23:59, 6F01 enters day 2 00:01, gap 2 min, headway 3 min\n"
-
-const junction_conflict = "Junction: 2N10 leaves day 1 23:50, 1N12 enters day 1 23:49, gap -1 min (overlap), headway 2 min\n"
-
-test "in a timetable that runs once, a train's first time is on its own day" with scenarios {
-  input = "{evening}{at_0001}day {each(2, 3)}\n"
-  with_tool(() => {
-    run = run_command("check -", input: input)
-    expect run.exit_code == 1 and run.stdout == junction_conflict
-    expect run_command("retime -", input: input) == retimed("1N12 on day 1: 3 min later\n", 1, 1, 0)
-  })
-}
-
-test "a train after the closing midnight is written as 24:01, or under the next day"
-    with scenarios {
-  (last_train, day) = each((at_2401, 1), (on_day_2, 2))
-  input = "{evening}{last_train}day {each(2, 3, 9999)}\n"
-  with_tool(() => {
-    run = run_command("check -", input: input)
-    expect run.exit_code == 1 and run.stdout == harbour_conflict + junction_conflict
-    expect run_command("retime -", input: input)
-      == retimed("1N12 on day 1: 3 min later\n6F01 on day {day}: 1 min later\n", 2, 2, 0)
-  })
-}
-
-test "a train that's written from 24:00 on is mended that way too" with scenarios {
-  mended = evening.replace("23:47 23:49", "23:50 23:52").replace("23:49 23:52", "23:52 23:55")
-    + "train 6F01\n  Harbour  24:02 24:07\n  Junction 24:07 24:13\nday 3\n"
-  with_tool(() => {
-    run = run_command("retime - --timetable", input: "{evening}{at_2401}day 3\n")
-    expect run.exit_code == 0 and run.stdout == mended and run.stderr.contains("6F01")
-  })
-}
-
-type Few = Int where 0 <= it <= 9
-
-// A train that's near the start or the end of day 1 or 2.
-type EdgeTrain { is_on_day_2: Bool, is_late: Bool, minute: Few, stay: Few }
-
-test "no later day changes the answers for README.md's closing day" (
-  trains: List<EdgeTrain>,
-  headway: Few,
-  has_long_headway: Bool,
-  within: Few,
-) with scenarios {
-  longest = headway + (if has_long_headway { 1440 } else { 0 })
-  var text = "block A {longest}\ntrain first\nA 00:00 00:00\n", latest = 0
-  for at, train in trains {
-    day = if train.is_on_day_2 { 2 } else { 1 }
-    enter = train.minute + (if train.is_late { 1425 } else { 0 })
-    text.add("day {day}\ntrain T{at}\nA {clock(enter)} {clock(enter + train.stay)}\n")
-    latest = max(latest, (day - 1) * 1440 + enter + train.stay)
-  }
-
-  with_tool(() => {
-    for is_retime in [false, true] {
-      command = if is_retime { "retime --within {within}" } else { "check" }
-      closing_day = (latest + longest + (if is_retime { within } else { 0 })) / 1440 + 1
-
-      // A timetable of one day doesn't name it.
-      answers = [closing_day, 99].map(day => {
-        run = run_command("{command} -", input: "{text}day {day}\n")
-        (run.exit_code, run.stdout.replace(" on day 1", "").replace(" day 1", ""))
-      })
-
-      expect answers[0] == answers[1]
-    }
   })
 }
 
@@ -268,7 +196,7 @@ test "a mistake or a missing file is reported in place of the lack of trains" wi
 }
 
 test "a timetable whose lines end in CR alone isn't taken for one long comment" with scenarios {
-  input = night.utf8_lossy().replace("\n", "\r")
+  input = night.replace("\n", "\r")
   stderr = "headway: line 1: a comment runs on past a line break, which has to be LF or CR LF\n"
   with_tool(() => {
     expect run_command("check -", input: input) == CommandResult { exit_code: 2, stderr }
@@ -306,14 +234,6 @@ test "bench scales a planner's timetable" with scenarios {
   })
 }
 
-test "a distant closing day makes a size too long for bench" with scenarios {
-  stderr = "headway: at that size, the timetable would run for more than 1,000,000,000 minutes\n"
-  with_tool(() => {
-    run = run_command("bench - -n 30000", input: "{evening}{at_2401}day 100\n")
-    expect run.exit_code == 2 and run.stderr == stderr
-  })
-}
-
 test "bench keeps a train in one piece over midnight" with scenarios {
   input = "block A 3\ntrain shuttle\nA 23:57 23:59\nA 00:00 00:02\n"
   with_tool(() => {
@@ -335,8 +255,6 @@ fn any_journey(day_count: Int, edit rng: random.Rng) -> Journey {
 
   Journey { day: rng.between(1, day_count), passages }
 }
-
-fn clock(time: Int) -> Text { "{time / 60}:{(time % 60).zero_pad(2)}" }
 
 // The journeys again and again on the following days, as a planner would write them out.
 fn written_out(journeys: [Journey], day_count: Int, train_count: Int) -> Text {
@@ -367,14 +285,6 @@ test "bench counts the conflicts of the timetable as if it were written out" wit
   })
 }
 
-fn retimed(stdout: Str, moved: Int, before: Int, after: Int) -> CommandResult {
-  CommandResult {
-    exit_code: if after == 0 { 0 } else { 1 },
-    stdout,
-    stderr: "Trains moved: {moved}. Conflicts: {before} before, {after} after.\n",
-  }
-}
-
 test "retime mends the example, and leaves its file alone" with scenarios {
   with_tool(() => {
     expect run_command("retime night.txt")
@@ -383,7 +293,7 @@ test "retime mends the example, and leaves its file alone" with scenarios {
     mended = run_command("retime night.txt --timetable").stdout
     expect run_command("check -", input: mended).exit_code == 0
     expect run_command("retime -", input: mended) == retimed("", 0, 0, 0)
-    expect read_file("night.txt") == night.utf8_lossy()
+    expect read_file("night.txt") == night
   })
 }
 
