@@ -1,0 +1,89 @@
+// The rows of `bench`. Its times need a real clock, so test/bench.sh looks at those.
+import random
+import server/scenarios { run_command }
+import ../main { clock, with_tool }
+import ../plain_reader
+import ../samples { expected_conflicts }
+import ../scale
+
+// The first two columns of each row. The others are times.
+fn sizes_and_counts(table_text: Str) -> List<Text> {
+  table_text.lines()[1..].map(line => line.words().list()[..2].join(" "))
+}
+
+test "bench has a row for each size, with the conflicts that the model finds" with scenarios {
+  expected = [36, 12].map(size => {
+    blocks = scale.generated(size, 7).blocks
+    "{size} {blocks.sum(block => expected_conflicts(block).size)}"
+  })
+
+  with_tool(() => {
+    run = run_command("bench -n 36 -n 12 --seed 7")
+    expect run.exit_code == 0 and sizes_and_counts(run.stdout) == expected
+  })
+}
+
+test "bench refuses a size that's out of range" with scenarios {
+  size = each("0", "10000001", "many")
+  with_tool(() => { expect run_command("bench -n {size}").exit_code == 2 })
+}
+
+test "bench scales a planner's timetable" with scenarios {
+  with_tool(() => {
+    expect sizes_and_counts(run_command("bench night.txt -n 2 -n 40").stdout) == ["2 1", "40 20"]
+    empty = run_command("bench -", input: "block A 3")
+    expect empty.exit_code == 2
+      and empty.stderr == "headway: the timetable has no trains to scale\n"
+  })
+}
+
+test "bench keeps a train in one piece over midnight" with scenarios {
+  input = "block A 3\ntrain shuttle\nA 23:57 23:59\nA 00:00 00:02\n"
+  with_tool(() => {
+    expect run_command("check -", input: input).exit_code == 0
+    expect sizes_and_counts(run_command("bench - -n 30", input: input).stdout) == ["30 0"]
+  })
+}
+
+// A train's day, and its passages. They're all within a few minutes of the midnight that ends it.
+type Journey { day: Int, passages: Text }
+
+fn any_journey(day_count: Int, edit rng: random.Rng) -> Journey {
+  var passages = "", time = 1430 + rng.below(15)
+  for _ in 0..rng.between(1, 3) {
+    leave = time + rng.below(4)
+    passages.add("{["A", "B"][rng.below(2)]} {clock(time)} {clock(leave)}\n")
+    time = leave + rng.below(4)
+  }
+
+  Journey { day: rng.between(1, day_count), passages }
+}
+
+// The journeys again and again on the following days, as a planner would write them out.
+fn written_out(journeys: [Journey], day_count: Int, train_count: Int) -> Text {
+  var text = "block A 3\nblock B 1\n"
+  for train in 0..train_count {
+    journey = journeys[train % journeys.size]
+    text.add("day {train / journeys.size * day_count + journey.day}\n")
+    text.add("train T{train}\n{journey.passages}")
+  }
+
+  text + "day {train_count.ceil_div(journeys.size) * day_count}\n"
+}
+
+test "bench counts the conflicts of the timetable as if it were written out" with scenarios {
+  var rng = random.new(each(u64(1), 2, 3))
+  with_tool(() => {
+    for size in 1..=20 {
+      day_count = rng.between(1, 2)
+      journeys = List.filled_by(rng.between(1, 4), _ => any_journey(day_count, edit rng))
+      blocks = plain_reader.parse(written_out(journeys, day_count, size)).blocks catch _ {
+        panic("the test's timetable is valid")
+      }
+
+      expected = "{size} {blocks.sum(block => expected_conflicts(block).size)}"
+      input = written_out(journeys, day_count, journeys.size)
+      expect sizes_and_counts(run_command("bench - -n {size}", input: input).stdout) == [expected]
+    }
+  })
+}
