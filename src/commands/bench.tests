@@ -1,6 +1,6 @@
 // The rows of `bench`. Its times need a real clock, so test/bench.sh looks at those.
 import random
-import server/scenarios { run_command }
+import server/scenarios { CommandResult, run_command }
 import ../main { clock, with_tool }
 import ../plain_reader
 import ../samples { expected_conflicts }
@@ -34,6 +34,15 @@ test "bench scales a planner's timetable" with scenarios {
     empty = run_command("bench -", input: "block A 3")
     expect empty.exit_code == 2
       and empty.stderr == "headway: the timetable has no trains to scale\n"
+  })
+}
+
+test "a size that would run for too long is refused, after the heading" with scenarios {
+  stdout = "     trains    conflicts     pairwise        sweep      speedup\n"
+  stderr = "headway: at that size, the timetable would run for more than 1,000,000,000 minutes\n"
+  with_tool(() => {
+    expect run_command("bench - -n 30000", input: "block A 3\ntrain P\n  A 10:00 10:02\nday 100\n")
+      == CommandResult { exit_code: 2, stdout, stderr }
   })
 }
 

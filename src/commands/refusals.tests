@@ -125,6 +125,14 @@ test "a timetable whose lines end in CR alone isn't taken for one long comment" 
   })
 }
 
+test "a comment can't hide a train behind a CR" with scenarios {
+  input = "block A 3\n# draft\rtrain P\r  A 10:00 10:02\ntrain Q\n  A 10:01 10:03\n"
+  stderr = "headway: line 2: a comment runs on past a line break, which has to be LF or CR LF\n"
+  with_tool(() => {
+    expect run_command("check -", input: input) == CommandResult { exit_code: 2, stderr }
+  })
+}
+
 test "retime refuses what check does, ahead of a kept name" with scenarios {
   input = each(
     close_pair.replace("10:03 10:05", "10:05 10:03"),
@@ -139,5 +147,15 @@ test "retime refuses what check does, ahead of a kept name" with scenarios {
     refusal = run_command("check {source}", input: input)
     expect refusal.exit_code == 2 and refusal.stdout == ""
     expect run_command("retime {source} --keep X --timetable", input: input) == refusal
+  })
+}
+
+test "a name that's repeated when its day resumes is reported, and a later mistake isn't"
+    with scenarios {
+  input = "block A 3\ntrain P\n  A 10:00 10:02\nday 2\ntrain P\n  A 10:00 10:02\n"
+    + "day 1\ntrain P\n  A 12:05 12:00\n"
+  stderr = "headway: line 8: a train with this name already starts on this day\n"
+  with_tool(() => {
+    expect run_command("check -", input: input) == CommandResult { exit_code: 2, stderr }
   })
 }

@@ -78,6 +78,16 @@ test "the mended timetable is the draft, but for the moved trains' times" with s
   })
 }
 
+test "the mended timetable keeps a byte order mark, and a train with no blocks" with scenarios {
+  above = "\u{feff}train E\nblock A 3\ntrain P\n\tA\t9:00 9:02\ntrain Q\n"
+  stderr = "Q: 2 min later\nTrains moved: 1. Conflicts: 1 before, 0 after.\n"
+  with_tool(() => {
+    write_file("t.txt", "{above}\tA\t9:03 9:05 # late")
+    expect run_command("retime t.txt --timetable")
+      == CommandResult { stdout: "{above}\tA\t09:05 09:07 # late", stderr }
+  })
+}
+
 test "a move isn't made if its times would be misread" with scenarios {
   // Q would be clear a minute earlier, but then its entry to B would be read as a day later.
   input = "block A 3\nblock B 3\ntrain P\nB 60:02 60:02\n"

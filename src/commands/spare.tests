@@ -90,6 +90,16 @@ test "a train gets the most spare minutes that leave it clear, even past another
   })
 }
 
+test "spare minutes can take the room that another train needed" with scenarios {
+  input = "block A 3\ntrain P\n  A 10:11 10:13\ntrain Q\n  A 10:05 10:07\n"
+    + "train R\n  A 10:12 10:14\ntrain S\n  A 10:11 10:13\n"
+  with_tool(() => {
+    expect run_command("retime -", input: input).exit_code == 0
+    expect run_command("retime - --spare 2", input: input)
+      == retimed("P: still in conflict\nR: still in conflict\nS: 8 min later\n", 1, 3, 1)
+  })
+}
+
 test "--spare goes from 0 to 60, as the help says" with scenarios {
   input = "block A 3\ntrain P\n  A 07:00 07:04\ntrain Q\n  A 07:05 07:09\n"
   with_tool(() => {
