@@ -1,5 +1,5 @@
 // Reads a timetable from a file or standard input, a buffer at a time. A large file is cut into
-// pieces, which are read on all cores.
+// pieces, which are read on all cores. src/watched_input.stet refuses one that's saved meanwhile.
 part proofs/loader
 
 import cores
@@ -10,6 +10,7 @@ import ./network { Network }
 import ./piece { Piece }
 import ./reader { is_accepted_as, is_rejected_as }
 import ./rejection { Rejected }
+import ./watched_input
 
 const usual_buffer_bytes = 64 * 1024
 
@@ -18,9 +19,6 @@ const least_piece_bytes = 256 * 1024
 
 // How far to look for a `train` line to cut at.
 const search_bytes = 8 * 1024
-
-// A save that stalls for longer than this looks like a file at rest. README.md gives this limit.
-const save_time = 1s
 
 pub const byte_order_mark = "\u{feff}"
 
@@ -53,40 +51,23 @@ pub fn load(path: Path?) -> Network {
     }
   }
 
-  file = open(path)
-  before = stat_of(file)
-  let_save_finish(before)
-  loaded = match file {
-    some(opened) => {
-      size = before?.size else 0
+  watched_input.read_with(path, (input, size) => match input {
+    :file(file) => {
       piece_count = min(size / least_piece_bytes, cores.count())
-      load_in_pieces(opened, size, piece_count, usual_buffer_bytes)
+      load_in_pieces(file, size, piece_count, usual_buffer_bytes)
     }
-    none => load_whole(io.stdin(), 0, usual_buffer_bytes)
-  } catch failure {
-    fail_if_changed(file, before)
-    fail failure
-  }
-
-  fail_if_changed(file, before)
-  loaded
+    :stream => load_whole(io.stdin(), 0, usual_buffer_bytes)
+  })
 }
 
-// The whole text, for a command that needs more than its meaning. It's refused as by `load`.
+// The whole text, for a command that needs more than its meaning.
 pub fn read_text(path: Path?) -> List<u8> {
   claim never uses files except [files.read]
 
-  file = open(path)
-  before = stat_of(file)
-  let_save_finish(before)
-  input = if file is some(opened) { opened.reader() } else { io.stdin() }
-  text = input.read_all() catch failure {
-    fail_if_changed(file, before)
-    fail failure
-  }
-
-  fail_if_changed(file, before)
-  text
+  watched_input.read_with(path, (input, _) => match input {
+    :file(file) => file.reader().read_all()
+    :stream => io.stdin().read_all()
+  })
 }
 
 pub fn parse(text: [u8]) -> Network fails Rejected {
@@ -98,40 +79,6 @@ pub fn parse(text: [u8]) -> Network fails Rejected {
   end = whole.add_whole_lines(lines)
   whole.finish(lines[end..])
   reader.join([whole])
-}
-
-// It's none if standard input has to be read in order. That's so of a pipe, and also of a file
-// that's partly read or is open for writing too.
-fn open(path: Path?) -> io.File? {
-  if path is some(named) { io.open(named) } else { io.open_stdin() }
-}
-
-// Of what `open` returned, or else of what's behind standard input. It's none unless that's a
-// regular file, since nothing else can be watched.
-fn stat_of(file: io.File?) -> io.Stat? {
-  stat = if file is some(opened) { opened.stat() } else { try stat_of_stdin() }
-  if stat.kind is :file { stat } else { none }
-}
-
-// Standard input can still be read on a system that won't say what's behind it.
-fn stat_of_stdin() -> io.Stat? {
-  io.stat("/dev/stdin") catch io.Error { reason: :denied, .. } { none }
-}
-
-// A write sets the file's time before its bytes arrive, and a large file is emptied before its time
-// is set. So a file that's new or empty may be in the middle of a save. After this wait, that save
-// has either finished, or changed the file in a way that `fail_if_changed` sees.
-fn let_save_finish(before: io.Stat?) {
-  stat = before else return
-  age = Clock.now() - stat.modified.moment()
-  if age.abs() < save_time or stat.size == 0 { _ = Timer.sleep(save_time) }
-}
-
-// Parts of two versions of a file can hide a conflict, or show a mistake that's in neither.
-fn fail_if_changed(file: io.File?, before: io.Stat?) {
-  if before is not none and stat_of(file) != before {
-    fail io.Error { path: file?.name else "standard input", reason: :changed }
-  }
 }
 
 fn load_whole(take input: io.Reader, expected_bytes: Size, buffer_bytes: Size) -> Network {
