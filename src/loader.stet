@@ -10,6 +10,7 @@ import ./network { Network }
 import ./piece { Piece }
 import ./reader { is_accepted_as, is_rejected_as }
 import ./rejection { Rejected }
+import ./syntax
 import ./watched_input
 
 const usual_buffer_bytes = 64 * 1024
@@ -19,8 +20,6 @@ const least_piece_bytes = 256 * 1024
 
 // How far to look for a `train` line to cut at.
 const search_bytes = 8 * 1024
-
-pub const byte_order_mark = "\u{feff}"
 
 // All that has been read from the file, or else from standard input, agrees with these contents.
 pub spec fn input_holds(path: Path?, contents: [u8]) -> Bool {
@@ -74,7 +73,7 @@ pub fn parse(text: [u8]) -> Network fails Rejected {
   claim if succeeds { is_accepted_as(meaning.of_file(text), result) }
   claim if fails rejected { is_rejected_as(meaning.of_file(text), rejected) }
 
-  lines = text.strip_prefix(byte_order_mark) else text
+  lines = text[syntax.mark_size(text)..]
   var whole = Piece(lines.size)
   end = whole.add_whole_lines(lines)
   whole.finish(lines[end..])
@@ -173,7 +172,7 @@ fn train_line_after(file: io.File, offset: Size) -> Size? {
       }
     }
 
-    if piece.is_train_line(text[at..at + size]) { return offset + at }
+    if syntax.is_train_line(text[at..at + size]) { return offset + at }
     at += size + 1
   }
 }
@@ -195,8 +194,8 @@ fn read_piece(
 
   var filled = Piece(expected_bytes), wanted = buffer_bytes
   if start == 0 {
-    _ = input.fill(byte_order_mark.size)
-    if input.buffered().starts_with(byte_order_mark) { input.skip(byte_order_mark.size) }
+    _ = input.fill(syntax.byte_order_mark.size)
+    input.skip(syntax.mark_size(input.buffered()))
   }
 
   // The buffer only grows for a line that doesn't fit.

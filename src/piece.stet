@@ -20,6 +20,7 @@ import ./network
 import ./passage_store { PassageStore }
 import ./piece_model { Model }
 import ./rejection { Problem }
+import ./syntax
 import ./times
 import ./timetable { Minutes, Passage, max_minutes, minutes_per_day }
 import ./usual_lines { is_block_word }
@@ -79,13 +80,6 @@ pub fn Piece.new(expected_bytes: Size) -> Piece {
     names: Names(expected_bytes / train_bytes),
     passages: PassageStore(expected_bytes / passage_bytes),
   }
-}
-
-// Whether a piece can begin at this line.
-pub fn is_train_line(line: [u8]) -> Bool {
-  claim if result { of_line(line) is :train(_) | :mistake(_) }
-
-  line.words().first() == "train".bytes
 }
 
 // Reads the lines that end in `text`, and returns their size.
@@ -353,7 +347,7 @@ fn check_printable(name: Str) fails Problem {
 
 fn Piece.declare_block(edit self, name: Str, headway_digits: Str) fails Problem {
   check_printable(name)
-  if name is "block" | "day" | "train" { fail :reserved_name }
+  if syntax.is_keyword(name) { fail :reserved_name }
 
   headway = if headway_digits.parse_digits(10) is some(number) { Minutes.of(number) } else { none }
   @note(:declares(name, headway))

@@ -1,6 +1,5 @@
 // Writes the moved trains' times into a timetable's text, and leaves every other byte as it is.
-import ./loader { byte_order_mark }
-import ./piece
+import ./syntax
 import ./times
 import ./timetable { Minutes }
 
@@ -8,16 +7,16 @@ const spaces = ascii_set_where(byte => byte.is_space())
 
 // The text has to be one that the reader accepts, and to have a move for each of its trains.
 pub fn with_moves(text: [u8], moves: [Int]) -> List<u8> {
-  lines = text.strip_prefix(byte_order_mark) else text
-  var out = copy text[..text.size - lines.size], train_count = 0, move = 0, previous: Minutes = 0
-  for at, line in lines.split('\n') {
+  start = syntax.mark_size(text)
+  var out = copy text[..start], train_count = 0, move = 0, previous: Minutes = 0
+  for at, line in text[start..].split('\n') {
     if at > 0 { out.push('\n') }
-    if piece.is_train_line(line) {
+    if syntax.is_train_line(line) {
       (move, previous) = (moves[train_count], 0)
       train_count += 1
     }
 
-    if move != 0 and is_passage(line) {
+    if move != 0 and syntax.is_passage_line(line) {
       add_moved_passage(edit out, line, move, edit previous)
     } else {
       out.extend(line)
@@ -25,11 +24,6 @@ pub fn with_moves(text: [u8], moves: [Int]) -> List<u8> {
   }
 
   out
-}
-
-fn is_passage(line: [u8]) -> Bool {
-  word = line.words().first() else return false
-  word is not "block" | "day" | "train" and not word.starts_with("#")
 }
 
 // `previous` is the train's last time so far, before its move.

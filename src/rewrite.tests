@@ -1,6 +1,7 @@
 import sim
 import ./journey { Journey, Leg }
 import ./texts { any_timetable }
+import ./loader
 
 fn rewritten(text: Str, moves: [Int]) -> Text { with_moves(text, moves).utf8_lossy() }
 
