@@ -1,22 +1,20 @@
 import server/scenarios { run_command }
 import ./loader
-import ./plain_reader
+import ./plain_reader { Parsed }
 import ./samples { expected_conflicts }
 import ./texts { any_timetable }
-import ./timetable { Block, Timetable }
+import ./timetable { Block }
 
 // The report, worded apart from the program's code, with the conflicts that the model finds.
-fn expected_report(timetable: Timetable) -> Text {
+fn expected_report(parsed: Parsed) -> Text {
   var text = ""
-  for block in timetable.blocks {
+  for block in parsed.blocks {
     for conflict in expected_conflicts(block) {
       leader = block.passage(conflict.leader)
       follower = block.passage(conflict.follower)
       gap = block.gap(conflict.leader, conflict.follower)
-      text.add(
-        "{block.name}: {timetable.trains[leader.train]} leaves {when(leader.leave, block)}, "
-      )
-      text.add("{timetable.trains[follower.train]} enters {when(follower.enter, block)}, ")
+      text.add("{block.name}: {parsed.trains[leader.train]} leaves {when(leader.leave, block)}, ")
+      text.add("{parsed.trains[follower.train]} enters {when(follower.enter, block)}, ")
       text.add("gap {gap} min{if gap < 0 { " (overlap)" } else { "" }}, ")
       text.add("headway {block.headway} min\n")
     }

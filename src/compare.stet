@@ -3,7 +3,7 @@ import extra/timing
 import ./listing
 import ./pairwise
 import ./sweep
-import ./timetable { Block, Conflict, Timetable }
+import ./timetable { Block, Conflict }
 
 pub data Agreed { conflicts: List<Conflict>, pairwise_ns: Int, sweep_ns: Int }
 
@@ -51,12 +51,12 @@ pub data Measured { conflict_count: Int, pairwise_ns: F64, sweep_ns: F64 }
 // A call that takes longer than this varies little, and more rounds would only add to the wait.
 const slow_call_ns = 100_000_000
 
-pub fn measure(subject: Timetable) -> Measured fails Disagreement {
-  claim succeeds and result.conflict_count == subject.blocks.sum(block => listing.of(block).size)
+pub fn measure(subject: List<Block>) -> Measured fails Disagreement {
+  claim succeeds and result.conflict_count == subject.sum(block => listing.of(block).size)
 
   // A finder is only ever timed on the whole timetable.
-  claim before pairwise_in_all(blocks) { blocks == subject.blocks }
-  claim before sweep_in_all(blocks) { blocks == subject.blocks }
+  claim before pairwise_in_all(blocks) { blocks == subject }
+  claim before sweep_in_all(blocks) { blocks == subject }
   claim never uses pairwise.find except [find_twice, pairwise_in_all]
   claim never uses sweep.find except [find_twice, sweep_in_all]
 
@@ -70,14 +70,14 @@ pub fn measure(subject: Timetable) -> Measured fails Disagreement {
   }
 
   var conflict_count = 0, first_call_ns = 0
-  for block in subject.blocks {
+  for block in subject {
     agreed = find_twice(block)
     conflict_count += agreed.conflicts.size
     first_call_ns += agreed.pairwise_ns
   }
 
   rounds = if first_call_ns > slow_call_ns { 3 } else { 25 }
-  inputs = timing.inputs([subject.blocks])
+  inputs = timing.inputs([subject])
 
   // No timed call skips its work, or drops a list, which would let the compiler skip finding it.
   results = timing.run(timing.Options { time_per_case: 250ms, rounds }, (edit bench) => {

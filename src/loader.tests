@@ -1,14 +1,13 @@
 import sim
 import system { FakeDisk }
 import ./names { Names }
-import ./plain_reader
+import ./plain_reader { Parsed }
 import ./rejection { Rejected }
 import ./texts { any_timetable, unpack_all }
-import ./timetable { Timetable }
 
 with Fs, Disk, FileInfo, FileControl = FakeDisk.new()
 
-type Outcome = accepted(Timetable) | rejected(Rejected)
+type Outcome = accepted(Parsed) | rejected(Rejected)
 
 fn outcome_of(input: [u8], piece_count: Int, buffer_bytes: Size) -> Outcome {
   Fs.files["timetable"] = input

@@ -216,7 +216,7 @@ pub fn Network.to_plan(self) -> Plan {
   }
 
   Plan {
-    trains: List.filled_by(@train_count(), train => @train_name(u32(train)).utf8_lossy()),
+    train_count: @train_count(),
     period: @period,
     blocks: @blocks.map(packed => PlannedBlock {
       name: packed.name,

@@ -1,9 +1,12 @@
 // The reader at its plainest, which the tests compare the real one with.
 import ./rejection { Problem, Rejected }
 import ./times
-import ./timetable { Block, Minutes, Passage, Period, Timetable, minutes_per_day }
+import ./timetable { Block, Minutes, Passage, Period, minutes_per_day }
 
-pub fn parse(input: [u8]) -> Timetable fails Rejected {
+// The trains' names, and every block as the finders would get it.
+pub data Parsed { trains: List<Text>, blocks: List<Block> }
+
+pub fn parse(input: [u8]) -> Parsed fails Rejected {
   var draft = Draft {}, line_number = 0
   for line in (input.strip_prefix("\u{feff}") else input).split('\n') {
     line_number += 1
@@ -114,12 +117,12 @@ fn time_after(previous: Minutes, text: Str) -> Minutes fails Problem {
   Minutes.of(times.carry(written, previous)) else fail :too_late
 }
 
-fn Draft.finish(take self) -> Timetable {
+fn Draft.finish(take self) -> Parsed {
   period = @period
   blocks = @blocks.map((name, block) => {
     passages = block.passages.map(passage => passage.within(period))
     Block(name, block.headway, period, passages)
   })
 
-  Timetable { trains: @trains, blocks }
+  Parsed { trains: @trains, blocks }
 }

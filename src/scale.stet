@@ -1,7 +1,7 @@
 // Makes timetables of a given size for the benchmark. They grow by running for more days, so the
 // traffic stays as dense, and the number of conflicts grows in step with the number of trains.
 import random
-import ./timetable { Block, Minutes, Passage, Period, Plan, Timetable, minutes_per_day }
+import ./timetable { Block, Minutes, Passage, Period, Plan, minutes_per_day }
 
 // The largest generated timetable's times are well within `Minutes`.
 pub type TrainCount = Int where 1 <= it <= 10_000_000
@@ -11,7 +11,7 @@ const headways: List<Minutes> = [3, 2, 2, 4, 3]
 
 // A busy line, with a train about every ten minutes around the clock. Trains join and leave along
 // it, and fast ones catch up with slow ones.
-pub fn generated(train_count: TrainCount, seed: u64) -> Timetable {
+pub fn generated(train_count: TrainCount, seed: u64) -> List<Block> {
   var rng = random.new(seed), starts = List<Int>(), latest = 0
   for _ in 0..train_count {
     latest += rng.between(5, 15)
@@ -33,13 +33,7 @@ pub fn generated(train_count: TrainCount, seed: u64) -> Timetable {
     }
   }
 
-  Timetable {
-    trains: List.filled_by(train_count, train => "T{train + 1}"),
-    blocks: List.filled_by(
-      headways.size,
-      at => Block("B{at + 1}", headways[at], period, passages[at]),
-    ),
-  }
+  List.filled_by(headways.size, at => Block("B{at + 1}", headways[at], period, passages[at]))
 }
 
 pub table CantRepeat | message: Str {
@@ -48,8 +42,8 @@ pub table CantRepeat | message: Str {
 }
 
 // Runs a planner's timetable again and again, and keeps the first `train_count` trains of that.
-pub fn repeated(plan: Plan, train_count: TrainCount) -> Timetable fails CantRepeat {
-  run_size = plan.trains.size
+pub fn repeated(plan: Plan, train_count: TrainCount) -> List<Block> fails CantRepeat {
+  run_size = plan.train_count
   if run_size == 0 { fail :no_trains }
 
   runs = train_count.ceil_div(run_size)
@@ -70,5 +64,5 @@ pub fn repeated(plan: Plan, train_count: TrainCount) -> Timetable fails CantRepe
     blocks.push(Block(block.name, block.headway, period, passages))
   }
 
-  Timetable { trains: List.filled_by(train_count, train => plan.trains[train % run_size]), blocks }
+  blocks
 }

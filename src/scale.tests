@@ -4,8 +4,9 @@ import ./timetable { PlannedBlock }
 type Few = Int where 1 <= it <= 200
 
 test "a generated timetable has the trains that were asked for" (size: Few, seed: u64) {
-  made = generated(size, seed)
-  expect made.trains.size == size and made.blocks[2].size() == size
+  blocks = generated(size, seed)
+  expect blocks.all(block => block.trains.all(train => train < size))
+  expect blocks[2].trains == List.filled_by(size, train => u32(train))
 }
 
 test "the seed decides the timetable" {
@@ -14,31 +15,27 @@ test "the seed decides the timetable" {
 
 // A benchmark without these would say little about whether the finders agree.
 test "a generated timetable has conflicts, exact gaps and trains that run over midnight" {
-  block = generated(600, 1).blocks[3]
+  block = generated(600, 1)[3]
   positions = List.filled_by(block.size(), at => u32(at))
   expect 30 <= expected_conflicts(block).size <= 300
   expect positions.any(a => positions.any(b => block.gap(a, b) == block.headway))
-  expect generated(600, 1).blocks.any(each_block => {
+  expect generated(600, 1).any(each_block => {
     each_block.passages().any(run => run.enter / minutes_per_day < run.leave / minutes_per_day)
   })
 }
 
-fn plan_of(trains: [Text], blocks: [Block]) -> Plan {
+fn plan_of(train_count: Int, blocks: [Block]) -> Plan {
   planned = blocks.map(block => {
     PlannedBlock { name: block.name, headway: block.headway, passages: block.passages() }
   })
 
-  Plan { trains, period: blocks[0].period, blocks: planned }
+  Plan { train_count, period: blocks[0].period, blocks: planned }
 }
 
-fn two_trains_at_midnight() -> Plan {
-  plan_of(["early", "late"], [daily_block(3, [(0, 1, 5), (1, 1430, 1439)])])
-}
+fn two_trains_at_midnight() -> Plan { plan_of(2, [daily_block(3, [(0, 1, 5), (1, 1430, 1439)])]) }
 
 test "a repeated timetable runs on the following days, and stops at the size that was asked for" {
-  made = repeated(two_trains_at_midnight(), 3)
-  expect made.trains == ["early", "late", "early"]
-  expect made.blocks[0] == Block("A", 3, 2880, [
+  expect repeated(two_trains_at_midnight(), 3)[0] == Block("A", 3, 2880, [
     Passage { train: 0, enter: 1, leave: 5 },
     Passage { train: 1, enter: 1430, leave: 1439 },
     Passage { train: 2, enter: 1441, leave: 1445 },
@@ -48,13 +45,13 @@ test "a repeated timetable runs on the following days, and stops at the size tha
 test "each run of a repeated timetable has the original's conflicts" {
   original = generated(40, 3)
   runs = each(1, 2, 5)
-  for at, block in repeated(plan_of(original.trains, original.blocks), 40 * runs).blocks {
-    expect expected_conflicts(block).size == runs * expected_conflicts(original.blocks[at]).size
+  for at, block in repeated(plan_of(40, original), 40 * runs) {
+    expect expected_conflicts(block).size == runs * expected_conflicts(original[at]).size
   }
 }
 
 test "a timetable that's empty, or would run for too long, can't be repeated" {
-  expect repeated(plan_of([], [daily_block(3, [])]), 10) fails :no_trains
+  expect repeated(plan_of(0, [daily_block(3, [])]), 10) fails :no_trains
   long = Block { ..daily_block(3, []), period: 600_000_000 }
-  expect repeated(plan_of(["only"], [long]), 2) fails :too_long
+  expect repeated(plan_of(1, [long]), 2) fails :too_long
 }

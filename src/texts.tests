@@ -1,12 +1,12 @@
 // Timetables as text, for the tests of the reader.
 import sim
 import ./network { Network }
-import ./timetable { Timetable }
+import ./plain_reader { Parsed }
 
 // Every block at once, as the finders would get it.
-pub fn unpack_all(loaded: Network) -> Timetable {
-  Timetable {
-    trains: loaded.to_plan().trains,
+pub fn unpack_all(loaded: Network) -> Parsed {
+  Parsed {
+    trains: List.filled_by(loaded.train_count(), at => loaded.train_name(u32(at)).utf8_lossy()),
     blocks: loaded.blocks.map(packed => loaded.unpack(packed)),
   }
 }

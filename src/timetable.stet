@@ -1,5 +1,17 @@
 // A timetable, and the headway rule. Times are minutes from the midnight that starts its first day.
 // A timetable repeats after its last day, so a block's last train is followed by its first.
+//
+// A timetable has a shape for each job:
+//
+//   Network           What reading gives, and the one to pass around. It's packed, and is the only
+//                     one with the trains' names. See src/network.stet.
+//   Block             One block's passages, wrapped into the period, for finding conflicts. `check`
+//                     unpacks one at a time, and `bench` times a list of them.
+//   Plan              Every block's passages before they're wrapped, for repeating a timetable or
+//                     comparing two.
+//   list of Journey   The passages train by train, for moving trains. See src/journey.stet.
+//
+// Claims use one more, the Reading in src/meaning.stet, which is what the text means.
 
 pub const minutes_per_day = 24 * 60
 
@@ -80,11 +92,9 @@ pub fn Block.passage(self, at: Size) -> Passage {
 
 pub fn Block.passages(self) -> List<Passage> { List.filled_by(@size(), at => @passage(at)) }
 
-pub data Timetable { trains: List<Text>, blocks: List<Block> }
-
 // A timetable as its planner wrote it. A passage here may begin after the period, so each train's
 // are still those of one run.
-pub data Plan { trains: List<Text>, period: Period, blocks: List<PlannedBlock> }
+pub data Plan { train_count: Int, period: Period, blocks: List<PlannedBlock> }
 pub data PlannedBlock { name: Text, headway: Minutes, passages: List<Passage> }
 
 // Two positions in a block's passages, of which the follower enters too soon after the leader.

@@ -13,7 +13,7 @@ fn sizes_and_counts(table_text: Str) -> List<Text> {
 
 test "bench has a row for each size, with the conflicts that the model finds" with scenarios {
   expected = [36, 12].map(size => {
-    blocks = scale.generated(size, 7).blocks
+    blocks = scale.generated(size, 7)
     "{size} {blocks.sum(block => expected_conflicts(block).size)}"
   })
 
