@@ -44,7 +44,7 @@ pub type Piece {
   lanes: Map<List<u8>, u32> = Map(),
   cache: LaneCache = LaneCache(),
   last_train_line: Int = 0,
-  journey: Journey? = none,
+  latest_passage: LatestPassage? = none,
   knows_day: Bool = false,
   safe_until: Int = -1,  // No time up to this one needs to be checked for being too late.
   has_mistake: Bool = false,
@@ -66,7 +66,7 @@ pub spec fn Piece.is_open(self) -> Bool {
 }
 
 // The train that's being read, and its latest passage, in minutes from the start of its day.
-type Journey { train: u32, enter: Minutes = 0, leave: Minutes = 0 }
+type LatestPassage { train: u32, enter: Minutes = 0, leave: Minutes = 0 }
 
 // Room is reserved for a passage and a train for each so many bytes of text. That's usually more
 // than enough, and what isn't used takes no memory.
@@ -183,16 +183,22 @@ inline fn Piece.add_ready_passages(edit self, batch: LineBatch, first: Size) -> 
   claim first + result <= batch.count
     and @model() == (old self).model_after_ready(batch, first, result)
   claim @is_sound(), every at in first..first + result { batch.lanes[at] < @lane_names.size }
-  claim result == 0 or old @journey is some(previous) and previous.leave <= batch.enters[first]
+  claim result == 0
+    or old @latest_passage is some(previous) and previous.leave <= batch.enters[first]
 
-  journey = @journey else return 0
-  if batch.enters[first] < journey.leave { return 0 }
+  previous = @latest_passage else return 0
+  if batch.enters[first] < previous.leave { return 0 }
 
   lanes = batch.lanes[first..batch.count]
-  count = @passages.add_packed(journey.train, lanes, batch.packed_times[first..batch.count])
+  count = @passages.add_packed(previous.train, lanes, batch.packed_times[first..batch.count])
   if count > 0 {
     last = first + count - 1
-    @journey = Journey { ..journey, enter: batch.enters[last], leave: batch.leaves[last] }
+    @latest_passage = LatestPassage {
+      ..previous,
+      enter: batch.enters[last],
+      leave: batch.leaves[last],
+    }
+
     @line_count += count
   }
 
@@ -218,7 +224,7 @@ fn Piece.add_from_batch(edit self, text: [u8], batch: LineBatch, number: Size) {
       @line_count += 1
       return @start_train(name)
     }
-  } else if @journey is some(previous)
+  } else if @latest_passage is some(previous)
       and @lane_of(onwards, line.size - line_batch.times_size) is some(lane) {
     proof usual_lines.usual_passage(line, batch.enters[number], batch.leaves[number])
     proof lane_is_found(@lanes, @lane_names, lane)
@@ -361,14 +367,14 @@ fn Piece.start_day(edit self, digits: Str) fails Problem {
   @note(:starts_day(day_start, @names.count()))
   @knows_day = true
   @safe_until = max_minutes - day_start
-  @journey = none
+  @latest_passage = none
 }
 
 fn Piece.start_train(edit self, name: [u8]) {
   proved require @is_sound()
   claim @is_sound(), @model() == (old self).model().with_line(:train(name))
 
-  @journey = Journey { train: u32(@names.count()) }
+  @latest_passage = LatestPassage { train: u32(@names.count()) }
   @names.add(name)
   leb128.put(edit @train_lines, u64(@line_count - @last_train_line))
   @last_train_line = @line_count
@@ -393,7 +399,7 @@ fn Piece.read_passage(edit self, block: Str, enter_text: Str, leave_text: Str) f
   claim if succeeds { @model() == expected }
   claim if fails problem { @model().with_mistake(problem) == expected }
 
-  previous = @journey else fail :no_train
+  previous = @latest_passage else fail :no_train
   lane = @lanes.get(block.bytes) else @add_lane(block)
   proof lane_is_found(@lanes, @lane_names, lane)
   @add_passage(previous, lane, times.parse(enter_text), times.parse(leave_text))
@@ -402,12 +408,12 @@ fn Piece.read_passage(edit self, block: Str, enter_text: Str, leave_text: Str) f
 // The times are as they're written, or none if they aren't valid.
 fn Piece.add_passage(
   edit self,
-  previous: Journey,
+  previous: LatestPassage,
   lane: u32,
   written_enter: Minutes?,
   written_leave: Minutes?,
 ) fails Problem {
-  proved require @is_sound(), @journey == previous, lane < @lane_names.size
+  proved require @is_sound(), @latest_passage == previous, lane < @lane_names.size
   spec expected = (old self).model().with_times(lane, previous.stay(), written_enter, written_leave)
   claim @is_sound()
   claim if succeeds { @model() == expected }
@@ -431,7 +437,7 @@ fn Piece.add_passage(
 
   proof one_more_visit(@passages.added, lane, Passage(previous.train, enter, leave))
   @passages.add(lane, Passage(previous.train, enter, leave))
-  @journey = Journey { train: previous.train, enter, leave }
+  @latest_passage = LatestPassage { train: previous.train, enter, leave }
 }
 
 fn Piece.add_lane(edit self, block: [u8]) -> u32 {

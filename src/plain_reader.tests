@@ -7,31 +7,31 @@ import ./timetable { Block, Minutes, Passage, Period, minutes_per_day }
 pub data Parsed { trains: List<Text>, blocks: List<Block> }
 
 pub fn parse(input: [u8]) -> Parsed fails Rejected {
-  var draft = Draft {}, line_number = 0
+  var parser = Parser {}, line_number = 0
   for line in (input.strip_prefix("\u{feff}") else input).split('\n') {
     line_number += 1
-    draft.add_line(line) catch problem { fail Rejected { line_number, problem } }
+    parser.add_line(line) catch problem { fail Rejected { line_number, problem } }
   }
 
-  draft.finish()
+  parser.finish()
 }
 
 // A timetable that's being read. Its period isn't known until the last `day` line.
-type Draft {
+type Parser {
   trains: List<Text> = [],
   names_by_day: Set<(Int, Text)> = Set(),
-  blocks: Map<Text, DraftBlock> = Map(),
+  blocks: Map<Text, BlockSoFar> = Map(),
   day_start: Minutes = 0,
   period: Period = minutes_per_day,
-  journey: Journey? = none,
+  latest_passage: LatestPassage? = none,
 }
 
-type DraftBlock { headway: Minutes, passages: List<Passage> = [] }
+type BlockSoFar { headway: Minutes, passages: List<Passage> = [] }
 
 // The train that's being read, and its latest passage, in minutes from the start of its day.
-type Journey { train: u32, enter: Minutes = 0, leave: Minutes = 0 }
+type LatestPassage { train: u32, enter: Minutes = 0, leave: Minutes = 0 }
 
-fn Draft.add_line(edit self, line: [u8]) fails Problem {
+fn Parser.add_line(edit self, line: [u8]) fails Problem {
   text = line.utf8() else fail :not_text
   words = words_before_comment(text)
   if words.size < text.words().count() {
@@ -69,35 +69,35 @@ fn check_printable(name: Str) fails Problem {
   if name.chars.any(char => char.is_unsafe_to_print()) { fail :not_text }
 }
 
-fn Draft.add_block(edit self, name: Str, headway_digits: Str) fails Problem {
+fn Parser.add_block(edit self, name: Str, headway_digits: Str) fails Problem {
   check_printable(name)
   if name is "block" | "day" | "train" { fail :reserved_name }
   if @blocks.has(name) { fail :repeated_block }
 
   number = headway_digits.parse_digits(10) else fail :bad_headway
   headway = Minutes.of(number) else fail :bad_headway
-  @blocks[name] = DraftBlock { headway }
+  @blocks[name] = BlockSoFar { headway }
 }
 
-fn Draft.start_day(edit self, digits: Str) fails Problem {
+fn Parser.start_day(edit self, digits: Str) fails Problem {
   day = digits.parse_digits(10) else fail :bad_day
   if not (1 <= day <= timetable.max_minutes / minutes_per_day) { fail :bad_day }
 
   @day_start = (day - 1) * minutes_per_day
   @period = max(@period, day * minutes_per_day)
-  @journey = none
+  @latest_passage = none
 }
 
-fn Draft.start_train(edit self, name: Str) fails Problem {
+fn Parser.start_train(edit self, name: Str) fails Problem {
   check_printable(name)
   if not @names_by_day.add((@day_start, name)) { fail :repeated_train }
 
-  @journey = Journey { train: u32(@trains.size) }
+  @latest_passage = LatestPassage { train: u32(@trains.size) }
   @trains.push(name)
 }
 
-fn Draft.add_passage(edit self, block_name: Str, enter_text: Str, leave_text: Str) fails Problem {
-  previous = @journey else fail :no_train
+fn Parser.add_passage(edit self, block_name: Str, enter_text: Str, leave_text: Str) fails Problem {
+  previous = @latest_passage else fail :no_train
   edit block = @blocks.get(block_name) else fail :unknown_block
   enter = time_after(previous.leave, enter_text)
   leave = time_after(enter, leave_text)
@@ -109,7 +109,7 @@ fn Draft.add_passage(edit self, block_name: Str, enter_text: Str, leave_text: St
 
   end = Minutes.of(@day_start + leave) else fail :too_late
   block.passages.push(Passage(previous.train, @day_start + enter, end))
-  @journey = Journey { train: previous.train, enter, leave }
+  @latest_passage = LatestPassage { train: previous.train, enter, leave }
 }
 
 fn time_after(previous: Minutes, text: Str) -> Minutes fails Problem {
@@ -117,7 +117,7 @@ fn time_after(previous: Minutes, text: Str) -> Minutes fails Problem {
   Minutes.of(times.carry(written, previous)) else fail :too_late
 }
 
-fn Draft.finish(take self) -> Parsed {
+fn Parser.finish(take self) -> Parsed {
   period = @period
   blocks = @blocks.map((name, block) => {
     passages = block.passages.map(passage => passage.within(period))

@@ -13,7 +13,8 @@ import ./timetable { Minutes, max_minutes, minutes_per_day }
 // Where a part's trains are in the text, in case one of them turns out to be repeated.
 type PartLines { lines_before: Int, train_lines: List<u8> }
 
-type Draft {
+// The network of the pieces so far, and what it takes to add the next.
+type Joiner {
   network: Network,
   block_positions: Map<List<u8>, Size> = Map(),
   lines: List<PartLines> = [],
@@ -50,12 +51,12 @@ pub fn join(take pieces: List<Piece>) -> Network fails Rejected {
   claim if fails rejected { is_rejected_as(verdict_on(texts), rejected) }
 
   sections: List<Section> = [Section { first_train: 0, day_start: 0 }]
-  var draft = Draft {
+  var joiner = Joiner {
     network: Network { parts: [], sections, blocks: [], period: minutes_per_day },
   }
 
   for at, next in take pieces {
-    invariant verdict_on(texts[..at]) is :accepted(above) and draft.holds(above)
+    invariant verdict_on(texts[..at]) is :accepted(above) and joiner.holds(above)
 
     spec start = if verdict_on(texts[..at]) is :accepted(above) {
       Reading { ..above, latest: none }
@@ -65,18 +66,18 @@ pub fn join(take pieces: List<Piece>) -> Network fails Rejected {
 
     prove texts[..at + 1][..at] == texts[..at], texts[at] == next.text
     proof first_rejected_piece_stands(texts, at + 1)
-    draft.add(next, proof_only(start)) catch rejected {
-      draft.check_names_above(rejected.line_number)
+    joiner.add(next, proof_only(start)) catch rejected {
+      joiner.check_names_above(rejected.line_number)
       fail rejected
     }
   }
 
-  draft.check_names_above(draft.line_count + 1)
+  joiner.check_names_above(joiner.line_count + 1)
   prove texts[..texts.size] == texts
-  take draft.network
+  take joiner.network
 }
 
-fn Draft.add(edit self, take next: Piece, start: ProofOnly<Reading>) fails Rejected {
+fn Joiner.add(edit self, take next: Piece, start: ProofOnly<Reading>) fails Rejected {
   proved require @holds(start), start.latest is none, next.is_read()
   spec lines = lines_in((old next).text)
   spec model = (old next).model()
@@ -137,7 +138,7 @@ fn Draft.add(edit self, take next: Piece, start: ProofOnly<Reading>) fails Rejec
   }
 }
 
-fn Draft.settle(edit self, subject: Subject, first_train: u32, above: ProofOnly<Reading>)
+fn Joiner.settle(edit self, subject: Subject, first_train: u32, above: ProofOnly<Reading>)
     fails Problem {
   proved require @has_frame_of(above), first_train == above.trains.size
   claim if succeeds {
@@ -184,7 +185,7 @@ fn Draft.settle(edit self, subject: Subject, first_train: u32, above: ProofOnly<
 }
 
 // Fails at the first train whose name has already been used on its day, if it's above this line.
-fn Draft.check_names_above(self, end_line: Int) fails Rejected {
+fn Joiner.check_names_above(self, end_line: Int) fails Rejected {
   claim if fails rejected {
     rejected.problem is :repeated_train and rejected.line_number < end_line
   }
@@ -200,7 +201,7 @@ fn Draft.check_names_above(self, end_line: Int) fails Rejected {
 // Consecutive trains of one part that start on the same day.
 type Run { part: Size, first: Size, end: Size }
 
-fn Draft.runs_by_day(self) -> Map<Int, List<Run>> {
+fn Joiner.runs_by_day(self) -> Map<Int, List<Run>> {
   sections = @network.sections
   var by_day = Map<Int, List<Run>>(), section = 0
   for at, part in @network.parts {
@@ -223,7 +224,7 @@ fn Draft.runs_by_day(self) -> Map<Int, List<Run>> {
 }
 
 // The part and number of the first of a day's trains that has an earlier one's name.
-fn Draft.first_repeated(self, runs: [Run]) -> (Size, Size)? {
+fn Joiner.first_repeated(self, runs: [Run]) -> (Size, Size)? {
   // Names whose hashes all differ needn't be looked at.
   var hashes = List<u32>()
   hashes.reserve(runs.sum(run => run.end - run.first))

@@ -55,9 +55,9 @@ test "bench keeps a train in one piece over midnight" with scenarios {
 }
 
 // A train's day, and its passages. They're all within a few minutes of the midnight that ends it.
-type Journey { day: Int, passages: Text }
+type NightTrain { day: Int, passages: Text }
 
-fn any_journey(day_count: Int, edit rng: random.Rng) -> Journey {
+fn any_night_train(day_count: Int, edit rng: random.Rng) -> NightTrain {
   var passages = "", time = 1430 + rng.below(15)
   for _ in 0..rng.between(1, 3) {
     leave = time + rng.below(4)
@@ -65,19 +65,19 @@ fn any_journey(day_count: Int, edit rng: random.Rng) -> Journey {
     time = leave + rng.below(4)
   }
 
-  Journey { day: rng.between(1, day_count), passages }
+  NightTrain { day: rng.between(1, day_count), passages }
 }
 
-// The journeys again and again on the following days, as a planner would write them out.
-fn written_out(journeys: [Journey], day_count: Int, train_count: Int) -> Text {
+// The trains again and again on the following days, as a planner would write them out.
+fn written_out(trains: [NightTrain], day_count: Int, train_count: Int) -> Text {
   var text = "block A 3\nblock B 1\n"
   for train in 0..train_count {
-    journey = journeys[train % journeys.size]
-    text.add("day {train / journeys.size * day_count + journey.day}\n")
-    text.add("train T{train}\n{journey.passages}")
+    original = trains[train % trains.size]
+    text.add("day {train / trains.size * day_count + original.day}\n")
+    text.add("train T{train}\n{original.passages}")
   }
 
-  text + "day {train_count.ceil_div(journeys.size) * day_count}\n"
+  text + "day {train_count.ceil_div(trains.size) * day_count}\n"
 }
 
 test "bench counts the conflicts of the timetable as if it were written out" with scenarios {
@@ -85,13 +85,13 @@ test "bench counts the conflicts of the timetable as if it were written out" wit
   with_tool(() => {
     for size in 1..=20 {
       day_count = rng.between(1, 2)
-      journeys = List.filled_by(rng.between(1, 4), _ => any_journey(day_count, edit rng))
-      blocks = plain_reader.parse(written_out(journeys, day_count, size)).blocks catch _ {
+      trains = List.filled_by(rng.between(1, 4), _ => any_night_train(day_count, edit rng))
+      blocks = plain_reader.parse(written_out(trains, day_count, size)).blocks catch _ {
         panic("the test's timetable is valid")
       }
 
       expected = "{size} {blocks.sum(block => expected_conflicts(block).size)}"
-      input = written_out(journeys, day_count, journeys.size)
+      input = written_out(trains, day_count, trains.size)
       expect sizes_and_counts(run_command("bench - -n {size}", input: input).stdout) == [expected]
     }
   })

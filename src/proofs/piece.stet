@@ -11,7 +11,7 @@ pub spec fn Piece.model(self) -> Model {
     trains: @names.added,
     lanes: @lane_names,
     visits: visits_of(@passages.added),
-    latest: if @journey is some(journey) { journey.stay() } else { none },
+    latest: if @latest_passage is some(previous) { previous.stay() } else { none },
     knows_day: @knows_day,
     safe_until: @safe_until,
     has_mistake: @has_mistake,
@@ -32,15 +32,15 @@ pub spec fn visits_of(added: [[Passage]]) -> [[Visit]] {
   added.map(passages => network.as_visits(passages, 0))
 }
 
-spec fn Journey.stay(self) -> Stay { Stay { enter: @enter, leave: @leave } }
+spec fn LatestPassage.stay(self) -> Stay { Stay { enter: @enter, leave: @leave } }
 
 // What the model leaves out agrees with it.
 spec fn Piece.is_sound(self) -> Bool {
   are_lanes(@lanes, @lane_names)
     and @passages.added.size == @lane_names.size
     and @cache.is_right(@lane_names)
-    and (@journey is not some(journey)
-      or journey.train == @names.added.size - 1 and journey.enter <= journey.leave)
+    and (@latest_passage is not some(previous)
+      or previous.train == @names.added.size - 1 and previous.enter <= previous.leave)
 }
 
 spec fn are_lanes(lanes: Map<List<u8>, u32>, names: [[u8]]) -> Bool {
@@ -97,18 +97,18 @@ proof fn lane_is_found(lanes: Map<List<u8>, u32>, names: [[u8]], lane: Int) {
 spec fn Piece.model_after_ready(self, batch: LineBatch, first: Int, count: Int) -> Model {
   require 0 <= first, 0 <= count, first + count <= batch.count
 
-  journey = @journey else return @model()
+  previous = @latest_passage else return @model()
   if count == 0 { return @model() }
 
   last = first + count - 1
   lanes = batch.lanes[first..batch.count]
   times = batch.packed_times[first..batch.count]
-  passage = passage_store.unpacked(journey.train, batch.packed_times[last])
+  passage = passage_store.unpacked(previous.train, batch.packed_times[last])
   Model {
     ..@model(),
     line_count: @line_count + count,
     visits: visits_of(
-      passage_store.with_packed(@passages.added, journey.train, lanes, times, count)
+      passage_store.with_packed(@passages.added, previous.train, lanes, times, count)
     ),
     latest: Stay { enter: passage.enter, leave: passage.leave },
   }
@@ -153,7 +153,8 @@ proof fn ready_lines_are_read(
   require batch.starts[first] <= text.size,
     piece.is_after(above + text[..batch.starts[first]]),
     not piece.has_mistake
-  require count == 0 or piece.journey is some(journey) and journey.leave <= batch.enters[first]
+  require count == 0
+    or piece.latest_passage is some(previous) and previous.leave <= batch.enters[first]
   require every at in first..first + count { batch.lanes[at] < piece.lane_names.size }
   decreases count
 
@@ -162,7 +163,7 @@ proof fn ready_lines_are_read(
     and piece.model_after_ready(batch, first, count)
       == piece_model.of(lines_in(above + text[..batch.starts[first + count]]))
 
-  if count > 0 and piece.journey is some(journey) {
+  if count > 0 and piece.latest_passage is some(previous) {
     last = first + count - 1
     ready_lines_are_read(piece, above, text, batch, cache, latest, first, count - 1)
     one_more_from_batch(above, text, batch, last)
@@ -176,12 +177,12 @@ proof fn ready_lines_are_read(
     piece_model.plain_passage(before, lane, stay)
     added = passage_store.with_packed(
       piece.passages.added,
-      journey.train,
+      previous.train,
       batch.lanes[first..batch.count],
       batch.packed_times[first..batch.count],
       count - 1,
     )
-    one_more_visit(added, lane, passage_store.unpacked(journey.train, batch.packed_times[last]))
+    one_more_visit(added, lane, passage_store.unpacked(previous.train, batch.packed_times[last]))
   }
 }
 

@@ -210,13 +210,13 @@ proof fn visit_agrees(
   }
 }
 
-spec fn Draft.visits_to(self, block: [u8]) -> [Visit] {
+spec fn Joiner.visits_to(self, block: [u8]) -> [Visit] {
   position = @block_positions.get(block) else return []
   network.visits_in(@network.parts, @network.blocks.get(position)?.lanes else [])
 }
 
-// The draft has the reading's blocks and days, and can find each block by its name.
-spec fn Draft.has_frame_of(self, reading: Reading) -> Bool {
+// The joiner has the reading's blocks and days, and can find each block by its name.
+spec fn Joiner.has_frame_of(self, reading: Reading) -> Bool {
   @network.has_frame_of(reading)
     and (every at, block in @network.blocks { @block_positions.get(block.name.bytes) == at })
     and (every name, at in @block_positions {
@@ -227,7 +227,7 @@ spec fn Draft.has_frame_of(self, reading: Reading) -> Bool {
     }
 }
 
-spec fn Draft.holds(self, reading: Reading) -> Bool {
+spec fn Joiner.holds(self, reading: Reading) -> Bool {
   @has_frame_of(reading)
     and @line_count == reading.line_count
     and @network.numbers_trains_in_turn()
