@@ -4,7 +4,7 @@
 part proofs/line_batch
 
 import masks
-import ./lane_cache { Key, LaneCache, longest_label, no_lane }
+import ./ledger_cache { Key, LedgerCache, longest_label, no_ledger }
 import ./passage_store { PackedTimes }
 
 const most_lines = 256
@@ -36,9 +36,9 @@ pub type LineBatch {
   pub readonly enters: [u32; most_lines] = [0; most_lines],
   pub readonly leaves: [u32; most_lines] = [0; most_lines],
 
-  // A line has a lane here only if it can be stored just as it's written, provided that the line
+  // A line has a ledger here only if it can be stored just as it's written, provided that the line
   // above was. Then its times are ready for the store too.
-  pub readonly lanes: [u32; most_lines] = [0; most_lines],
+  pub readonly ledgers: [u32; most_lines] = [0; most_lines],
   pub readonly packed_times: [PackedTimes; most_lines] = [0; most_lines],
 
   heads: [u8; end_bytes * (most_lines + 1)] = [0; end_bytes * (most_lines + 1)],
@@ -53,9 +53,10 @@ pub type LineBatch {
 pub fn LineBatch.new() -> LineBatch { LineBatch {} }
 
 // All that the batch says about the text's first lines is true.
-pub spec fn LineBatch.describes(self, text: [u8], cache: LaneCache, latest: Int) -> Bool {
+pub spec fn LineBatch.describes(self, text: [u8], cache: LedgerCache, latest: Int) -> Bool {
   every at in 0..@count {
-    @has_line(text, at) and (@lanes[at] == no_lane or @is_ready(at, @line(text, at), cache, latest))
+    @has_line(text, at)
+      and (@ledgers[at] == no_ledger or @is_ready(at, @line(text, at), cache, latest))
   }
 }
 
@@ -75,12 +76,12 @@ pub spec fn LineBatch.line(self, text: [u8], at: Int) -> [u8] {
   }
 }
 
-// What it means for a line to have a lane.
-pub spec fn LineBatch.is_ready(self, at: Int, line: [u8], cache: LaneCache, latest: Int) -> Bool {
+// What it means for a line to have a ledger.
+pub spec fn LineBatch.is_ready(self, at: Int, line: [u8], cache: LedgerCache, latest: Int) -> Bool {
   require 0 <= at < most_lines
 
   key = Key { low: @key_lows[at], high: @key_highs[at] }
-  cache.has(key, @lanes[at])
+  cache.has(key, @ledgers[at])
     and (key.label().is_empty()
       or @has_storable_times(at, latest)
         and (at == 0 or @leaves[at - 1] <= @enters[at])
@@ -126,8 +127,8 @@ pub spec fn has_time_at(text: [u8], at: Int, time: Int) -> Bool {
 }
 
 // Takes the lines from `from` on. It leaves a very long one, and those near the text's end, so it
-// may take none. A line with a time after `latest` gets no lane.
-pub simd fn LineBatch.decode(edit self, text: [u8], from: Size, cache: LaneCache, latest: Int) {
+// may take none. A line with a time after `latest` gets no ledger.
+pub simd fn LineBatch.decode(edit self, text: [u8], from: Size, cache: LedgerCache, latest: Int) {
   require end_bytes <= from <= text.size, -1 <= latest <= latest_time
   claim @describes(text[from..], cache, latest)
 
@@ -147,14 +148,15 @@ pub simd fn LineBatch.decode(edit self, text: [u8], from: Size, cache: LaneCache
 
   for at in 0..@count {
     invariant every i in 0..at {
-      @lanes[i] == no_lane or cache.has(Key { low: @key_lows[i], high: @key_highs[i] }, @lanes[i])
+      @ledgers[i] == no_ledger
+        or cache.has(Key { low: @key_lows[i], high: @key_highs[i] }, @ledgers[i])
     }
 
-    @lanes[at] = cache.lane_in(@slots[at], Key { low: @key_lows[at], high: @key_highs[at] })
+    @ledgers[at] = cache.ledger_in(@slots[at], Key { low: @key_lows[at], high: @key_highs[at] })
   }
 
   prove every at in 0..@count {
-    @lanes[at] == no_lane or @is_ready(at, @line(text[from..], at), cache, latest)
+    @ledgers[at] == no_ledger or @is_ready(at, @line(text[from..], at), cache, latest)
   } by {
     head_is_the_label(self, text, from, at, latest)
   }
@@ -321,7 +323,7 @@ inline fn digit(bytes: u32, at: Int) -> u32 {
   (bytes >> (8 * at)) % 16
 }
 
-inline fn LineBatch.make_keys(edit self, first: Size, cache: LaneCache) {
+inline fn LineBatch.make_keys(edit self, first: Size, cache: LedgerCache) {
   require first + row_size <= most_lines
   proved require @have_keys(first)
   claim @have_keys(first + row_size)
@@ -330,7 +332,7 @@ inline fn LineBatch.make_keys(edit self, first: Size, cache: LaneCache) {
   for k in 0..row_size { lows[k] = @heads.load_le64(end_bytes * (first + k)) }
   for k in 0..row_size { highs[k] = @heads.load_le64(end_bytes * (first + k) + 8) }
   for k in 0..row_size {
-    key = lane_cache.key_of(lows[k], highs[k], @label_sizes[first + k])
+    key = ledger_cache.key_of(lows[k], highs[k], @label_sizes[first + k])
     @key_lows[first + k] = key.low
     @key_highs[first + k] = key.high
     @slots[first + k] = cache.first_slot(key)

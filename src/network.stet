@@ -13,8 +13,10 @@ pub data Part { first_train: u32, names: Names, passages: PassageStore }
 // The trains from this one to the next section's first start on the same day.
 pub data Section { first_train: u32, day_start: Minutes }
 
-pub data Lane { part: Size, number: u32 }
-pub data PackedBlock { name: Text, headway: Minutes, lanes: List<Lane> }
+// One block's passages in one part. The number is the one that the part's store gave it.
+pub data Ledger { part: Size, number: u32 }
+
+pub data PackedBlock { name: Text, headway: Minutes, ledgers: List<Ledger> }
 
 // The first part and the first section begin at train 0.
 pub data Network {
@@ -30,7 +32,7 @@ pub spec fn Network.holds(self, reading: Reading) -> Bool {
     and @has_frame_of(reading)
     and names_in(@parts) == reading.trains
     and every packed in @blocks {
-      visits_in(@parts, packed.lanes) == reading.visits_to(packed.name.bytes)
+      visits_in(@parts, packed.ledgers) == reading.visits_to(packed.name.bytes)
     }
 }
 
@@ -58,13 +60,13 @@ pub spec fn are_in_order(sections: [Section]) -> Bool {
 // The name of each train.
 pub spec fn names_in(parts: [Part]) -> [[u8]] { parts.flat_map(part => part.names.added) }
 
-pub spec fn visits_in(parts: [Part], lanes: [Lane]) -> [Visit] {
-  lanes.flat_map(lane => lane_visits(parts, lane))
+pub spec fn visits_in(parts: [Part], ledgers: [Ledger]) -> [Visit] {
+  ledgers.flat_map(ledger => ledger_visits(parts, ledger))
 }
 
-pub spec fn lane_visits(parts: [Part], lane: Lane) -> [Visit] {
-  part = parts.get(lane.part) else return []
-  as_visits(part.passages.added.get(lane.number) else [], part.first_train)
+pub spec fn ledger_visits(parts: [Part], ledger: Ledger) -> [Visit] {
+  part = parts.get(ledger.part) else return []
+  as_visits(part.passages.added.get(ledger.number) else [], part.first_train)
 }
 
 pub spec fn as_visits(passages: [Passage], first_train: Int) -> [Visit] {
@@ -81,7 +83,7 @@ pub spec fn Network.days(self) -> [Day] {
 
 pub spec fn Network.block_of(self, packed: PackedBlock) -> Block? {
   declared = Declared { name: packed.name.bytes, headway: packed.headway }
-  meaning.block_of(declared, visits_in(@parts, packed.lanes), @days(), @period)
+  meaning.block_of(declared, visits_in(@parts, packed.ledgers), @days(), @period)
 }
 
 pub spec fn Network.to_blocks(self) -> [Block?] { @blocks.map(packed => @block_of(packed)) }
@@ -112,7 +114,7 @@ inline fn Network.part_of(self, train: u32) -> read Part {
 pub fn Network.day_start(self, train: u32) -> Minutes { @first_section_of([train]).0 }
 
 pub fn Network.passage_count(self, packed: PackedBlock) -> Int {
-  packed.lanes.sum(lane => @parts[lane.part].passages.size_of(lane.number))
+  packed.ledgers.sum(ledger => @parts[ledger.part].passages.size_of(ledger.number))
 }
 
 pub simd fn Network.unpack(self, packed: PackedBlock) -> Block {
@@ -121,7 +123,7 @@ pub simd fn Network.unpack(self, packed: PackedBlock) -> Block {
   }
 
   var columns = @columns_of(packed)
-  spec visits = visits_in(@parts, packed.lanes)
+  spec visits = visits_in(@parts, packed.ledgers)
 
   // Block's `where` sees to it that the trains are in order.
   spec is_searchable = are_in_order(@sections) and columns.trains.is_sorted()
@@ -154,11 +156,11 @@ pub simd fn Network.unpack(self, packed: PackedBlock) -> Block {
 // The block's passages, whose times still count from each train's own day.
 inline fn Network.columns_of(self, packed: PackedBlock) -> Columns {
   var columns = Columns(@passage_count(packed))
-  for at, lane in packed.lanes {
-    invariant are_written(columns, visits_in(@parts, packed.lanes[..at]))
+  for at, ledger in packed.ledgers {
+    invariant are_written(columns, visits_in(@parts, packed.ledgers[..at]))
 
-    part = @parts[lane.part]
-    part.passages.unpack(lane.number, part.first_train, edit columns)
+    part = @parts[ledger.part]
+    part.passages.unpack(ledger.number, part.first_train, edit columns)
   }
 
   columns.trains.truncate(columns.size)
@@ -211,7 +213,7 @@ pub fn Network.to_plan(self) -> Plan {
 
   claim if @is_valid() {
     every at, packed in @blocks {
-      are_on_their_days(result.blocks[at].passages, visits_in(@parts, packed.lanes), @days())
+      are_on_their_days(result.blocks[at].passages, visits_in(@parts, packed.ledgers), @days())
     }
   }
 
@@ -236,7 +238,7 @@ pub spec fn are_on_their_days(passages: [Passage], visits: [Visit], days: [Day])
 
 fn Network.planned_passages(self, packed: PackedBlock) -> List<Passage> {
   claim if @is_valid() {
-    are_on_their_days(result, visits_in(@parts, packed.lanes), @days())
+    are_on_their_days(result, visits_in(@parts, packed.ledgers), @days())
   }
 
   columns = @columns_of(packed)

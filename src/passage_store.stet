@@ -1,10 +1,10 @@
-// Holds passages in four bytes each, in a lane for each block. A lane is a list of chunks from one
-// pool, so nothing is copied as it grows, and little room is spare.
+// Holds passages in four bytes each, in a ledger for each block. A ledger is a list of chunks from
+// one pool, so nothing is copied as it grows, and little room is spare.
 part proofs/passage_store
 
 import ./timetable { Passage, Time }
 
-// A passage's word has how many trains it is after the lane's last, its entry time and its stay.
+// A passage's word has how many trains it is after the ledger's last, its entry time and its stay.
 // One that doesn't fit is kept whole, and its word only marks its turn.
 const stay_bits = 8
 const enter_bits = 12
@@ -15,47 +15,47 @@ const kept_whole = u32.max_value()
 const chunk_size = 64
 
 // What's touched for each passage is kept apart from the rest, so that it takes little cache. A
-// lane's last chunk is never full.
-type LaneEnd { next_word: Size, last_train: u32 }
-type LaneContents { chunks: List<u32> = [], whole: List<Passage> = [] }
+// ledger's last chunk is never full.
+type LedgerEnd { next_word: Size, last_train: u32 }
+type LedgerContents { chunks: List<u32> = [], whole: List<Passage> = [] }
 
-type Lanes {
+type Ledgers {
   pool: List<u32> = [],
-  contents: List<LaneContents> = [],
-  ends: List<LaneEnd> = [],
-  words: ProofOnly<List<List<u32>>> = proof_only([]),  // each lane's, wherever they are in the pool
+  contents: List<LedgerContents> = [],
+  ends: List<LedgerEnd> = [],
+  words: ProofOnly<List<List<u32>>> = proof_only([]),  // each ledger's, from all of its chunks
   owners: ProofOnly<List<Owner>> = proof_only([]),     // whose each chunk of the pool is
 }
 
-spec data Owner { lane: Int, nth: Int }
+spec data Owner { ledger: Int, nth: Int }
 
 pub type PassageStore {
-  lanes: Lanes = Lanes {},
+  ledgers: Ledgers = Ledgers {},
   pub readonly added: ProofOnly<List<List<Passage>>> = proof_only([]),
 }
-  // Each lane holds just the passages that were added to it.
-  claim @lanes.is_laid_out() and @added.size == @lanes.ends.size
-  claim every lane, passages in @added { @lanes.holds(lane, passages) }
+  // Each ledger holds just the passages that were added to it.
+  claim @ledgers.is_laid_out() and @added.size == @ledgers.ends.size
+  claim every ledger, passages in @added { @ledgers.holds(ledger, passages) }
 
 pub fn PassageStore.new(expected_passages: Size) -> PassageStore {
   claim result.added.is_empty()
 
   var store = PassageStore {}
-  store.lanes.pool.reserve(expected_passages)
+  store.ledgers.pool.reserve(expected_passages)
   store
 }
 
-// Returns the new lane's number.
-pub fn PassageStore.add_lane(edit self) -> u32 {
+// Returns the new ledger's number.
+pub fn PassageStore.add_ledger(edit self) -> u32 {
   claim result == old @added.size and @added == old @added + [[]]
 
-  lane = u32(@lanes.ends.size)
-  @lanes.contents.push(LaneContents {})
-  @lanes.ends.push(LaneEnd { next_word: 0, last_train: 0 })
-  @lanes.words = proof_only(@lanes.words + [[]])
-  @lanes.add_chunk(lane)
+  ledger = u32(@ledgers.ends.size)
+  @ledgers.contents.push(LedgerContents {})
+  @ledgers.ends.push(LedgerEnd { next_word: 0, last_train: 0 })
+  @ledgers.words = proof_only(@ledgers.words + [[]])
+  @ledgers.add_chunk(ledger)
   @added = proof_only(@added + [[]])
-  lane
+  ledger
 }
 
 pub inline fn times_fit(enter: u32, leave: u32) -> Bool {
@@ -79,126 +79,134 @@ pub spec fn unpacked(train: u32, times: u32) -> Passage {
   Passage { train, enter: u32(enter), leave: u32(enter + times % (1 << stay_bits)) }
 }
 
-// The lanes, once a passage has been added to one of them.
-pub spec fn with_passage(added: [[Passage]], lane: Int, passage: Passage) -> [[Passage]] {
-  if 0 <= lane < added.size { added.with_item_at(lane, added[lane] + [passage]) } else { added }
+// The ledgers, once a passage has been added to one of them.
+pub spec fn with_passage(added: [[Passage]], ledger: Int, passage: Passage) -> [[Passage]] {
+  if 0 <= ledger < added.size {
+    added.with_item_at(ledger, added[ledger] + [passage])
+  } else {
+    added
+  }
 }
 
 pub spec fn with_packed(
   added: [[Passage]],
   train: u32,
-  lanes: [u32],
+  ledgers: [u32],
   times: [PackedTimes],
   count: Int,
 ) -> [[Passage]] {
-  require 0 <= count <= lanes.size, count <= times.size
+  require 0 <= count <= ledgers.size, count <= times.size
   decreases count
   claim result.size == added.size
 
   if count == 0 { return added }
   with_passage(
-    with_packed(added, train, lanes, times, count - 1),
-    lanes[count - 1],
+    with_packed(added, train, ledgers, times, count - 1),
+    ledgers[count - 1],
     unpacked(train, times[count - 1]),
   )
 }
 
-// A lane's passages have to be added in the order of their trains.
-pub fn PassageStore.add(edit self, lane: u32, passage: Passage) {
-  claim @added == with_passage(old @added, lane, passage)
+// A ledger's passages have to be added in the order of their trains.
+pub fn PassageStore.add(edit self, ledger: u32, passage: Passage) {
+  claim @added == with_passage(old @added, ledger, passage)
 
   fits = times_fit(passage.enter, passage.leave)
-  if fits and @add_packed(passage.train, [lane], [pack_times(passage.enter, passage.leave)]) == 1 {
+  if fits
+      and @add_packed(passage.train, [ledger], [pack_times(passage.enter, passage.leave)]) == 1 {
     return
   }
 
-  spec whole = @lanes.contents.get(lane)?.whole else []
-  @lanes.contents[lane].whole.push(passage)
-  proof one_more_word(@lanes.words[lane], whole, @added[lane], kept_whole, passage)
-  @lanes.add_word(lane, passage.train, kept_whole)
-  @added = proof_only(with_passage(@added, lane, passage))
+  spec whole = @ledgers.contents.get(ledger)?.whole else []
+  @ledgers.contents[ledger].whole.push(passage)
+  proof one_more_word(@ledgers.words[ledger], whole, @added[ledger], kept_whole, passage)
+  @ledgers.add_word(ledger, passage.train, kept_whole)
+  @added = proof_only(with_passage(@added, ledger, passage))
 }
 
-// Adds one train's passages, and returns how many. It stops at a number that isn't a lane's, or at
-// a passage that has to be kept whole.
+// Adds one train's passages, and returns how many. It stops at a number that isn't a ledger's, or
+// at a passage that has to be kept whole.
 pub inline fn PassageStore.add_packed(
   edit self,
   train: u32,
-  lanes: [u32],
+  ledgers: [u32],
   times: [PackedTimes],
 ) -> Size {
-  require times.size == lanes.size
-  claim result <= lanes.size
-  claim every lane in lanes[..result] { lane < @added.size }
-  claim @added == with_packed(old @added, train, lanes, times, result)
+  require times.size == ledgers.size
+  claim result <= ledgers.size
+  claim every ledger in ledgers[..result] { ledger < @added.size }
+  claim @added == with_packed(old @added, train, ledgers, times, result)
 
-  for at, lane in lanes {
-    invariant @lanes.is_laid_out() and @added.size == @lanes.ends.size
-    invariant every other, passages in @added { @lanes.holds(other, passages) }
+  for at, ledger in ledgers {
+    invariant @ledgers.is_laid_out() and @added.size == @ledgers.ends.size
+    invariant every other, passages in @added { @ledgers.holds(other, passages) }
 
-    if lane >= @lanes.ends.size { return at }
+    if ledger >= @ledgers.ends.size { return at }
 
-    trains_between = train - @lanes.ends[lane].last_train
+    trains_between = train - @ledgers.ends[ledger].last_train
     if trains_between > most_trains_between { return at }
 
     word = (trains_between << train_shift) | times[at]
     spec passage = unpacked(train, times[at])
     proof one_more_word(
-      @lanes.words[lane],
-      @lanes.contents[lane].whole,
-      @added[lane],
+      @ledgers.words[ledger],
+      @ledgers.contents[ledger].whole,
+      @added[ledger],
       word,
       passage,
     )
-    @lanes.add_word(lane, train, word)
-    @added = proof_only(with_passage(@added, lane, passage))
+    @ledgers.add_word(ledger, train, word)
+    @added = proof_only(with_passage(@added, ledger, passage))
   }
 
-  lanes.size
+  ledgers.size
 }
 
-inline fn Lanes.add_word(edit self, lane: u32, train: u32, word: u32) {
-  proved require @is_laid_out(), lane < @ends.size
-  claim @is_laid_out(), @words == (old @words).with_item_at(lane, (old @words)[lane] + [word])
-  claim @ends[lane].last_train == train
+inline fn Ledgers.add_word(edit self, ledger: u32, train: u32, word: u32) {
+  proved require @is_laid_out(), ledger < @ends.size
+  claim @is_laid_out(), @words == (old @words).with_item_at(ledger, (old @words)[ledger] + [word])
+  claim @ends[ledger].last_train == train
   claim every other in 0..@ends.size {
     @contents[other].whole == (old @contents)[other].whole
-      and (other == lane or @ends[other] == (old @ends)[other])
+      and (other == ledger or @ends[other] == (old @ends)[other])
   }
 
-  at = @ends[lane].next_word
+  at = @ends[ledger].next_word
 
   @pool[at] = word
-  @ends[lane] = LaneEnd { next_word: at + 1, last_train: train }
-  @words = proof_only(@words.with_item_at(lane, @words[lane] + [word]))
+  @ends[ledger] = LedgerEnd { next_word: at + 1, last_train: train }
+  @words = proof_only(@words.with_item_at(ledger, @words[ledger] + [word]))
 
-  if (at + 1) % chunk_size == 0 { @add_chunk(lane) }
+  if (at + 1) % chunk_size == 0 { @add_chunk(ledger) }
 }
 
-fn Lanes.add_chunk(edit self, lane: u32) {
-  proved require @ends.size == @contents.size, @words.size == @contents.size, lane < @ends.size
+fn Ledgers.add_chunk(edit self, ledger: u32) {
+  proved require @ends.size == @contents.size, @words.size == @contents.size, ledger < @ends.size
   proved require @pool.size == @owners.size * chunk_size,
-    @words[lane].size == @contents[lane].chunks.size * chunk_size
+    @words[ledger].size == @contents[ledger].chunks.size * chunk_size
   proved require every other in 0..@ends.size {
-    @has_its_words(other) and (other == lane or @has_room(other))
+    @has_its_words(other) and (other == ledger or @has_room(other))
   }
 
-  claim @is_laid_out(), @words == old @words, @ends[lane].last_train == (old @ends)[lane].last_train
+  claim @is_laid_out(),
+    @words == old @words,
+    @ends[ledger].last_train == (old @ends)[ledger].last_train
   claim every other in 0..@ends.size {
     @contents[other].whole == (old @contents)[other].whole
-      and (other == lane or @ends[other] == (old @ends)[other])
+      and (other == ledger or @ends[other] == (old @ends)[other])
   }
 
-  @owners = proof_only(@owners + [Owner { lane, nth: @contents[lane].chunks.size }])
-  @contents[lane].chunks.push(u32(@pool.size / chunk_size))
-  @ends[lane].next_word = @pool.size
+  @owners = proof_only(@owners + [Owner { ledger, nth: @contents[ledger].chunks.size }])
+  @contents[ledger].chunks.push(u32(@pool.size / chunk_size))
+  @ends[ledger].next_word = @pool.size
   @pool.grow_by(chunk_size, 0)
 }
 
-pub fn PassageStore.size_of(self, lane: u32) -> Size {
-  claim lane < @added.size and result == @added[lane].size
+pub fn PassageStore.size_of(self, ledger: u32) -> Size {
+  claim ledger < @added.size and result == @added[ledger].size
 
-  (@lanes.contents[lane].chunks.size - 1) * chunk_size + @lanes.ends[lane].next_word % chunk_size
+  (@ledgers.contents[ledger].chunks.size - 1) * chunk_size
+    + @ledgers.ends[ledger].next_word % chunk_size
 }
 
 // Passages that have been taken out of their words. Only the first `size` of each list count.
@@ -235,26 +243,28 @@ pub fn Columns.new(passage_count: Size) -> Columns {
   }
 }
 
-// Adds a lane's passages in the order in which they were stored. Their trains are numbered from
+// Adds a ledger's passages in the order in which they were stored. Their trains are numbered from
 // `first_train`.
-pub simd fn PassageStore.unpack(self, lane: u32, first_train: u32, edit out: Columns) {
-  claim lane < @added.size and out.size == old out.size + @added[lane].size and out.extends(old out)
-  claim every at, passage in @added[lane] { out.has_at(old out.size + at, first_train, passage) }
+pub simd fn PassageStore.unpack(self, ledger: u32, first_train: u32, edit out: Columns) {
+  claim ledger < @added.size
+    and out.size == old out.size + @added[ledger].size
+    and out.extends(old out)
+  claim every at, passage in @added[ledger] { out.has_at(old out.size + at, first_train, passage) }
 
-  contents = @lanes.contents[lane]
-  pool = @lanes.pool[..]
+  contents = @ledgers.contents[ledger]
+  pool = @ledgers.pool[..]
 
   // The chunks are far apart, so they're all asked for before any is waited for.
   for chunk in contents.chunks {
     for row in 0..chunk_size / row_size { pool.prefetch(Int(chunk) * chunk_size + row_size * row) }
   }
 
-  spec passages = @added[lane]
-  spec all_words = @lanes.words[lane]
+  spec passages = @added[ledger]
+  spec all_words = @ledgers.words[ledger]
   spec var done = 0
-  prove @lanes.has_its_words(lane), @lanes.has_room(lane), @lanes.holds(lane, passages)
+  prove @ledgers.has_its_words(ledger), @ledgers.has_room(ledger), @ledgers.holds(ledger, passages)
 
-  var left = @size_of(lane), train = first_train, wholes_done = 0
+  var left = @size_of(ledger), train = first_train, wholes_done = 0
   for nth, chunk in contents.chunks {
     invariant done == min(nth * chunk_size, passages.size), left == passages.size - done
     invariant out.size == old out.size + done, out.extends(old out)

@@ -1,15 +1,15 @@
 import sim
 
-test "each lane gives back what was added, at and beyond the limits of a word" (count: u8) {
+test "each ledger gives back what was added, at and beyond the limits of a word" (count: u8) {
   oddness = each(0, 1, 100)
   var store = PassageStore(0), added = List<List<Passage>>(), train = u32(0)
   for _ in 0..2 * Int(count) {
     if added.is_empty() or Sim.below(100) == 0 {
-      expect store.add_lane() == added.size
+      expect store.add_ledger() == added.size
       added.push([])
     }
 
-    lane = Sim.below(added.size)
+    ledger = Sim.below(added.size)
     is_odd = Sim.below(100) < oddness
     train += u32(
       if is_odd {
@@ -26,17 +26,17 @@ test "each lane gives back what was added, at and beyond the limits of a word" (
 
     leave = enter
       + if is_odd { sim.one_of([0, 255, 256, 1_000_000]) } else { sim.one_of([0, 3, 255]) }
-    store.add(u32(lane), Passage(train, enter, leave))
-    added[lane].push(Passage(train, enter, leave))
+    store.add(u32(ledger), Passage(train, enter, leave))
+    added[ledger].push(Passage(train, enter, leave))
   }
 
-  for lane, expected in added {
+  for ledger, expected in added {
     var columns = Columns(expected.size)
-    store.unpack(u32(lane), 7, edit columns)
+    store.unpack(u32(ledger), 7, edit columns)
     found = List.filled_by(columns.size, at => {
       Passage(columns.trains[at] - 7, columns.enters[at], columns.enters[at] + columns.stays[at])
     })
 
-    expect found == expected and store.size_of(u32(lane)) == expected.size
+    expect found == expected and store.size_of(u32(ledger)) == expected.size
   }
 }

@@ -12,7 +12,7 @@
 part proofs/piece
 
 import leb128
-import ./lane_cache { LaneCache }
+import ./ledger_cache { LedgerCache }
 import ./line_batch { LineBatch }
 import ./meaning { Stay, Visit, is_whole, lines_in, of_line }
 import ./names { Names }
@@ -29,7 +29,7 @@ pub data Note { line_number: Int, about: Subject }
 
 pub type Subject =
   | declares(name: Text, headway: Minutes?)  // It's none if the headway isn't valid.
-  | first_uses(name: List<u8>, lane: u32)
+  | first_uses(name: List<u8>, ledger: u32)
   | starts_day(day_start: Minutes, trains_before: Size)
   | reaches(time: Minutes)  // the latest time so far, while the piece doesn't know its day
   | mistake(Problem)        // The piece ignores the lines after one.
@@ -41,8 +41,8 @@ pub type Piece {
   pub names: Names,
   pub train_lines: List<u8> = [],  // the lines from each `train` line to the next, in LEB128
   pub passages: PassageStore,
-  lanes: Map<List<u8>, u32> = Map(),
-  cache: LaneCache = LaneCache(),
+  ledgers: Map<List<u8>, u32> = Map(),
+  cache: LedgerCache = LedgerCache(),
   last_train_line: Int = 0,
   latest_passage: LatestPassage? = none,
   knows_day: Bool = false,
@@ -50,7 +50,7 @@ pub type Piece {
   has_mistake: Bool = false,
   pub readonly text: ProofOnly<List<u8>> = proof_only([]),  // all that it has been given
   heeded: ProofOnly<List<u8>> = proof_only([]),  // the same, but it may stop after a mistake
-  lane_names: ProofOnly<List<List<u8>>> = proof_only([]),
+  ledger_names: ProofOnly<List<List<u8>>> = proof_only([]),
 }
 
 // The piece holds just what its text says.
@@ -151,7 +151,7 @@ simd fn Piece.add_batches(edit self, text: [u8], from: Size, edit batch: LineBat
 
       spec before = self
       prove every later in line..batch.count {
-        batch.lanes[later] >= @lane_names.size or batch.has_storable_times(later, latest)
+        batch.ledgers[later] >= @ledger_names.size or batch.has_storable_times(later, latest)
       } by {
         line_is_ready(self, rest, batch, cache, latest, later)
       }
@@ -177,20 +177,20 @@ inline fn Piece.add_ready_passages(edit self, batch: LineBatch, first: Size) -> 
   require first < batch.count
   proved require @is_sound()
   proved require every at in first..batch.count {
-    batch.lanes[at] >= @lane_names.size or batch.has_storable_times(at, max_minutes)
+    batch.ledgers[at] >= @ledger_names.size or batch.has_storable_times(at, max_minutes)
   }
 
   claim first + result <= batch.count
     and @model() == (old self).model_after_ready(batch, first, result)
-  claim @is_sound(), every at in first..first + result { batch.lanes[at] < @lane_names.size }
+  claim @is_sound(), every at in first..first + result { batch.ledgers[at] < @ledger_names.size }
   claim result == 0
     or old @latest_passage is some(previous) and previous.leave <= batch.enters[first]
 
   previous = @latest_passage else return 0
   if batch.enters[first] < previous.leave { return 0 }
 
-  lanes = batch.lanes[first..batch.count]
-  count = @passages.add_packed(previous.train, lanes, batch.packed_times[first..batch.count])
+  ledgers = batch.ledgers[first..batch.count]
+  count = @passages.add_packed(previous.train, ledgers, batch.packed_times[first..batch.count])
   if count > 0 {
     last = first + count - 1
     @latest_passage = LatestPassage {
@@ -208,7 +208,7 @@ inline fn Piece.add_ready_passages(edit self, batch: LineBatch, first: Size) -> 
 // Does what `add_line` would, but more quickly for a blank line, or a usual train or passage.
 fn Piece.add_from_batch(edit self, text: [u8], batch: LineBatch, number: Size) {
   proved require @is_sound(), not @has_mistake, batch.has_line(text, number)
-  claim @is_sound(), (old @lane_names).is_prefix_of(@lane_names)
+  claim @is_sound(), (old @ledger_names).is_prefix_of(@ledger_names)
   claim @model() == (old self).model().after(of_line(batch.line(text, number)))
 
   onwards = text[batch.starts[number]..]
@@ -225,11 +225,11 @@ fn Piece.add_from_batch(edit self, text: [u8], batch: LineBatch, number: Size) {
       return @start_train(name)
     }
   } else if @latest_passage is some(previous)
-      and @lane_of(onwards, line.size - line_batch.times_size) is some(lane) {
+      and @ledger_of(onwards, line.size - line_batch.times_size) is some(ledger) {
     proof usual_lines.usual_passage(line, batch.enters[number], batch.leaves[number])
-    proof lane_is_found(@lanes, @lane_names, lane)
+    proof ledger_is_found(@ledgers, @ledger_names, ledger)
     @line_count += 1
-    @add_passage(previous, lane, batch.enters[number], batch.leaves[number]) catch problem {
+    @add_passage(previous, ledger, batch.enters[number], batch.leaves[number]) catch problem {
       @note_mistake(problem)
     }
 
@@ -243,28 +243,28 @@ fn is_plain_name(name: [u8]) -> Bool {
   name.size > 0 and name[0] != '#' and name.all(byte => byte is '!'..='~')
 }
 
-// The lane of the block that's named in the first `size` bytes, if the piece has used it before.
-fn Piece.lane_of(edit self, text: [u8], size: Size) -> u32? {
+// The ledger of the block that's named in the first `size` bytes, if the piece has used it before.
+fn Piece.ledger_of(edit self, text: [u8], size: Size) -> u32? {
   proved require @is_sound(), every at in 0..size { text.get(at) != '\n' }
   claim @is_sound(), @model() == (old self).model()
-  claim if result is some(lane) {
-    size <= text.size and @lane_names.get(lane) == text[..size].trim()
+  claim if result is some(ledger) {
+    size <= text.size and @ledger_names.get(ledger) == text[..size].trim()
   }
 
-  if size > lane_cache.longest_label { return try @lanes.get(text[..size].trim()) }
+  if size > ledger_cache.longest_label { return try @ledgers.get(text[..size].trim()) }
 
-  key = lane_cache.key_of(text.load_le64(0), text.load_le64(8), u64(size))
-  proof lane_cache.key_keeps_its_label(text, 0, u64(size))
-  if @cache.get(key) is some(lane) { return lane }
+  key = ledger_cache.key_of(text.load_le64(0), text.load_le64(8), u64(size))
+  proof ledger_cache.key_keeps_its_label(text, 0, u64(size))
+  if @cache.get(key) is some(ledger) { return ledger }
 
-  lane = try @lanes.get(text[..size].trim())
-  @cache.add(key, lane)
-  lane
+  ledger = try @ledgers.get(text[..size].trim())
+  @cache.add(key, ledger)
+  ledger
 }
 
 fn Piece.add_line(edit self, line: [u8]) {
   proved require @is_sound()
-  claim @is_sound(), (old @lane_names).is_prefix_of(@lane_names)
+  claim @is_sound(), (old @ledger_names).is_prefix_of(@ledger_names)
   claim @model() == (old self).model().after(of_line(line))
 
   if @has_mistake { return }
@@ -289,7 +289,7 @@ fn Piece.note(edit self, take about: Subject) {
 fn Piece.interpret(edit self, line: [u8]) fails Problem {
   proved require @is_sound()
   spec expected = (old self).model().with_line(of_line(line))
-  claim @is_sound(), (old @lane_names).is_prefix_of(@lane_names)
+  claim @is_sound(), (old @ledger_names).is_prefix_of(@ledger_names)
   claim if succeeds { @model() == expected }
   claim if fails problem { @model().with_mistake(problem) == expected }
 
@@ -395,26 +395,27 @@ fn Piece.read_passage(edit self, block: Str, enter_text: Str, leave_text: Str) f
   spec expected = (old self).model().with_line(
     :passage(block.bytes, times.meaning(enter_text.bytes), times.meaning(leave_text.bytes))
   )
-  claim @is_sound(), (old @lane_names).is_prefix_of(@lane_names)
+  claim @is_sound(), (old @ledger_names).is_prefix_of(@ledger_names)
   claim if succeeds { @model() == expected }
   claim if fails problem { @model().with_mistake(problem) == expected }
 
   previous = @latest_passage else fail :no_train
-  lane = @lanes.get(block.bytes) else @add_lane(block)
-  proof lane_is_found(@lanes, @lane_names, lane)
-  @add_passage(previous, lane, times.parse(enter_text), times.parse(leave_text))
+  ledger = @ledgers.get(block.bytes) else @add_ledger(block)
+  proof ledger_is_found(@ledgers, @ledger_names, ledger)
+  @add_passage(previous, ledger, times.parse(enter_text), times.parse(leave_text))
 }
 
 // The times are as they're written, or none if they aren't valid.
 fn Piece.add_passage(
   edit self,
   previous: LatestPassage,
-  lane: u32,
+  ledger: u32,
   written_enter: Minutes?,
   written_leave: Minutes?,
 ) fails Problem {
-  proved require @is_sound(), @latest_passage == previous, lane < @lane_names.size
-  spec expected = (old self).model().with_times(lane, previous.stay(), written_enter, written_leave)
+  proved require @is_sound(), @latest_passage == previous, ledger < @ledger_names.size
+  spec expected =
+    (old self).model().with_times(ledger, previous.stay(), written_enter, written_leave)
   claim @is_sound()
   claim if succeeds { @model() == expected }
   claim if fails problem { @model().with_mistake(problem) == expected }
@@ -435,20 +436,22 @@ fn Piece.add_passage(
     @safe_until = leave
   }
 
-  proof one_more_visit(@passages.added, lane, Passage(previous.train, enter, leave))
-  @passages.add(lane, Passage(previous.train, enter, leave))
+  proof one_more_visit(@passages.added, ledger, Passage(previous.train, enter, leave))
+  @passages.add(ledger, Passage(previous.train, enter, leave))
   @latest_passage = LatestPassage { train: previous.train, enter, leave }
 }
 
-fn Piece.add_lane(edit self, block: [u8]) -> u32 {
-  proved require @is_sound(), is_block_word(block), not @lanes.has(block)
-  claim @is_sound(), result == old @lane_names.size, @model() == (old self).model().with_lane(block)
+fn Piece.add_ledger(edit self, block: [u8]) -> u32 {
+  proved require @is_sound(), is_block_word(block), not @ledgers.has(block)
+  claim @is_sound(),
+    result == old @ledger_names.size,
+    @model() == (old self).model().with_ledger(block)
 
-  lane = @passages.add_lane()
-  @lanes[block] = lane
-  @lane_names = proof_only(@lane_names + [block])
-  @note(:first_uses(block, lane))
-  lane
+  ledger = @passages.add_ledger()
+  @ledgers[block] = ledger
+  @ledger_names = proof_only(@ledger_names + [block])
+  @note(:first_uses(block, ledger))
+  ledger
 }
 
 fn carried(written: Minutes, previous: Minutes) -> Minutes fails Problem {

@@ -9,8 +9,8 @@ pub spec data Model {
   line_count: Int,
   notes: List<Note>,
   trains: List<List<u8>>,
-  lanes: List<List<u8>>,      // each lane's block
-  visits: List<List<Visit>>,  // each lane's
+  ledgers: List<List<u8>>,    // each ledger's block
+  visits: List<List<Visit>>,  // each ledger's
   latest: Stay?,
   knows_day: Bool,
   safe_until: Int,
@@ -21,7 +21,7 @@ pub spec data Note { line_number: Int, about: Subject }
 
 pub spec type Subject =
   | declares(name: List<u8>, headway: Minutes?)
-  | first_uses(name: List<u8>, lane: Int)
+  | first_uses(name: List<u8>, ledger: Int)
   | starts_day(day_start: Minutes, trains_before: Int)
   | reaches(time: Minutes)
   | mistake(Problem)
@@ -34,7 +34,7 @@ pub spec fn of(lines: [Line]) -> Model {
     line_count: 0,
     notes: [],
     trains: [],
-    lanes: [],
+    ledgers: [],
     visits: [],
     latest: none,
     knows_day: false,
@@ -66,39 +66,39 @@ pub spec fn Model.with_line(self, line: Line) -> Model {
     :train(name) => Model { ..self, trains: @trains + [name], latest: Stay { enter: 0, leave: 0 } }
     :passage(block, enter, leave) => {
       previous = @latest else return @with_mistake(:no_train)
-      lane = @lanes.find(block) else @lanes.size
-      laned = if lane < @lanes.size { self } else { @with_lane(block) }
-      laned.with_times(lane, previous, enter, leave)
+      ledger = @ledgers.find(block) else @ledgers.size
+      opened = if ledger < @ledgers.size { self } else { @with_ledger(block) }
+      opened.with_times(ledger, previous, enter, leave)
     }
     :mistake(problem) => @with_mistake(problem)
   }
 }
 
-pub spec fn Model.with_lane(self, block: [u8]) -> Model {
+pub spec fn Model.with_ledger(self, block: [u8]) -> Model {
   Model {
-    ..@noting(:first_uses(block, @lanes.size)),
-    lanes: @lanes + [block],
+    ..@noting(:first_uses(block, @ledgers.size)),
+    ledgers: @ledgers + [block],
     visits: @visits + [[]],
   }
 }
 
 pub spec fn Model.with_times(
   self,
-  lane: Int,
+  ledger: Int,
   previous: Stay,
   enter: Minutes?,
   leave: Minutes?,
 ) -> Model {
   stay = meaning.stay_after(previous, enter, leave) catch problem { return @with_mistake(problem) }
-  if stay.leave <= @safe_until { return @with_visit(lane, stay) }
+  if stay.leave <= @safe_until { return @with_visit(ledger, stay) }
   if @knows_day { return @with_mistake(:too_late) }
-  Model { ..@noting(:reaches(stay.leave)), safe_until: stay.leave }.with_visit(lane, stay)
+  Model { ..@noting(:reaches(stay.leave)), safe_until: stay.leave }.with_visit(ledger, stay)
 }
 
-pub spec fn Model.with_visit(self, lane: Int, stay: Stay) -> Model {
-  earlier = @visits.get(lane) else return self
+pub spec fn Model.with_visit(self, ledger: Int, stay: Stay) -> Model {
+  earlier = @visits.get(ledger) else return self
   visit = Visit { train: @trains.size - 1, enter: stay.enter, leave: stay.leave }
-  Model { ..self, visits: @visits.with_item_at(lane, earlier + [visit]), latest: stay }
+  Model { ..self, visits: @visits.with_item_at(ledger, earlier + [visit]), latest: stay }
 }
 
 pub spec fn Model.with_mistake(self, problem: Problem) -> Model {
@@ -125,13 +125,13 @@ pub proof fn lines_after_a_mistake_are_ignored(lines: [Line], more: [Line]) {
 }
 
 // A passage that neither goes back in time nor is later than any before is taken as it's written.
-pub proof fn plain_passage(model: Model, lane: Int, stay: Stay) {
-  require 0 <= lane < model.lanes.size,
-    model.lanes.find(model.lanes[lane]) == lane,
+pub proof fn plain_passage(model: Model, ledger: Int, stay: Stay) {
+  require 0 <= ledger < model.ledgers.size,
+    model.ledgers.find(model.ledgers[ledger]) == ledger,
     not model.has_mistake
   require model.latest is some(previous) and previous.enter <= previous.leave <= stay.enter
   require stay.enter <= stay.leave <= model.safe_until
 
-  claim model.after(:passage(model.lanes[lane], stay.enter, stay.leave))
-    == Model { ..model, line_count: model.line_count + 1 }.with_visit(lane, stay)
+  claim model.after(:passage(model.ledgers[ledger], stay.enter, stay.leave))
+    == Model { ..model, line_count: model.line_count + 1 }.with_visit(ledger, stay)
 }

@@ -4,7 +4,7 @@ part proofs/reader
 
 import sorted/numbers
 import ./meaning { Line, Mistake, Reading, Stay, Verdict, Visit, after_lines, lines_in }
-import ./network { Lane, Network, PackedBlock, Part, Section }
+import ./network { Ledger, Network, PackedBlock, Part, Section }
 import ./piece { Piece, Subject }
 import ./piece_model { Model, Note }
 import ./rejection { Problem, Rejected }
@@ -106,12 +106,12 @@ fn Joiner.add(edit self, take next: Piece, start: ProofOnly<Reading>) fails Reje
   prove @network.numbers_trains_in_turn(), network.names_in(parts) == start.trains + model.trains
   prove every block: List<u8> { @visits_to(block) == (old self).visits_to(block) } by {
     if @block_positions.get(block) is some(at) {
-      earlier_lanes_stay(old @network.parts, last_part, @network.blocks[at].lanes)
+      earlier_ledgers_stay(old @network.parts, last_part, @network.blocks[at].ledgers)
     }
   }
 
   prove every number: u32 {
-    network.lane_visits(parts, Lane { part: parts.size - 1, number })
+    network.ledger_visits(parts, Ledger { part: parts.size - 1, number })
       == renumbered(model, number, first_train)
   }
 
@@ -120,8 +120,8 @@ fn Joiner.add(edit self, take next: Piece, start: ProofOnly<Reading>) fails Reje
       and @has_frame_of(settled(start, model.notes[..at]))
     invariant every block: List<u8> {
       @visits_to(block)
-        == start.visits_to(block) + lanes_noted(model.notes[..at], block)
-          .flat_map(lane => renumbered(model, lane, first_train))
+        == start.visits_to(block) + ledgers_noted(model.notes[..at], block)
+          .flat_map(ledger => renumbered(model, ledger, first_train))
     }
 
     prove model.notes[..at + 1] == model.notes[..at] + [model.notes[at]]
@@ -153,7 +153,7 @@ fn Joiner.settle(edit self, subject: Subject, first_train: u32, above: ProofOnly
       @visits_to(block)
         == (old self).visits_to(block)
           + if subject is :first_uses(name, number) and name == block {
-            network.lane_visits(@network.parts, Lane { part: @network.parts.size - 1, number })
+            network.ledger_visits(@network.parts, Ledger { part: @network.parts.size - 1, number })
           } else {
             []
           }
@@ -166,11 +166,11 @@ fn Joiner.settle(edit self, subject: Subject, first_train: u32, above: ProofOnly
 
       headway = valid_headway else fail :bad_headway
       @block_positions[name.bytes] = @network.blocks.size
-      @network.blocks.push(PackedBlock { name, headway, lanes: [] })
+      @network.blocks.push(PackedBlock { name, headway, ledgers: [] })
     }
     :first_uses(name, number) => {
       position = @block_positions.get(name) else fail :unknown_block
-      @network.blocks[position].lanes.push(Lane { part: @network.parts.size - 1, number })
+      @network.blocks[position].ledgers.push(Ledger { part: @network.parts.size - 1, number })
     }
     :starts_day(day_start, trains_before) => {
       @network.sections.push(Section { first_train: u32(first_train + trains_before), day_start })

@@ -197,7 +197,7 @@ proof fn tail_is_the_end_of_the_line(
 
 spec fn LineBatch.have_keys(self, count: Int) -> Bool {
   count <= most_lines and every at in 0..count {
-    Key { low: @key_lows[at], high: @key_highs[at] } == lane_cache.key_of(
+    Key { low: @key_lows[at], high: @key_highs[at] } == ledger_cache.key_of(
       @heads.load_le64(end_bytes * at),
       @heads.load_le64(end_bytes * at + 8),
       @label_sizes[at],
@@ -213,5 +213,5 @@ proof fn head_is_the_label(batch: LineBatch, text: [u8], from: Int, at: Int, lat
   claim Key { low: batch.key_lows[at], high: batch.key_highs[at] }.label()
     == batch.line(text[from..], at)[..batch.label_sizes[at]]
 
-  lane_cache.key_keeps_its_label(batch.heads, end_bytes * at, batch.label_sizes[at])
+  ledger_cache.key_keeps_its_label(batch.heads, end_bytes * at, batch.label_sizes[at])
 }

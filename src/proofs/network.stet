@@ -10,7 +10,7 @@ spec fn are_written(columns: Columns, visits: [Visit]) -> Bool {
 }
 
 proof fn visits_make_the_block(packing: Network, packed: PackedBlock, block: Block) {
-  spec visits = visits_in(packing.parts, packed.lanes)
+  spec visits = visits_in(packing.parts, packed.ledgers)
 
   require block.name == packed.name, block.headway == packed.headway, block.period == packing.period
   require block.size() == visits.size

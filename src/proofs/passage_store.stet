@@ -1,42 +1,42 @@
 // How the store's words stand for its passages.
 part of passage_store
 
-// Each lane's words are in its own chunks.
-spec fn Lanes.is_laid_out(self) -> Bool {
+// Each ledger's words are in its own chunks.
+spec fn Ledgers.is_laid_out(self) -> Bool {
   @ends.size == @contents.size
     and @words.size == @contents.size
     and @pool.size == @owners.size * chunk_size
-    and every lane in 0..@ends.size { @has_its_words(lane) and @has_room(lane) }
+    and every ledger in 0..@ends.size { @has_its_words(ledger) and @has_room(ledger) }
 }
 
-spec fn Lanes.has_its_words(self, lane: Int) -> Bool {
-  require 0 <= lane < @contents.size, lane < @words.size
+spec fn Ledgers.has_its_words(self, ledger: Int) -> Bool {
+  require 0 <= ledger < @contents.size, ledger < @words.size
 
-  chunks = @contents[lane].chunks
-  words = @words[lane]
+  chunks = @contents[ledger].chunks
+  words = @words[ledger]
   words.size <= chunks.size * chunk_size
-    and (every nth in 0..chunks.size { @owners.get(chunks[nth]) == Owner { lane, nth } })
+    and (every nth in 0..chunks.size { @owners.get(chunks[nth]) == Owner { ledger, nth } })
     and every at in 0..words.size { @pool.get(place_of(chunks, at)) == words[at] }
 }
 
-spec fn Lanes.has_room(self, lane: Int) -> Bool {
-  require 0 <= lane < @contents.size, lane < @words.size, lane < @ends.size
+spec fn Ledgers.has_room(self, ledger: Int) -> Bool {
+  require 0 <= ledger < @contents.size, ledger < @words.size, ledger < @ends.size
 
-  chunks = @contents[lane].chunks
-  chunks.size == @words[lane].size / chunk_size + 1
-    and @ends[lane].next_word == place_of(chunks, @words[lane].size)
+  chunks = @contents[ledger].chunks
+  chunks.size == @words[ledger].size / chunk_size + 1
+    and @ends[ledger].next_word == place_of(chunks, @words[ledger].size)
 }
 
 spec fn place_of(chunks: [u32], at: Int) -> Int {
   (chunks.get(at / chunk_size) else 0) * chunk_size + at % chunk_size
 }
 
-spec fn Lanes.holds(self, lane: Int, passages: [Passage]) -> Bool {
-  0 <= lane < @words.size
-    and lane < @contents.size
-    and lane < @ends.size
-    and @ends[lane].last_train == last_train_before(passages, passages.size)
-    and stand_for(@words[lane], @contents[lane].whole, passages)
+spec fn Ledgers.holds(self, ledger: Int, passages: [Passage]) -> Bool {
+  0 <= ledger < @words.size
+    and ledger < @contents.size
+    and ledger < @ends.size
+    and @ends[ledger].last_train == last_train_before(passages, passages.size)
+    and stand_for(@words[ledger], @contents[ledger].whole, passages)
 }
 
 spec fn last_train_before(passages: [Passage], at: Int) -> Int {

@@ -9,7 +9,7 @@ pub spec fn Piece.model(self) -> Model {
       about: note.about.model(),
     }),
     trains: @names.added,
-    lanes: @lane_names,
+    ledgers: @ledger_names,
     visits: visits_of(@passages.added),
     latest: if @latest_passage is some(previous) { previous.stay() } else { none },
     knows_day: @knows_day,
@@ -21,7 +21,7 @@ pub spec fn Piece.model(self) -> Model {
 pub spec fn Subject.model(self) -> piece_model.Subject {
   match self {
     :declares(name, headway) => :declares(name.bytes, headway)
-    :first_uses(name, lane) => :first_uses(name, lane)
+    :first_uses(name, ledger) => :first_uses(name, ledger)
     :starts_day(day_start, trains_before) => :starts_day(day_start, trains_before)
     :reaches(time) => :reaches(time)
     :mistake(problem) => :mistake(problem)
@@ -36,18 +36,18 @@ spec fn LatestPassage.stay(self) -> Stay { Stay { enter: @enter, leave: @leave }
 
 // What the model leaves out agrees with it.
 spec fn Piece.is_sound(self) -> Bool {
-  are_lanes(@lanes, @lane_names)
-    and @passages.added.size == @lane_names.size
-    and @cache.is_right(@lane_names)
+  are_ledgers(@ledgers, @ledger_names)
+    and @passages.added.size == @ledger_names.size
+    and @cache.is_right(@ledger_names)
     and (@latest_passage is not some(previous)
       or previous.train == @names.added.size - 1 and previous.enter <= previous.leave)
 }
 
-spec fn are_lanes(lanes: Map<List<u8>, u32>, names: [[u8]]) -> Bool {
-  lanes.size == names.size
+spec fn are_ledgers(ledgers: Map<List<u8>, u32>, names: [[u8]]) -> Bool {
+  ledgers.size == names.size
     and (every name in names { is_block_word(name) })
-    and (every lane, name in names { lanes.get(name) == lane })
-    and every name, lane in lanes { names.get(lane) == name }
+    and (every ledger, name in names { ledgers.get(name) == ledger })
+    and every name, ledger in ledgers { names.get(ledger) == name }
 }
 
 // The piece has taken in these whole lines, and nothing else.
@@ -79,18 +79,18 @@ proof fn one_more_from_batch(above: [u8], text: [u8], batch: LineBatch, at: Int)
   usual_lines.return_is_ignored(batch.line(text, at))
 }
 
-proof fn one_more_visit(added: [[Passage]], lane: Int, passage: Passage) {
-  require 0 <= lane < added.size
+proof fn one_more_visit(added: [[Passage]], ledger: Int, passage: Passage) {
+  require 0 <= ledger < added.size
 
   spec visit = Visit { train: passage.train, enter: passage.enter, leave: passage.leave }
-  claim visits_of(passage_store.with_passage(added, lane, passage))
-    == visits_of(added).with_item_at(lane, visits_of(added)[lane] + [visit])
+  claim visits_of(passage_store.with_passage(added, ledger, passage))
+    == visits_of(added).with_item_at(ledger, visits_of(added)[ledger] + [visit])
 }
 
-proof fn lane_is_found(lanes: Map<List<u8>, u32>, names: [[u8]], lane: Int) {
-  require are_lanes(lanes, names), 0 <= lane < names.size
+proof fn ledger_is_found(ledgers: Map<List<u8>, u32>, names: [[u8]], ledger: Int) {
+  require are_ledgers(ledgers, names), 0 <= ledger < names.size
 
-  claim names.find(names[lane]) == lane
+  claim names.find(names[ledger]) == ledger
 }
 
 // The model after `count` of a batch's lines have been stored just as they're written.
@@ -101,34 +101,35 @@ spec fn Piece.model_after_ready(self, batch: LineBatch, first: Int, count: Int) 
   if count == 0 { return @model() }
 
   last = first + count - 1
-  lanes = batch.lanes[first..batch.count]
+  ledgers = batch.ledgers[first..batch.count]
   times = batch.packed_times[first..batch.count]
   passage = passage_store.unpacked(previous.train, batch.packed_times[last])
   Model {
     ..@model(),
     line_count: @line_count + count,
     visits: visits_of(
-      passage_store.with_packed(@passages.added, previous.train, lanes, times, count)
+      passage_store.with_packed(@passages.added, previous.train, ledgers, times, count)
     ),
     latest: Stay { enter: passage.enter, leave: passage.leave },
   }
 }
 
-// A line that has a lane is a passage through that lane's block, and needs no carrying or checking.
+// A line that has a ledger is a passage through that ledger's block, and needs no carrying or
+// checking.
 proof fn line_is_ready(
   piece: Piece,
   text: [u8],
   batch: LineBatch,
-  cache: LaneCache,
+  cache: LedgerCache,
   latest: Int,
   at: Int,
 ) {
-  require piece.is_sound(), batch.describes(text, cache, latest), cache.is_right(piece.lane_names)
-  require 0 <= at < batch.count, batch.lanes[at] < piece.lane_names.size
+  require piece.is_sound(), batch.describes(text, cache, latest), cache.is_right(piece.ledger_names)
+  require 0 <= at < batch.count, batch.ledgers[at] < piece.ledger_names.size
 
   claim batch.has_storable_times(at, latest), at == 0 or batch.leaves[at - 1] <= batch.enters[at]
   claim of_line(batch.line(text, at))
-    == :passage(piece.lane_names[batch.lanes[at]], batch.enters[at], batch.leaves[at])
+    == :passage(piece.ledger_names[batch.ledgers[at]], batch.enters[at], batch.leaves[at])
 
   prove batch.has_line(text, at), batch.is_ready(at, batch.line(text, at), cache, latest)
 
@@ -141,13 +142,13 @@ proof fn ready_lines_are_read(
   above: [u8],
   text: [u8],
   batch: LineBatch,
-  cache: LaneCache,
+  cache: LedgerCache,
   latest: Int,
   first: Int,
   count: Int,
 ) {
   require batch.describes(text, cache, latest),
-    cache.is_right(piece.lane_names),
+    cache.is_right(piece.ledger_names),
     latest <= piece.safe_until
   require 0 <= first < batch.count, 0 <= count, first + count <= batch.count
   require batch.starts[first] <= text.size,
@@ -155,7 +156,7 @@ proof fn ready_lines_are_read(
     not piece.has_mistake
   require count == 0
     or piece.latest_passage is some(previous) and previous.leave <= batch.enters[first]
-  require every at in first..first + count { batch.lanes[at] < piece.lane_names.size }
+  require every at in first..first + count { batch.ledgers[at] < piece.ledger_names.size }
   decreases count
 
   claim batch.starts[first + count] <= text.size
@@ -170,19 +171,19 @@ proof fn ready_lines_are_read(
     line_is_ready(piece, text, batch, cache, latest, last)
     if count > 1 { line_is_ready(piece, text, batch, cache, latest, last - 1) }
 
-    lane = batch.lanes[last]
-    lane_is_found(piece.lanes, piece.lane_names, lane)
+    ledger = batch.ledgers[last]
+    ledger_is_found(piece.ledgers, piece.ledger_names, ledger)
     before = piece.model_after_ready(batch, first, count - 1)
     stay = Stay { enter: batch.enters[last], leave: batch.leaves[last] }
-    piece_model.plain_passage(before, lane, stay)
+    piece_model.plain_passage(before, ledger, stay)
     added = passage_store.with_packed(
       piece.passages.added,
       previous.train,
-      batch.lanes[first..batch.count],
+      batch.ledgers[first..batch.count],
       batch.packed_times[first..batch.count],
       count - 1,
     )
-    one_more_visit(added, lane, passage_store.unpacked(previous.train, batch.packed_times[last]))
+    one_more_visit(added, ledger, passage_store.unpacked(previous.train, batch.packed_times[last]))
   }
 }
 

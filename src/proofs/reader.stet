@@ -46,40 +46,47 @@ proof fn first_unsettled_note_stands(start: Reading, notes: [Note], count: Int) 
   }
 }
 
-// The lanes that the notes give to this block.
-spec fn lanes_noted(notes: [Note], block: [u8]) -> [Int] {
-  notes.flat_map(note => if note.about is :first_uses(name, lane) and name == block {
-    [lane]
+// The ledgers that the notes give to this block.
+spec fn ledgers_noted(notes: [Note], block: [u8]) -> [Int] {
+  notes.flat_map(note => if note.about is :first_uses(name, ledger) and name == block {
+    [ledger]
   } else {
     []
   })
 }
 
-spec fn renumbered(model: Model, lane: Int, first_train: Int) -> [Visit] {
-  (model.visits.get(lane) else []).map(visit => Visit { ..visit, train: first_train + visit.train })
+spec fn renumbered(model: Model, ledger: Int, first_train: Int) -> [Visit] {
+  (model.visits.get(ledger) else []).map(visit => Visit {
+    ..visit,
+    train: first_train + visit.train,
+  })
 }
 
-spec fn lane_of(model: Model, block: [u8]) -> [Int] {
-  if model.lanes.find(block) is some(lane) { [lane] } else { [] }
+spec fn ledger_of(model: Model, block: [u8]) -> [Int] {
+  if model.ledgers.find(block) is some(ledger) { [ledger] } else { [] }
 }
 
 spec fn visits_to(model: Model, block: [u8], first_train: Int) -> [Visit] {
-  if model.lanes.find(block) is some(lane) { renumbered(model, lane, first_train) } else { [] }
+  if model.ledgers.find(block) is some(ledger) {
+    renumbered(model, ledger, first_train)
+  } else {
+    []
+  }
 }
 
 // The model and what its notes settle have all that reading the lines in turn has found.
 spec fn agrees(start: Reading, model: Model, whole: Reading) -> Bool {
   not model.has_mistake
-    and model.lanes.size == model.visits.size
+    and model.ledgers.size == model.visits.size
     and whole.latest == model.latest
     and whole.trains == start.trains + model.trains
     and settled(start, model.notes) succeeds
     and has_same_frame(settled(start, model.notes) catch _ { start }, whole)
-    and (every block in model.lanes { whole.has_block(block) })
+    and (every block in model.ledgers { whole.has_block(block) })
     and whole.today() + model.safe_until <= max_minutes
     and (not model.knows_day or whole.today() + model.safe_until == max_minutes)
     and every block: List<u8> {
-      lanes_noted(model.notes, block) == lane_of(model, block)
+      ledgers_noted(model.notes, block) == ledger_of(model, block)
         and whole.visits_to(block)
           == start.visits_to(block) + visits_to(model, block, start.trains.size)
     }
@@ -139,24 +146,24 @@ proof fn line_agrees(start: Reading, model: Model, whole: Reading, line: Line) {
   }
 
   if line is :passage(block, enter, leave) and model.latest is some(previous) {
-    lane = model.lanes.find(block) else model.lanes.size
-    laned = if lane < model.lanes.size { model } else { model.with_lane(block) }
-    if lane == model.lanes.size { new_lane_agrees(start, model, whole, block) }
+    ledger = model.ledgers.find(block) else model.ledgers.size
+    opened = if ledger < model.ledgers.size { model } else { model.with_ledger(block) }
+    if ledger == model.ledgers.size { new_ledger_agrees(start, model, whole, block) }
     if whole.has_block(block) {
-      times_agree(start, laned, whole, block, lane, previous, enter, leave)
+      times_agree(start, opened, whole, block, ledger, previous, enter, leave)
     }
   }
 }
 
-proof fn new_lane_agrees(start: Reading, model: Model, whole: Reading, block: [u8]) {
-  require agrees(start, model, whole), model.lanes.find(block) is none
+proof fn new_ledger_agrees(start: Reading, model: Model, whole: Reading, block: [u8]) {
+  require agrees(start, model, whole), model.ledgers.find(block) is none
 
-  spec laned = model.with_lane(block)
-  claim laned.lanes.find(block) == model.lanes.size
+  spec opened = model.with_ledger(block)
+  claim opened.ledgers.find(block) == model.ledgers.size
   claim if whole.has_block(block) {
-    agrees(start, laned, whole)
+    agrees(start, opened, whole)
   } else {
-    stops_at(start, laned, start.line_count + model.line_count, :unknown_block)
+    stops_at(start, opened, start.line_count + model.line_count, :unknown_block)
   }
 }
 
@@ -165,14 +172,14 @@ proof fn times_agree(
   model: Model,
   whole: Reading,
   block: [u8],
-  lane: Int,
+  ledger: Int,
   previous: Stay,
   enter: Minutes?,
   leave: Minutes?,
 ) {
-  require agrees(start, model, whole), model.lanes.find(block) == lane, model.latest == previous
+  require agrees(start, model, whole), model.ledgers.find(block) == ledger, model.latest == previous
 
-  spec timed = model.with_times(lane, previous, enter, leave)
+  spec timed = model.with_times(ledger, previous, enter, leave)
   claim if whole.after(:passage(block, enter, leave)) returns next { agrees(start, timed, next) }
   claim if whole.after(:passage(block, enter, leave)) fails problem {
     stops_at(start, timed, start.line_count + model.line_count, problem)
@@ -186,7 +193,7 @@ proof fn times_agree(
       Model { ..model.noting(:reaches(stay.leave)), safe_until: stay.leave }
     }
 
-    visit_agrees(start, reached, whole, block, lane, stay)
+    visit_agrees(start, reached, whole, block, ledger, stay)
   }
 }
 
@@ -195,24 +202,24 @@ proof fn visit_agrees(
   model: Model,
   whole: Reading,
   block: [u8],
-  lane: Int,
+  ledger: Int,
   stay: Stay,
 ) {
-  require agrees(start, model, whole), model.lanes.find(block) == lane
+  require agrees(start, model, whole), model.ledgers.find(block) == ledger
 
-  claim agrees(start, model.with_visit(lane, stay), whole.with_visit(block, stay))
+  claim agrees(start, model.with_visit(ledger, stay), whole.with_visit(block, stay))
 
   added = [Visit { train: whole.trains.size - 1, enter: stay.enter, leave: stay.leave }]
 
   prove every other: List<u8> {
-    visits_to(model.with_visit(lane, stay), other, start.trains.size)
+    visits_to(model.with_visit(ledger, stay), other, start.trains.size)
       == visits_to(model, other, start.trains.size) + if other == block { added } else { [] }
   }
 }
 
 spec fn Joiner.visits_to(self, block: [u8]) -> [Visit] {
   position = @block_positions.get(block) else return []
-  network.visits_in(@network.parts, @network.blocks.get(position)?.lanes else [])
+  network.visits_in(@network.parts, @network.blocks.get(position)?.ledgers else [])
 }
 
 // The joiner has the reading's blocks and days, and can find each block by its name.
@@ -223,7 +230,7 @@ spec fn Joiner.has_frame_of(self, reading: Reading) -> Bool {
       at < @network.blocks.size and @network.blocks[at].name.bytes == name
     })
     and every block in @network.blocks {
-      every lane in block.lanes { lane.part < @network.parts.size }
+      every ledger in block.ledgers { ledger.part < @network.parts.size }
     }
 }
 
@@ -236,10 +243,10 @@ spec fn Joiner.holds(self, reading: Reading) -> Bool {
     and every block: List<u8> { @visits_to(block) == reading.visits_to(block) }
 }
 
-proof fn earlier_lanes_stay(parts: [Part], part: Part, lanes: [Lane]) {
-  require every lane in lanes { lane.part < parts.size }
+proof fn earlier_ledgers_stay(parts: [Part], part: Part, ledgers: [Ledger]) {
+  require every ledger in ledgers { ledger.part < parts.size }
 
-  claim network.visits_in(parts + [part], lanes) == network.visits_in(parts, lanes)
+  claim network.visits_in(parts + [part], ledgers) == network.visits_in(parts, ledgers)
 }
 
 proof fn first_rejected_piece_stands(texts: [[u8]], count: Int) {

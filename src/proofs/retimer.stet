@@ -35,7 +35,7 @@ spec fn are_planned(blocks: [PlannedBlock], timetable: Network) -> Bool {
       and blocks[at].headway == packed.headway
       and are_on_their_days(
         blocks[at].passages,
-        visits_in(timetable.parts, packed.lanes),
+        visits_in(timetable.parts, packed.ledgers),
         timetable.days(),
       )
   }

@@ -13,15 +13,15 @@ test "labels that differ only in length, or in their last byte, have different k
   }
 }
 
-test "the cache forgets few labels as it grows, and never gives a wrong lane" {
-  var cache = LaneCache()
+test "the cache forgets few labels as it grows, and never gives a wrong ledger" {
+  var cache = LedgerCache()
   count = each(5, 800, 70_000)
-  for lane in 0..count { cache.add(key_of_label("B{lane}"), u32(lane)) }
+  for ledger in 0..count { cache.add(key_of_label("B{ledger}"), u32(ledger)) }
 
   var remembered = 0
-  for lane in 0..count {
-    found = cache.get(key_of_label("B{lane}")) else continue
-    expect found == lane
+  for ledger in 0..count {
+    found = cache.get(key_of_label("B{ledger}")) else continue
+    expect found == ledger
     remembered += 1
   }
 

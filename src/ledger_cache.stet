@@ -1,6 +1,6 @@
-// Remembers which lane the start of a passage's line stands for. That's the block's name with any
+// Remembers which ledger the start of a passage's line stands for. That's the block's name with any
 // spaces around it, so a line that's laid out like an earlier one needn't be split into words.
-part proofs/lane_cache
+part proofs/ledger_cache
 
 pub const longest_label = 16
 
@@ -33,66 +33,70 @@ inline fn first_bytes(word: u64, count: u64) -> u64 {
   if count < 8 { word & ((u64(1) << (8 * count)) - 1) } else { word }
 }
 
-pub const no_lane = u32.max_value()
+pub const no_ledger = u32.max_value()
 
-type Entry { key: Key, lane: u32 }
+type Entry { key: Key, ledger: u32 }
 
 // A slot has the position of an entry, or 0, which is the empty one. Most slots stay empty, so that
 // nearly every key is in the first that's tried.
 const slots_per_entry = 8
 
-pub type LaneCache {
-  entries: List<Entry> = [Entry { key: Key { low: 0, high: 0 }, lane: no_lane }],
+pub type LedgerCache {
+  entries: List<Entry> = [Entry { key: Key { low: 0, high: 0 }, ledger: no_ledger }],
   slot_bits: Int where 0 < it <= 20 = 6,
   slots: List<u16> = List.filled(1 << 6, 0),
 }
 
-// Each remembered label has the name of its lane, with only spaces around it.
-pub spec fn LaneCache.is_right(self, lane_names: [[u8]]) -> Bool {
+// Each remembered label has the name of its ledger, with only spaces around it.
+pub spec fn LedgerCache.is_right(self, ledger_names: [[u8]]) -> Bool {
   every entry in @entries {
-    entry.lane == no_lane or lane_names.get(entry.lane) == entry.key.label().trim()
+    entry.ledger == no_ledger or ledger_names.get(entry.ledger) == entry.key.label().trim()
   }
 }
 
-// Whether it was told that this key stands for this lane.
-pub spec fn LaneCache.has(self, key: Key, lane: u32) -> Bool {
-  lane != no_lane and @entries.has(Entry { key, lane })
+// Whether it was told that this key stands for this ledger.
+pub spec fn LedgerCache.has(self, key: Key, ledger: u32) -> Bool {
+  ledger != no_ledger and @entries.has(Entry { key, ledger })
 }
 
-pub fn LaneCache.new() -> LaneCache {
+pub fn LedgerCache.new() -> LedgerCache {
   claim result.is_right([])
 
-  LaneCache {}
+  LedgerCache {}
 }
 
-pub inline fn LaneCache.first_slot(self, key: Key) -> u32 {
+pub inline fn LedgerCache.first_slot(self, key: Key) -> u32 {
   u32(((key.low ^ key.high.rotate_left(29)) *% 0x9e37_79b9_7f4a_7c15) >> (64 - @slot_bits))
 }
 
-// It's `no_lane` if the key isn't in that slot.
-pub inline fn LaneCache.lane_in(self, slot: Size, key: Key) -> u32 {
-  claim result == no_lane or @has(key, result)
+// It's `no_ledger` if the key isn't in that slot.
+pub inline fn LedgerCache.ledger_in(self, slot: Size, key: Key) -> u32 {
+  claim result == no_ledger or @has(key, result)
 
   entry = @entries[@slots[slot]]
-  if ((entry.key.low ^ key.low) | (entry.key.high ^ key.high)) == 0 { entry.lane } else { no_lane }
+  if ((entry.key.low ^ key.low) | (entry.key.high ^ key.high)) == 0 {
+    entry.ledger
+  } else {
+    no_ledger
+  }
 }
 
 // A key that doesn't find a slot in this many tries isn't remembered.
 const tries = 4
 
-pub fn LaneCache.get(self, key: Key) -> u32? {
-  claim if result is some(lane) { @has(key, lane) }
+pub fn LedgerCache.get(self, key: Key) -> u32? {
+  claim if result is some(ledger) { @has(key, ledger) }
 
   for attempt in 0..tries {
-    lane = @lane_in(Int(@first_slot(key)) ^ attempt, key)
-    if lane != no_lane { return lane }
+    ledger = @ledger_in(Int(@first_slot(key)) ^ attempt, key)
+    if ledger != no_ledger { return ledger }
   }
 
   none
 }
 
-pub fn LaneCache.add(edit self, key: Key, lane: u32) {
-  claim @entries == old @entries or @entries == old @entries + [Entry { key, lane }]
+pub fn LedgerCache.add(edit self, key: Key, ledger: u32) {
+  claim @entries == old @entries or @entries == old @entries + [Entry { key, ledger }]
 
   position = u16.of(@entries.size) else return
   if @entries.size * slots_per_entry > @slots.size {
@@ -101,10 +105,10 @@ pub fn LaneCache.add(edit self, key: Key, lane: u32) {
     for earlier in 1..position { _ = @place(@entries[earlier].key, earlier) }
   }
 
-  if @place(key, position) { @entries.push(Entry { key, lane }) }
+  if @place(key, position) { @entries.push(Entry { key, ledger }) }
 }
 
-fn LaneCache.place(edit self, key: Key, position: u16) -> Bool {
+fn LedgerCache.place(edit self, key: Key, position: u16) -> Bool {
   for attempt in 0..tries {
     edit slot = @slots[Int(@first_slot(key)) ^ attempt]
     if slot == 0 {

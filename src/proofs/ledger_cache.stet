@@ -1,5 +1,5 @@
 // Why no two labels have the same key.
-part of lane_cache
+part of ledger_cache
 
 spec fn Key.label_from(self, at: Int) -> [u8] {
   decreases longest_label - at
