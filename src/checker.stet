@@ -7,6 +7,7 @@ import ./compare
 import ./network { Network, PackedBlock, names_in }
 import ./timetable { Block, Conflict }
 import ./report
+import ./listing
 
 // The times are added up over the blocks, so they're what one core would have taken.
 pub data Totals { conflicts: Int = 0, pairwise_ns: Int = 0, sweep_ns: Int = 0 }
@@ -52,7 +53,7 @@ pub fn check(network: Network) -> Output {
   }
 
   claim if succeeds {
-    result.totals.conflicts == report.count_in(network.to_blocks())
+    result.totals.conflicts == listing.count_in(network.to_blocks())
   }
 
   claim if succeeds { not network.to_blocks().has(none) }

@@ -144,6 +144,11 @@ pub spec fn of(block: Block) -> [Conflict] {
   of_pairs_before(block, block.size(), 0)
 }
 
+// How many conflicts a whole timetable has.
+pub spec fn count_in(blocks: [Block?]) -> Int {
+  blocks.sum(block => if block is some(held) { of(held).size } else { 0 })
+}
+
 // Both finders list all that may be a conflict, in order, and then keep the first for each pair of
 // trains. The rest of this file is for their proofs of that step.
 

@@ -16,6 +16,7 @@ import ./report
 import ./retimer
 import ./scale
 import ./timetable { Plan }
+import ./listing
 
 // Finds trains that follow each other through a block by less than its headway.
 type Command =
@@ -108,7 +109,7 @@ fn check(path: Path?) -> u8 {
     if succeeds and input_holds(path, contents) {
       meaning.of_file(contents) is :accepted(reading)
         and not reading.to_blocks().has(none)
-        and result == (if report.count_in(reading.to_blocks()) == 0 { 0 } else { exit_conflicts })
+        and result == (if listing.count_in(reading.to_blocks()) == 0 { 0 } else { exit_conflicts })
         and any checker.check(_) returned output {
           output.printed == report.of(reading.trains, reading.to_blocks())
         }

@@ -11,10 +11,6 @@ pub spec fn of(trains: [[u8]], blocks: [Block?]) -> [u8] {
   blocks.flat_map(block => of_block(trains, block))
 }
 
-pub spec fn count_in(blocks: [Block?]) -> Int {
-  blocks.sum(block => if block is some(held) { listing.of(held).size } else { 0 })
-}
-
 pub spec fn of_block(trains: [[u8]], block: Block?) -> [u8] {
   if block is some(held) { lines_for(trains, held, listing.of(held)) } else { [] }
 }

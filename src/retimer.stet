@@ -11,7 +11,6 @@ import ./mending { are_moved, has_conflict }
 import ./moves { Spare }
 import ./network { Network, are_on_their_days, names_in, visits_in }
 import ./reader
-import ./report
 import ./rewrite
 import ./timetable { Block, Conflict, Passage, PlannedBlock }
 import ./traffic { Traffic }
@@ -21,7 +20,7 @@ pub data Findings { count: Int, is_in_conflict: List<Bool> }
 
 pub spec fn Findings.are_of(self, blocks: [Block?]) -> Bool {
   not blocks.has(none)
-    and @count == report.count_in(blocks)
+    and @count == listing.count_in(blocks)
     and every train, is_in_one in @is_in_conflict { is_in_one == has_conflict(blocks, train) }
 }
 

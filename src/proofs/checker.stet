@@ -16,7 +16,7 @@ spec fn report_of(network: Network, batch: Batch) -> [u8] {
 spec fn are_held(network: Network, batch: Batch) -> Bool { not blocks_in(network, batch).has(none) }
 
 spec fn count_of(network: Network, batch: Batch) -> Int {
-  report.count_in(blocks_in(network, batch))
+  listing.count_in(blocks_in(network, batch))
 }
 
 // The batches take the first `count` blocks in turn.
