@@ -6,10 +6,10 @@ import unix { Stderr }
 import ./checker
 import ./compare
 import ./journey { Within }
+import ./keeping
 import ./loader { input_holds, load }
 import ./meaning
 import ./moves { Spare }
-import ./network { Network, names_in }
 import ./reader
 import ./rejection
 import ./report
@@ -48,7 +48,6 @@ Retime is cli.Cli {
 Bench is cli.Cli { trains as "-n --trains N", seed as "--seed N" }
 
 type NoTrains {}
-type UnknownTrain { name: Text }
 
 const exit_conflicts: u8 = 1
 const exit_bad_input: u8 = 2
@@ -67,7 +66,7 @@ fn main() -> u8 {
         complain(exit_bad_input, "line {rejected.line_number}: {rejected.problem.message}")
       }
       NoTrains(_) => complain(exit_bad_input, "the timetable has no trains")
-      UnknownTrain(unknown) => complain(exit_bad_input, "no train is named {unknown.name}")
+      keeping.UnknownTrain(unknown) => complain(exit_bad_input, "no train is named {unknown.name}")
       scale.CantRepeat(reason) => complain(exit_bad_input, reason.message)
       compare.Disagreement(disagreement) => {
         complain(exit_disagreement, "bug: the two methods disagree in block {disagreement.block}")
@@ -168,12 +167,13 @@ fn retime(path: Path?, options: Retime) -> u8 {
   claim loader.read_text.calls.size <= 1 and retimer.retime.calls.size <= 1
 
   // The timetable that's printed, and the exit code, are those of the text that was read, mended.
+  spec kept_names = options.keep.map(name => name.text())
   claim if succeeds {
     any loader.read_text(_) returned text {
       meaning.of_file(text) is :accepted(draft)
         and not draft.trains.is_empty()
         and any retimer.retime(_, _, _, _, _) returned retimed {
-          retimed.mends(draft, options.within, are_named(draft.trains, options.keep))
+          retimed.mends(draft, options.within, keeping.are_named(draft.trains, kept_names))
             and result == (if retimed.after.count == 0 { 0 } else { exit_conflicts })
             and (not options.timetable or io.printed() == retimed.text)
         }
@@ -204,7 +204,7 @@ fn retime(path: Path?, options: Retime) -> u8 {
   draft = loader.parse(text)
   if draft.train_count() == 0 { fail NoTrains {} }
 
-  is_kept = trains_named(draft, options.keep)
+  is_kept = keeping.trains_named(draft, options.keep.map(name => name.text()))
   retimed = retimer.retime(text, draft, options.within, options.spare, is_kept)
   list = report.retimed_trains(draft, retimed)
   io.with_stdout(add => add(if options.timetable { retimed.text[..] } else { list.bytes }))
@@ -219,41 +219,6 @@ fn write_stderr(bytes: [u8]) {
   claim if succeeds { Stderr.write(bytes) returned :done }
 
   if Stderr.write(bytes) is :failed(reason) { fail io.Error { path: "standard error", reason } }
-}
-
-// Whether each train has one of the names. It fails at the first name that no train has.
-fn trains_named(network: Network, names: [cli.AnyText]) -> List<Bool> fails UnknownTrain {
-  proved require network.is_valid()
-  claim if succeeds { result == are_named(names_in(network.parts), names) }
-
-  var wanted = Set<List<u8>>(), found = Set<List<u8>>(), is_named = List<Bool>()
-  for at, name in names {
-    invariant every train: List<u8> { wanted.has(train) == is_one_of(train, names[..at]) }
-
-    wanted.add(name.text().bytes)
-  }
-
-  for train in 0..network.train_count() {
-    invariant is_named.size == train
-
-    name = network.train_name(u32(train))
-    is_named.push(wanted.has(name))
-    if wanted.has(name) { found.add(name) }
-  }
-
-  for name in names {
-    if not found.has(name.text().bytes) { fail UnknownTrain { name: name.text() } }
-  }
-
-  is_named
-}
-
-spec fn are_named(trains: [[u8]], names: [cli.AnyText]) -> [Bool] {
-  trains.map(train => is_one_of(train, names))
-}
-
-spec fn is_one_of(train: [u8], names: [cli.AnyText]) -> Bool {
-  any name in names { name.text().bytes == train }
 }
 
 // Prints each row as soon as it's measured, since the last ones take a while.
