@@ -39,7 +39,8 @@ pub fn choose(
     invariant every at, state in states { state is :settled or may_move[at] }
     invariant every turn in turns.items() { may_move.get(turn.train) == true }
 
-    match smallest_move(traffic, u32(train), journeys[train], within) {
+    mover = Mover { traffic, train: u32(train), journey: journeys[train], within }
+    match mover.smallest_move() {
       :blocked_by(others) => {
         states[train] = :stuck
         for other in others {
@@ -48,7 +49,7 @@ pub fn choose(
       }
       :clear_after(0) => states[train] = :settled
       :clear_after(smallest) => {
-        move = with_spare(traffic, u32(train), journeys[train], within, smallest, spare)
+        move = mover.with_spare(smallest, spare)
         states[train] = :settled
         moves[train] = move
         traffic.move(u32(train), journeys[train], move)
@@ -68,18 +69,20 @@ pub fn choose(
   moves
 }
 
+// The train whose turn it is, among the others as they stand.
+type Mover { traffic: read Traffic, train: u32, journey: read Journey, within: Within }
+
 // The trains that block one are enough, between them, to rule out all of its moves.
 type Search = clear_after(Int) | blocked_by(List<u32>)
 
 // Works outwards from no move at all, and skips the moves that each obstacle rules out.
-fn smallest_move(traffic: Traffic, train: u32, journey: Journey, within: Within) -> Search {
-  claim if result is :clear_after(move) { -within <= move <= within }
+fn Mover.smallest_move(self) -> Search {
+  claim if result is :clear_after(move) { -@within <= move <= @within }
 
-  leeway = journey.leeway(within)
+  leeway = @journey.leeway(@within)
   var earlier = 0, later = 0, others = List<u32>(), leg: Size = 0
   while next_to_try(earlier, later, leeway) is some(move) {
-    obstacle =
-      first_obstacle(traffic, train, journey, move, edit leg) else return :clear_after(move)
+    obstacle = @first_obstacle(move, edit leg) else return :clear_after(move)
     others.push(obstacle.train)
     if move <= 0 { earlier = obstacle.from }
     if move >= 0 { later = obstacle.until }
@@ -99,31 +102,21 @@ fn next_to_try(earlier: Int, later: Int, leeway: Leeway) -> Int? {
 
 // Takes a move further the same way, by the most spare minutes that are allowed and leave the train
 // clear. It may pass another train, so the search works back from the farthest.
-fn with_spare(
-  traffic: Traffic,
-  train: u32,
-  journey: Journey,
-  within: Within,
-  smallest: Int,
-  spare: Spare,
-) -> Int {
+fn Mover.with_spare(self, smallest: Int, spare: Spare) -> Int {
   claim if smallest > 0 { smallest <= result <= smallest + spare }
   claim if smallest < 0 { smallest - spare <= result <= smallest }
 
   // No spare minute is taken where there's no room, and none is given up where there is.
-  claim result == smallest or has_room(traffic, train, journey, within, result)
+  claim result == smallest or @has_room(result)
   claim every move in smallest - spare..=smallest + spare {
-    if 0 < smallest <= result < move or move < result <= smallest < 0 {
-      not has_room(traffic, train, journey, within, move)
-    }
+    if 0 < smallest <= result < move or move < result <= smallest < 0 { not @has_room(move) }
   }
 
-  leeway = journey.leeway(within)
+  leeway = @journey.leeway(@within)
   var leg: Size = 0
   for minutes in reverse 1..=spare {
     move = if smallest > 0 { smallest + minutes } else { smallest - minutes }
-    if leeway.earliest <= move <= leeway.latest
-        and first_obstacle(traffic, train, journey, move, edit leg) is none {
+    if leeway.earliest <= move <= leeway.latest and @first_obstacle(move, edit leg) is none {
       return move
     }
   }
@@ -131,46 +124,34 @@ fn with_spare(
   smallest
 }
 
-spec fn has_room(
-  traffic: Traffic,
-  train: u32,
-  journey: Journey,
-  within: Within,
-  move: Int,
-) -> Bool {
-  leeway = journey.leeway(within)
-  leeway.earliest <= move <= leeway.latest and is_unobstructed(traffic, train, journey, move)
+spec fn Mover.has_room(self, move: Int) -> Bool {
+  leeway = @journey.leeway(@within)
+  leeway.earliest <= move <= leeway.latest and @is_unobstructed(move)
 }
 
-spec fn is_unobstructed(traffic: Traffic, train: u32, journey: Journey, move: Int) -> Bool {
-  every leg in journey.legs {
-    traffic.obstacle(train, journey.day_start, leg, move) is none
+spec fn Mover.is_unobstructed(self, move: Int) -> Bool {
+  every leg in @journey.legs {
+    @traffic.obstacle(@train, @journey.day_start, leg, move) is none
   }
 }
 
 // It begins with the leg that had the last obstacle, which is the likeliest to have the next.
-fn first_obstacle(
-  traffic: Traffic,
-  train: u32,
-  journey: Journey,
-  move: Int,
-  edit leg: Size,
-) -> Obstacle? {
-  claim (result is none) == is_unobstructed(traffic, train, journey, move)
+fn Mover.first_obstacle(self, move: Int, edit leg: Size) -> Obstacle? {
+  claim (result is none) == @is_unobstructed(move)
 
   spec first = leg
-  for tried, _ in journey.legs {
-    invariant leg == first + tried or tried > 0 and leg == first + tried - journey.legs.size
-    invariant tried == 0 or first < journey.legs.size and leg < journey.legs.size
-    invariant every at, each in journey.legs {
-      if first <= at < first + tried or tried > 0 and at < first + tried - journey.legs.size {
-        traffic.obstacle(train, journey.day_start, each, move) is none
+  for tried, _ in @journey.legs {
+    invariant leg == first + tried or tried > 0 and leg == first + tried - @journey.legs.size
+    invariant tried == 0 or first < @journey.legs.size and leg < @journey.legs.size
+    invariant every at, each in @journey.legs {
+      if first <= at < first + tried or tried > 0 and at < first + tried - @journey.legs.size {
+        @traffic.obstacle(@train, @journey.day_start, each, move) is none
       }
     }
 
-    obstacle = traffic.obstacle(train, journey.day_start, journey.legs[leg], move)
+    obstacle = @traffic.obstacle(@train, @journey.day_start, @journey.legs[leg], move)
     if obstacle is not none { return obstacle }
-    leg = (leg + 1) % journey.legs.size
+    leg = (leg + 1) % @journey.legs.size
   }
 
   none
