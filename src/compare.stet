@@ -13,8 +13,6 @@ pub data Disagreement { block: Text }
 
 pub fn find_twice(block: Block) -> Agreed fails Disagreement {
   claim succeeds and result.conflicts == listing.of(block)
-  claim if succeeds { result.conflicts == pairwise.find(block) }
-  claim if succeeds { result.conflicts == sweep.find(block) }
 
   find_twice_if_few(block, Int.max_value()) else panic("no list is that long")
 }
@@ -23,8 +21,6 @@ pub fn find_twice(block: Block) -> Agreed fails Disagreement {
 pub fn find_twice_if_few(block: Block, most_conflicts: Int) -> Agreed? fails Disagreement {
   claim never fails
   claim if succeeds and result is some(agreed) { agreed.conflicts == listing.of(block) }
-  claim if succeeds and result is some(agreed) { agreed.conflicts == pairwise.find(block) }
-  claim if succeeds and result is some(agreed) { agreed.conflicts == sweep.find(block) }
 
   // The claims above would still hold without the comparison, which the spec asks for.
   claim if succeeds and result is not none { require_same(_, _, _) returned _ }

@@ -1,5 +1,6 @@
-// The pairwise finder at its plainest, and proved. The program doesn't run it. It shows that
-// every block has a listing, and the tests use it to see that the fast finders do return.
+// The pairwise finder at its plainest, which only the tests use. It's proved to give `listing.of`,
+// which can't be run, so they compare the fast finders with this to see that those do return. It
+// isn't in a .tests file because `stet prove` would leave its claims out.
 import ./listing {
   are_real, comes_before, has_no_repeats, is_covered, is_in_order, is_inside, is_listing, is_real,
 }
