@@ -77,6 +77,8 @@ fn check_batches(network: Network, batches: [Batch], most_conflicts: Int) -> Out
     every batch in batches { are_held(network, batch) }
   }
 
+  // A lone batch has no turn to wait for. It's quicker to print its lines as they come than to
+  // gather them ahead, and a crowded block then isn't swept twice.
   if batches is [only] {
     var output = Output {}
     output.take_turn(network, Checked { lines: [], totals: Totals {}, rest: only })

@@ -125,7 +125,7 @@ fn load_in_pieces(file: io.File, size: Size, piece_count: Int, buffer_bytes: Siz
 
   if starts.size == 1 { return load_whole(file.reader(), size, buffer_bytes) }
 
-  spans = List.filled_by(starts.size, at => (starts[at], starts.get(at + 1).map(end => end)))
+  spans = List.filled_by(starts.size, at => (starts[at], starts.get(at + 1)))
   pieces = cores.map(spans, ((start, end)) => {
     input = file.reader(start, if end is some(offset) { offset - start } else { system.no_limit })
     read_piece(input, start, max((end else size) - start, 0), buffer_bytes)

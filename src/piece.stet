@@ -9,6 +9,18 @@
 //
 // A piece begins at the top of the file or at a `train` line, and is read without the pieces before
 // it. Whatever depends on those is written in a note, for src/reader.stet to settle.
+//
+// Splitting every line into words would take most of a large timetable's run. So a line is read in
+// the quickest of three ways that suits it:
+//
+//   add_ready_passages   stores a run of passages straight from a batch that was decoded in
+//                        vectors, if their blocks are known and their times need no carrying
+//   add_from_batch       takes a blank line, a usual `train` line, or any other passage through a
+//                        known block that ends in times such as ` 06:05 06:09`
+//   add_line             splits any line into words
+//
+// All three are proved to follow src/piece_model.stet, so a change to the format begins there and
+// in src/meaning.stet.
 part proofs/piece
 
 import leb128

@@ -24,7 +24,12 @@ type Group {
 
 type Track { headway: Minutes, groups: List<Group> = [] }
 
-fn group_of(stay: Time) -> Size { stay.bit_width() / 4 }
+// The groups have stays of under 8 minutes, under 128, under 2,048 and so on. Any width gives the
+// same moves. A search visits every group, so narrower ones cost more visits, and in wider ones it
+// has to look further back.
+const bits_per_group = 4
+
+fn group_of(stay: Time) -> Size { stay.bit_width() / bits_per_group }
 
 pub type Traffic { period: Period, tracks: List<Track> }
 
