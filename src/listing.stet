@@ -130,7 +130,7 @@ pub proof fn there_is_only_one(block: Block, a: [Conflict], b: [Conflict]) {
   prove every conflict in a { b.has(conflict) } by { is_in_both(block, a, b, conflict) }
 
   // The same goes the other way, and both are in order.
-  prove every conflict in b { a.has(conflict) } by { is_in_both(block, b, a, conflict) }
+  prove every conflict in b { a.has(conflict) }
 
   same_members_sorted(a, b, (x, y) => comes_before(block, x, y))
 }

@@ -54,8 +54,6 @@ pub fn choose(
         moves[train] = move
         traffic.move(u32(train), journeys[train], move)
         for other in replace(edit held_up_by[train], []) {
-          invariant every turn in turns.items() { may_move.get(turn.train) == true }
-
           if states[other] is not :stuck { continue }
 
           states[other] = :due

@@ -180,9 +180,6 @@ fn drop_repeats(block: Block, edit conflicts: List<Conflict>) {
 
       // Two trains that each pass once can only meet once, which is why they skip the set.
       if not may_repeat { single_passages_meet_once(block, conflict, first) }
-      if is_between_single_passages(block, first) {
-        single_passages_meet_once(block, first, conflict)
-      }
     }
 
     is_first = not may_repeat or is_new_pair(block, conflict, edit seen)

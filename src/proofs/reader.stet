@@ -117,7 +117,6 @@ proof fn pieces_are_read_in_turn(start: Reading, lines: [Line]) {
     above = lines[..lines.size - 1]
     pieces_are_read_in_turn(start, above)
     before = piece_model.of(above)
-    unfold before.after(line)
     if after_lines(start, above) succeeds {
       line_agrees(
         start,
