@@ -2,14 +2,13 @@
 # Runs the built program on a network's timetable, from a file and through a pipe. The checksum is
 # that of the report from before the program was tuned.
 set -eu
+. "$(dirname "$0")/helpers.sh"
 
 awk -f "$(dirname "$0")/fortnight.awk" > timetable
 
 for source in timetable -; do
-  code=0
-  cat timetable | "$PROGRAM" check "$source" > out 2> err || code=$?
+  cat timetable | expect_code 1 "$PROGRAM" check "$source" > out 2> err
   cat err
-  test "$code" = 1
   grep -q '^47,022 conflicts among 60,000 trains. Both methods agree' err
   test "$(cksum < out)" = '2582831696 4039007'
 done
@@ -23,9 +22,7 @@ expect_rejected() {
   } { print }' timetable > damaged
 
   for source in damaged -; do
-    code=0
-    cat damaged | "$PROGRAM" check "$source" > out 2> err || code=$?
-    test "$code" = 2
+    cat damaged | expect_code 2 "$PROGRAM" check "$source" > out 2> err
     test ! -s out
     test "$(cat err)" = "headway: line $(cat line): $2"
   done

@@ -1,27 +1,27 @@
 #!/bin/sh
 # Runs the built program's retime on 60,000 trains, and holds its answers against check's.
 set -eu
+. "$(dirname "$0")/helpers.sh"
 
 # Each run takes about a second, so only a search that has become quadratic meets this limit.
 run() { timeout 60 "$PROGRAM" "$@"; }
-leaves_conflicts() { code=0; run "$@" || code=$?; test "$code" = 1; }
 
 awk -f "$(dirname "$0")/fortnight.awk" > draft
 for options in '--within 10' '--within 720' '--within 720 --spare 60'; do
-  leaves_conflicts retime draft $options > list 2> summary
+  expect_code 1 run retime draft $options > list 2> summary
   cat summary
-  cat draft | leaves_conflicts retime - $options --timetable > mended 2> err
+  cat draft | expect_code 1 run retime - $options --timetable > mended 2> err
   cat list summary | cmp - err
 
   # check has the same count, and names just the trains that are listed as still in conflict.
-  leaves_conflicts check mended > conflicts 2> err
+  expect_code 1 run check mended > conflicts 2> err
   after=$(cut -d ' ' -f 1 err)
   moved=$(grep -c ' min ' list | sed 's/...$/,&/')
   test "$(cat summary)" = "Trains moved: $moved. Conflicts: 47,022 before, $after after."
   awk '{ print $2; print $7 }' conflicts | sort -u > named
   awk '/still in conflict$/ { print $1 }' list | sort | cmp - named
 
-  leaves_conflicts retime mended $options --timetable > again 2> err
+  expect_code 1 run retime mended $options --timetable > again 2> err
   cmp again mended
   test "$(tail -n 1 err)" = "Trains moved: 0. Conflicts: $after before, $after after."
 done

@@ -1,6 +1,7 @@
 #!/bin/sh
 # Runs the built program on a file that's being saved, with real redirections and a real clock.
 set -eu
+. "$(dirname "$0")/helpers.sh"
 
 top='block Z 3
 train X
@@ -15,16 +16,16 @@ keep_saving() {
   done
 }
 
+stop_saving() { touch finished; wait; }
+trap stop_saving EXIT
+
 expect_refused() {
   rm -f finished
   printf '# exported\n%s\n' "$top" > x.txt
   keep_saving &
-  code=0
-  sh -c "$1" > out 2> err || code=$?
-  touch finished
-  wait
+  expect_code 2 sh -c "$1" > out 2> err
+  stop_saving
   cat err
-  test "$code" = 2
   test ! -s out
   test "$(cat err)" = "headway: \"$2\": it has changed since it was read"
 }
@@ -37,7 +38,5 @@ expect_refused '{ read -r header; "$PROGRAM" retime - --timetable; } < x.txt' 's
 
 # A file at rest is read from where it had got to, even if it no longer has a name.
 printf 'not a timetable\n%s\ntrain Y\n  Z 12:03 12:03\n' "$top" > x.txt
-code=0
-{ read -r header; rm x.txt; "$PROGRAM" check -; } < x.txt > out || code=$?
-test "$code" = 1
+{ read -r header; rm x.txt; expect_code 1 "$PROGRAM" check -; } < x.txt > out
 test "$(cat out)" = 'Z: X leaves 12:02, Y enters 12:03, gap 1 min, headway 3 min'

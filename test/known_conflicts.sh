@@ -1,6 +1,7 @@
 #!/bin/sh
 # Runs the built program, $PROGRAM, on a timetable of 30,000 trains whose conflicts are known.
 set -eu
+. "$(dirname "$0")/helpers.sh"
 
 # 240 trains a day, six minutes apart, which is exactly the headway behind each other. Every
 # hundredth is a minute late, so it conflicts with the next in each of the four blocks.
@@ -15,11 +16,9 @@ BEGIN {
   }
 }' > timetable
 
-code=0
-"$PROGRAM" check timetable > out 2> err || code=$?
+expect_code 1 "$PROGRAM" check timetable > out 2> err
 cat err
-test "$code" = 1
-grep -q '^1,\?200 conflicts among 30,\?000 trains. Both methods agree' err
+grep -q '^1,200 conflicts among 30,000 trains. Both methods agree' err
 test "$(grep -c 'gap 2 min, headway 3 min$' out)" = 1200
 test "$(head -n 1 out)" = \
   'B0: T99 leaves day 1 09:58, T100 enters day 1 10:00, gap 2 min, headway 3 min'
