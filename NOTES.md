@@ -18,20 +18,14 @@ There are none.
 - Of two trains that enter a block in the same minute, the earlier is the one that leaves first, and then the one that's first in the file.
 - A train may pass through a block more than once, and never conflicts with itself. Two trains that conflict several times in a block are listed at the first of them.
 - A train may not enter a block before it entered the previous one.
-- A time from 24:00 on is never carried.
-- After midnight, a time of day that's 12 hours or more ahead is read as the day before. So `00:03 12:30` is rejected there, though it's accepted on a train's first line. And `B 20:30 07:30` after `A 20:00 07:00` is a train that's in both blocks for the first night.
-- A train's first time is on its own day, so one that starts after that day's midnight is written as `24:10`, or under the next `day`.
+- A time from 24:00 on is never carried. `00:03 12:30` is accepted on a train's first line, but rejected once the train has passed midnight. `B 20:30 07:30` after `A 20:00 07:00` is a train that's in both blocks for the first night.
 - When `bench` repeats a timetable, each run's trains are new trains, as if it were written out. So it can count a train against its own next run, which `check` doesn't.
 - Names are single words, and case matters. A block is declared once, above its first use, and can't be named `block`, `day` or `train`. A train's name is used once on each day.
 - Lines end in LF or CR LF. A comment that runs on past another kind of line break, such as CR alone, is rejected, since an editor would show the rest as lines of the timetable.
-- Only a file's first mistake is reported. A line that leaves its block before the previous one, and has another mistake too, is rejected for the other.
-- A mistake on a line is reported in place of the lack of trains.
-- A file that's empty, or whose time is within a second of the clock on either side, is watched for a second before it's read. That second is the limit: a save that stalls for longer, or has one write that takes longer, looks like a file at rest.
-- A file that's refused because it changed isn't read again.
+- Only a file's first mistake is reported, and it's reported in place of the lack of trains. A line that leaves its block before the previous one, and has another mistake too, is rejected for the other. `retime` refuses a timetable just as `check` does.
+- A file whose time is less than a second ahead of the clock is waited for, like one that's just been saved. One that's refused because it changed isn't read again.
 - A move is ruled out if it takes a time past 1,000,000,000 minutes, or if `check` would read a new time as the next day's. That happens to an entry that comes back to before 24:00, if it's more than 12 hours before the train leaves its previous block.
-- Spare minutes stop short of a move that's ruled out in that way.
-- A train gets the most spare minutes that leave it clear, which may be none, and the list doesn't mark one that got fewer than `--spare`. Only the place where it ends up has to be clear, so they can take it past another train.
+- Only the place where a train ends up has to be clear, so spare minutes can take it past another train. The list doesn't mark one that got fewer than `--spare`.
 - `retime` names a train's day whenever a `day` line goes above 1, even if that day has no trains.
-- If the reader of standard error stops early, so that `retime --timetable` can't write its list, the exit code is 2 and not 141.
 - The word after `--keep` is always a train's name, even if it begins with a dash.
 - Times and headways go up to 1,000,000,000 minutes, and `bench` up to 10,000,000 trains, so that the sweep's times fit in 32 bits.
